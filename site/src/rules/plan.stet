@@ -1,0 +1,39 @@
+// A plan says which corners have a stop, and which bus calls at each.
+import json { Json }
+import ./grid { Avenue, Corner, Street }
+
+// Times are in minutes after midnight.
+pub const bell_time = 8 * 60
+
+// The buses reach the school in turn, each `minutes_early` before the bell.
+pub table Bus | number: Int | seats: Int | minutes_early: Int {
+  one         | 1           | 28         | 5
+  two         | 2           | 24         | 8
+  three       | 3           | 28         | 11
+  four        | 4           | 24         | 14
+}
+
+pub Bus is Json
+
+pub fn Bus.arrival(self) -> Int { bell_time - @minutes_early }
+
+pub data Stop { corner: Corner, bus: Bus }
+pub Stop is Json
+
+pub data Plan { stops: Map<Corner, Bus> }
+pub Plan is Json
+
+pub fn Plan.new(stops: [Stop]) -> Plan { Plan { stops: Map.of(stops, it => (it.corner, it.bus)) } }
+
+pub fn Plan.stop_at(self, corner: Corner) -> Stop? { Stop { corner, bus: try @stops.get(corner) } }
+
+// The corners are sorted so that nothing depends on the order in which a plan was put together.
+pub fn Plan.corners(self) -> List<Corner> {
+  claim every corner: Corner { result.has(corner) == @stops.has(corner) }
+
+  @stops.keys().sorted()
+}
+
+pub fn stop(avenue: Avenue, street: Street, bus: Bus) -> Stop {
+  Stop { corner: Corner { street, avenue }, bus }
+}
