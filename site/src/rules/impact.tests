@@ -1,0 +1,44 @@
+import ./grid { Spot, spot }
+import ./plan { Stop, stop }
+import ./village { serve, stops_today }
+
+fn change_to(stops: [Stop], forbidden: [Spot] = []) -> Comparison {
+  Comparison { before: serve(stops_today), after: serve(stops, forbidden) }
+}
+
+fn notified(comparison: Comparison) -> List<Text> { comparison.notices().map(it => it.family.name) }
+
+fn effects(comparison: Comparison) -> List<Effect> { comparison.impacts().map(it => it.effect()) }
+
+test "nobody is notified when nothing changes" {
+  expect notified(change_to(stops_today)) == []
+  expect effects(change_to(stops_today)) == [:same, :same, :same, :unserved]
+}
+
+test "a moved stop's families are notified, and their children are counted" {
+  moved = change_to([stop(0, 0, :one), stop(2, 0, :two)])
+  expect notified(moved) == ["Middle", "East"]
+  expect effects(moved) == [:same, :rescheduled, :farther, :unserved]
+  expect tally(moved.impacts(), :walk) == Tally { more: 22, less: 0, worst: 4 }
+  expect tally(moved.impacts(), :ride) == Tally { more: 24, less: 0, worst: 1 }
+}
+
+test "a transfer also notifies a family whose pickup alone is a minute earlier" {
+  transferred = change_to([stop(0, 0, :one), stop(3, 0, :one)])
+  expect notified(transferred) == ["West", "Middle", "East"]
+  expect transferred.impacts()[0].growth(:pickup) == -1
+  expect tally(transferred.impacts(), :wait) == Tally { more: 0, less: 24, worst: 0 }
+}
+
+test "losing or gaining a bus brings a notice" {
+  shifted = change_to([stop(0, 0, :one), stop(10, 0, :two)])
+  expect notified(shifted) == ["Middle", "East", "Far"]
+  expect effects(shifted) == [:same, :farther, :stranded, :gained]
+  expect children_with(shifted.impacts(), :gained) == 3
+}
+
+test "a longer way round to the same bus brings no notice" {
+  stops = [stop(0, 1, :one)]
+  detour = Comparison { before: serve(stops), after: serve(stops, forbidden: [spot(0, 2)]) }
+  expect effects(detour)[0] == :farther and notified(detour) == []
+}
