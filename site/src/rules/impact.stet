@@ -51,7 +51,7 @@ pub table Effect | label: Str {
   rescheduled    | "New stop, bus or time"
   nearer         | "Walks less"
   gained         | "Gains a bus"
-  unserved       | "Still unserved"
+  unserved       | "Unserved"
   same           | "No change"
 }
 
