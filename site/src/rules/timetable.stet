@@ -54,6 +54,14 @@ fn in_driving_order(corners: [Corner], school: Corner) -> List<Corner> {
     order.insert(best_place(order, corner, school), corner)
   }
 
+  // The first stops were placed without knowing of the rest, so each gets a second chance.
+  for corner in farthest_first {
+    invariant is_permutation(order, corners)
+
+    order.remove(order.find(corner) else panic("every stop has been placed"))
+    order.insert(best_place(order, corner, school), corner)
+  }
+
   order
 }
 

@@ -21,6 +21,11 @@ test "a stop is fitted in where it adds least driving, even if that's before the
   expect order == [corner(4, 0), corner(0, 0), corner(0, 3)]
 }
 
+test "a bus doesn't drive past a stop and then double back for it" {
+  stops = [(1, 0), (0, 2), (2, 2), (1, 4), (1, 7), (3, 5)].map(it => stop(it.0, it.1, :one))
+  expect countdown(stops).map(it => it.0) == stops.map(it => it.corner)
+}
+
 test "times don't depend on the order in which the stops were listed" (plan: Plan) {
   backward = Plan(plan.stops.keys().reversed().filter_map(it => plan.stop_at(it)))
   expect calls(plan, school).values() == calls(backward, school).values()
