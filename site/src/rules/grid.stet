@@ -15,6 +15,7 @@ pub Corner is Json
 
 // A place in town, in lots east and south of its northwest corner.
 pub data Spot { x: Int, y: Int }
+pub Spot is Json
 
 pub fn corner(avenue: Avenue, street: Street) -> Corner { Corner { street, avenue } }
 

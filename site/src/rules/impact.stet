@@ -101,3 +101,19 @@ pub fn tally(impacts: [Impact], measure: Measure) -> Tally {
 pub fn children_with(impacts: [Impact], effect: Effect) -> Int {
   impacts.filter(it => it.effect() == effect).sum(it => it.family.children.size)
 }
+
+pub type Warning = strands(children: Int) | overloads(bus: Bus, excess: Int)
+
+// What the router should think twice about. An overload that gets no worse isn't this change's
+// doing.
+pub fn Comparison.warnings(self) -> List<Warning> {
+  var warnings = List<Warning>()
+  stranded = children_with(@impacts(), :stranded)
+  if stranded > 0 { warnings.push(:strands(stranded)) }
+  for bus in @after.overloaded() {
+    load = @after.load(bus)
+    if load > @before.load(bus) { warnings.push(:overloads(bus, load - bus.seats)) }
+  }
+
+  warnings
+}

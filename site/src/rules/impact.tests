@@ -42,3 +42,11 @@ test "a longer way round to the same bus brings no notice" {
   detour = Comparison { before: serve(stops), after: serve(stops, forbidden: [spot(0, 2)]) }
   expect effects(detour)[0] == :farther and notified(detour) == []
 }
+
+test "there's a warning when children lose their bus, or an overload gets worse" {
+  expect change_to(stops_today).warnings() == []
+  expect change_to([stop(0, 0, :one)]).warnings() == [:strands(22)]
+  crowded = change_to([stop(3, 0, :two)])
+  expect crowded.warnings() == [:overloads(:two, 1)]
+  expect Comparison { before: crowded.after, after: crowded.after }.warnings() == []
+}

@@ -15,15 +15,15 @@ fn family(name: Str, x: Int, children: Size) -> Family {
 
 pub const stops_today: List<Stop> = [stop(0, 0, :one), stop(3, 0, :two)]
 
-pub fn serve(stops: [Stop], forbidden: [Spot] = []) -> Service {
-  district = District {
-    school: corner(5, 0),
-    families: [
-      family("West", 1, 1), family("Middle", 10, 2), family("East", 13, 22), family("Far", 39, 3),
-    ],
-    plan: Plan(stops_today),
-    rules: WalkRules { forbidden: Set(), limit: 12 },
-  }
+pub const district = District {
+  school: corner(5, 0),
+  families: [
+    family("West", 1, 1), family("Middle", 10, 2), family("East", 13, 22), family("Far", 39, 3),
+  ],
+  plan: Plan(stops_today),
+  rules: WalkRules { forbidden: Set(), limit: 12 },
+}
 
-  Service(district, Plan(stops), WalkRules { forbidden: Set.of(forbidden), limit: 12 })
+pub fn serve(stops: [Stop], forbidden: [Spot] = []) -> Service {
+  Service(district, Plan(stops), WalkRules { ..district.rules, forbidden: Set.of(forbidden) })
 }

@@ -2,10 +2,15 @@
 //
 // The search spreads out from all the stops at once, a lot at a time, and leaves a signpost on each
 // spot that it reaches. A child's walk is then a matter of following the signposts.
+import json { Json }
 import ./grid { Corner, Spot, are_adjacent }
 
-// `limit` is the longest walk that a child may be given, in lots.
-pub data WalkRules { forbidden: Set<Spot>, limit: Size }
+// The longest walk that a child may be given, in lots. Twenty lots are a mile.
+pub const max_limit = 20
+pub type Limit = Int where 0 <= it <= max_limit
+
+pub data WalkRules { forbidden: Set<Spot>, limit: Limit }
+pub WalkRules is Json
 
 // `path` has every spot from the doorstep to the stop, including both.
 pub data Walk { stop: Corner, path: List<Spot> }

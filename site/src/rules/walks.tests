@@ -1,6 +1,6 @@
 import ./grid { corner, spot }
 
-fn walk(door: Spot, stops: [Corner], forbidden: [Spot] = [], limit: Size = 20) -> Walk? {
+fn walk(door: Spot, stops: [Corner], forbidden: [Spot] = [], limit: Limit = 20) -> Walk? {
   Signposts(stops, WalkRules { forbidden: Set.of(forbidden), limit }).walk_from(door)
 }
 

@@ -1,0 +1,64 @@
+// The router's work in progress: a proposal, and what she's decided about each of its changes.
+import json { Json }
+import ./changes { Change }
+import ./grid { Corner }
+import ./impact { Comparison }
+import ./plan { Plan }
+import ./service { District, Service }
+import ./walks { WalkRules }
+
+pub type Verdict = undecided | accepted | declined
+pub Verdict is Json
+
+// `rules` are the ones that will be in force once the routes have changed.
+pub data Review { proposal: Plan, rules: WalkRules, verdicts: Map<Change, Verdict> = Map() }
+pub Review is Json
+
+pub fn Review.changes(self, district: District) -> List<Change> {
+  changes.recognize(district.plan, @proposal)
+}
+
+pub fn Review.verdict(self, change: Change) -> Verdict { @verdicts.get(change) else :undecided }
+
+pub fn Review.accepted(self, district: District) -> List<Change> {
+  @changes(district).filter(change => @verdict(change) == :accepted)
+}
+
+fn Review.service_with(self, district: District, made: [Change]) -> Service {
+  Service(district, changes.revise(district.plan, @proposal, made), @rules)
+}
+
+fn today(district: District) -> Service { Service(district, district.plan, district.rules) }
+
+pub fn Review.whole_proposal(self, district: District) -> Comparison {
+  Comparison { before: today(district), after: Service(district, @proposal, @rules) }
+}
+
+// Today's routes against the revised ones. The stop lists and the notices come from this.
+pub fn Review.outcome(self, district: District) -> Comparison {
+  claim identical(result.before.rules, district.rules) and identical(result.after.rules, @rules)
+  claim result.before.assignments.map(it => it.family) == district.families
+  claim result.after.assignments.map(it => it.family) == district.families
+  claim every corner: Corner {
+    result.before.calls.get(corner)?.bus == district.plan.stops.get(corner)
+  }
+
+  // A stop follows the proposal if she has accepted its change, and otherwise stays as it is.
+  claim every corner: Corner {
+    is_accepted =
+      @changes(district).any(it => it.touches(corner) and @verdicts.get(it) == :accepted)
+    result.after.calls.get(corner)?.bus
+      == if is_accepted { @proposal.stops.get(corner) } else { district.plan.stops.get(corner) }
+  }
+
+  Comparison { before: today(district), after: @service_with(district, @accepted(district)) }
+}
+
+// What one change does, on top of the others that have been accepted.
+pub fn Review.preview(self, district: District, change: Change) -> Comparison {
+  others = @accepted(district).filter(other => other != change)
+  Comparison {
+    before: @service_with(district, others),
+    after: @service_with(district, others + [change]),
+  }
+}
