@@ -1,5 +1,6 @@
 @import "stet/look";
 @import "./styles/maps.css";
+@import "./styles/review.css";
 
 @palette { color: #f5b81c; gray: warm; buttons: ink }
 
@@ -14,6 +15,10 @@
 }
 
 html, body { background: var(--paper) }
+
+.bad { color: var(--bad) }
+.worse { color: var(--worse) }
+.better { color: var(--better) }
 
 .bus-1 { --bus: light-dark(#2563d9, #78a9ff) }
 .bus-2 { --bus: light-dark(#08808a, #45c9d1) }
@@ -47,3 +52,15 @@ html, body { background: var(--paper) }
 }
 
 .screen { max-width: 1760px; margin-inline: auto; padding: 16px 20px 48px }
+
+.heading {
+  display: flex;
+  flex-wrap: wrap;
+  align-items: center;
+  justify-content: space-between;
+  gap: 8px 16px;
+
+  hgroup { flex: 1 1 22rem; display: grid; gap: 2px }
+  h2 { margin: 0; font-size: 1.35rem }
+  p { margin: 0; color: var(--muted-foreground) }
+}

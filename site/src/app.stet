@@ -1,14 +1,7 @@
 import icons { Icon }
 import widgets/tooltips
-import ./rules/impact { Comparison }
-import ./rules/service { Service }
-import ./town/millbrook { district }
-import ./views/twin_maps { TwinMaps }
-
-live comparison = Comparison {
-  before: Service(district, district.plan, district.rules),
-  after: Service(district, millbrook.proposal, district.rules),
-}
+import ./town/millbrook
+import ./views/review_screen { ReviewScreen }
 
 view Page() {
   <header class="top-bar">
@@ -17,6 +10,6 @@ view Page() {
       <h1>"Bus Route Change Impact"</h1><p>"{millbrook.school_name}, morning routes"</p>
     </hgroup>
   </header>
-  <main class="screen"><TwinMaps comparison={@comparison} titles={("Current", "Proposed")}/></main>
+  <main class="screen"><ReviewScreen/></main>
   <tooltips.Tooltips/>
 }

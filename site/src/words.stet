@@ -1,5 +1,9 @@
 // How the page says times, distances and names.
+import ./rules/changes { Change }
+import ./rules/grid { Corner }
+import ./rules/impact { Comparison, Warning }
 import ./rules/plan { Bus }
+import ./town/streets { corner_name }
 
 // A lot is a twentieth of a mile.
 const hundredths_per_lot = 5
@@ -15,5 +19,78 @@ pub fn bus_name(bus: Bus) -> Text { "Bus {bus.number}" }
 
 pub fn children(count: Int) -> Text { count.with_noun("child", "children") }
 
+fn children_who(count: Int, one_does: Str, many_do: Str) -> Text {
+  count.with_noun("child {one_does}", "children {many_do}")
+}
+
+pub fn change_title(change: Change) -> Text {
+  from = change.before.map(stop => corner_name(stop.corner)).join(" + ")
+  to = corner_name(change.after?.corner else return from)
+  if from.is_empty() {
+    to
+  } else if from == to or change.kind() == :merged {
+    from
+  } else {
+    "{from} → {to}"
+  }
+}
+
+pub fn change_buses(change: Change) -> Text {
+  change.buses().map(bus_name).join(if change.kind() == :transferred { " → " } else { ", " })
+}
+
+pub fn change_detail(change: Change) -> Text {
+  after = change.after
+    else return "This stop closes, with no other within {changes.successor_blocks} blocks."
+  match change.before {
+    [] => "{bus_name(after.bus)} gets a new stop here."
+    [was] if was.bus == after.bus =>
+      "This stop of {bus_name(was.bus)} moves {direction(was.corner, after.corner)}."
+    [was] => {
+      move = if was.corner == after.corner {
+        ""
+      } else {
+        ", and moves {direction(was.corner, after.corner)}"
+      }
+
+      "This stop passes from {bus_name(was.bus)} to {bus_name(after.bus)}{move}."
+    }
+    else => "These stops merge into one at {corner_name(after.corner)}, on {bus_name(after.bus)}."
+  }
+}
+
+fn direction(from: Corner, to: Corner) -> Text {
+  legs = [
+    leg(to.street - from.street, "south", "north"),
+    leg(to.avenue - from.avenue, "east", "west"),
+  ]
+  legs.filter_map(it => it).join(" and ")
+}
+
+fn leg(blocks: Int, forward: Str, backward: Str) -> Text? {
+  if blocks == 0 { return none }
+  "{blocks.abs().with_noun("block", "blocks")} {if blocks > 0 { forward } else { backward }}"
+}
+
+pub fn warning(it: Warning) -> Text {
+  match it {
+    :strands(count) => "{children_who(count, "loses", "lose")} the bus"
+    :overloads(bus, excess) => "{bus_name(bus)} is overloaded by {excess}"
+  }
+}
+
+pub fn cost(comparison: Comparison) -> Text {
+  farther = impact.tally(comparison.impacts(), :walk).more
+  gained = impact.children_with(comparison.impacts(), :gained)
+  var parts: List<Text> = [comparison.notices().size.with_noun("family", "families")]
+  if farther > 0 {
+    parts.push("{children_who(farther, "walks", "walk")} farther")
+  }
+
+  if gained > 0 { parts.push("{children_who(gained, "gains", "gain")} a bus") }
+  parts.join(" · ")
+}
+
+expect direction(grid.corner(3, 3), grid.corner(1, 4)) == "1 block south and 2 blocks west"
 expect miles(1) == "0.05 mi" and miles(22) == "1.10 mi"
 expect clock(7 * 60 + 5) == "7:05"

@@ -4,7 +4,7 @@
 // the two plans differ has a successor, and the corners that share a successor are one change.
 import json { Json }
 import ./grid { Corner }
-import ./plan { Plan, Stop }
+import ./plan { Bus, Plan, Stop }
 
 // A stop that closes with no proposed stop within this many blocks is simply removed.
 pub const successor_blocks = 2
@@ -33,6 +33,15 @@ pub fn Change.kind(self) -> Kind {
 
 pub fn Change.touches(self, corner: Corner) -> Bool {
   @before.any(stop => stop.corner == corner) or @after?.corner == corner
+}
+
+pub fn Change.buses(self) -> List<Bus> {
+  var buses = List<Bus>()
+  for stop in @before + [@after].filter_map(it => it) {
+    if not buses.has(stop.bus) { buses.push(stop.bus) }
+  }
+
+  buses
 }
 
 pub fn recognize(current: Plan, proposed: Plan) -> List<Change> {

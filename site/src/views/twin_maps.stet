@@ -1,6 +1,7 @@
 // Two maps of the same town side by side, which pan and zoom together.
 import icons { Icon }
 import extra/zoomable { Zoomable }
+import ../desk
 import ../rules/impact { Comparison, Effect, Impact }
 import ../rules/plan { Bus }
 import ../rules/service { Service, Trip }
@@ -38,7 +39,7 @@ view SideMap(side: Side, title: Str, service: Service, impacts: [Impact]) {
     <h3>{title} <small>{service.calls.size.with_noun("stop", "stops")}</small></h3>
     <Zoomable label="Map: {title}" zoom={edit @zoom} most={4.0}>
       <TownMap role="img" aria-label="Streets, homes and bus stops">
-        <Routes service={service} featured={Bus.all}/>
+        <Routes service={service} featured={desk.focused_change?.buses() else Bus.all}/>
         for crossing in streets.crossings {
           <CrossingMark
             crossing={crossing}
@@ -56,7 +57,7 @@ view SideMap(side: Side, title: Str, service: Service, impacts: [Impact]) {
           <Home family={impact.family} effect={side.effect(impact)}/>
         }
         for call in service.calls.values() key call.corner {
-          <StopMark call={call} is_ringed={false}/>
+          <StopMark call={call} is_ringed={desk.focused_change?.touches(call.corner) else false}/>
         }
       </TownMap>
     </Zoomable>

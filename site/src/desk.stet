@@ -1,0 +1,44 @@
+// The page's state: the review, and the part of it that's on show.
+import ./rules/changes { Change }
+import ./rules/review { Review, Verdict }
+import ./town/millbrook { district }
+
+const untouched = Review { proposal: millbrook.proposal, rules: district.rules }
+
+pub var draft = untouched
+
+pub live proposed_changes = @draft.changes(district)
+pub live whole_proposal = @draft.whole_proposal(district)
+pub live outcome = @draft.outcome(district)
+pub live accepted_count = @proposed_changes.count(it => @draft.verdict(it) == :accepted)
+pub live undecided_count = @proposed_changes.count(it => @draft.verdict(it) == :undecided)
+
+// What the twin maps compare.
+pub type Focus = proposal | accepted | change(Change)
+
+var wanted_focus = Focus.proposal
+
+// A change that's no longer in the proposal can't be shown.
+pub live focus: Focus = match @wanted_focus {
+  :change(change) if not @proposed_changes.has(change) => :proposal
+  else => @wanted_focus
+}
+
+pub live focused_change: Change? = if @focus is :change(change) { change } else { none }
+
+pub live comparison = match @focus {
+  :proposal => @whole_proposal
+  :accepted => @outcome
+  :change(change) => @draft.preview(district, change)
+}
+
+pub fn look_at(wanted: Focus) { @wanted_focus = wanted }
+
+// Moves down or up the list, which runs from the whole proposal to what's been accepted.
+pub fn step(by: Int) {
+  list = [Focus.proposal] + @proposed_changes.map(it => Focus.change(it)) + [Focus.accepted]
+  at = list.find(@focus) else panic("the focus is always in the list")
+  look_at(list.get(at + by) else return)
+}
+
+pub fn decide(change: Change, verdict: Verdict) { @draft.verdicts[change] = verdict }

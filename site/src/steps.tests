@@ -1,0 +1,9 @@
+// Steps that the page tests share.
+import test_tabs { BrowserTab, css }
+
+pub fn open_entry(tab: BrowserTab, title: Str) { tab.click(css(".entry b", text: title)) }
+
+pub fn accept(tab: BrowserTab, title: Str) {
+  open_entry(tab, title)
+  tab.click("Accept")
+}

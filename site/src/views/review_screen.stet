@@ -1,0 +1,87 @@
+// The screen on which changes are compared, and accepted or declined.
+import icons { Icon }
+import ../desk { Focus }
+import ../rules/changes { Change }
+import ../words
+import ./change_list { ChangeList }
+import ./twin_maps { TwinMaps }
+
+pub view ReviewScreen() {
+  <div class="review">
+    <ChangeList/>
+    <div class="comparison">
+      <Heading/>
+      <TwinMaps comparison={desk.comparison} titles={map_titles(desk.focus)}/>
+    </div>
+  </div>
+}
+
+table map_titles(focus: Focus) -> (Str, Str) {
+  :proposal  => ("Current", "Proposed")
+  :accepted  => ("Current", "Revised")
+  :change(_) => ("Without this change", "With this change")
+}
+
+view Heading() {
+  <header class="heading">
+    <hgroup>
+      match desk.focus {
+        :proposal => {
+          <Title text="The whole proposal"/>
+          <p>
+            "This is what accepting everything would do. Pick a home to see it from that doorstep."
+          </p>
+        }
+        :accepted => {
+          <Title text="Accepted so far"/>
+          <p>"Undecided and declined changes are left out of the revised routes."</p>
+        }
+        :change(change) => {
+          <Title text={words.change_title(change)}/>
+          <p>{words.change_detail(change)}</p>
+        }
+      }
+    </hgroup>
+    <div class="row">
+      if desk.focused_change is some(change) { <Decision change={change}/> }
+      if desk.focus == :proposal and not desk.proposed_changes.is_empty() {
+        <button class="primary" on.click={desk.step(1)}>
+          "Review the changes"<Icon name={icons.arrow_right}/>
+        </button>
+      }
+    </div>
+  </header>
+}
+
+view Title(text: Str) {
+  <div class="row" aria-live="polite">
+    <h2>{text}</h2>
+    for warning in desk.comparison.warnings() key warning {
+      <span class="badge danger"><Icon name={icons.triangle_alert}/>{words.warning(warning)}</span>
+    }
+  </div>
+}
+
+// A verdict doesn't move on to the next change, or a double click would accept one unseen.
+view Decision(change: Change) {
+  live verdict = desk.draft.verdict(change)
+
+  <button
+    class="decline"
+    aria-pressed={@verdict == :declined}
+    on.click={desk.decide(change, :declined)}
+  >
+    <Icon name={icons.x}/>"Decline"
+  </button>
+  <button
+    class="accept"
+    class.primary={@verdict == :undecided}
+    aria-pressed={@verdict == :accepted}
+    on.click={desk.decide(change, :accepted)}
+  >
+    <Icon name={icons.check}/>"Accept"
+  </button>
+  <button class.primary={@verdict != :undecided} on.click={desk.step(1)}>
+    "Next"<Icon name={icons.arrow_right}/>
+  </button>
+}

@@ -1,0 +1,65 @@
+import test_tabs { css, open_tab }
+import ../steps { accept, open_entry }
+
+with test_tabs
+
+test "the proposal's changes are recognized and listed" {
+  tab = open_tab("/")
+  expect tab.texts(css(".change b")) == [
+    "Alder & 6th + Birch & 5th",
+    "Cedar & 1st + Cedar & 3rd",
+    "Cedar & 4th",
+    "Cedar & 10th → Cedar & 8th",
+    "Hazel & 2nd",
+    "Hazel & 11th",
+    "Ivy & 9th → Ivy & 8th",
+    "Hazel & 4th",
+  ]
+  expect tab.texts(css(".change .kind")) == [
+    "Merged · Bus 2", "Merged · Bus 1", "Transferred · Bus 2 → Bus 1", "Moved · Bus 3",
+    "Transferred · Bus 1 → Bus 4", "Transferred · Bus 4 → Bus 3", "Moved · Bus 4", "Added · Bus 4",
+  ]
+}
+
+test "a move across the creek is ringed on the maps, and shows who it strands" {
+  tab = open_tab("/")
+  open_entry(tab, "Cedar & 10th → Cedar & 8th")
+  expect tab.is_visible("This stop of Bus 3 moves 2 blocks west.")
+  expect tab.texts(css(".heading .badge")) == ["5 children lose the bus"]
+  expect tab.attribute(css(".side-before .stop:has(.ring)"), "transform") == "translate(432 96)"
+  expect tab.attribute(css(".side-after .stop:has(.ring)"), "transform") == "translate(336 96)"
+  expect tab.count(css(".side-after .effect-stranded")) == 3
+  expect tab.count(css(".side-before .effect-stranded")) == 0
+}
+
+test "a transfer overloads a bus until another has made room on it" {
+  tab = open_tab("/")
+  open_entry(tab, "Hazel & 2nd")
+  expect tab.texts(css(".heading .badge")) == ["Bus 4 is overloaded by 3"]
+  accept(tab, "Hazel & 11th")
+  open_entry(tab, "Hazel & 2nd")
+  expect tab.texts(css(".heading .badge")) == []
+  expect tab.texts(css(".side-after .loads li > span")) == ["20/28", "18/24", "24/28", "22/24"]
+}
+
+test "a double click accepts one change, and she can change her mind" {
+  tab = open_tab("/")
+  tab.click("Review the changes")
+  tab.double_click("Accept")
+  expect tab.is_visible("1 of 8 decided") and tab.is_visible("1 change")
+  tab.click("Decline")
+  expect tab.is_visible("1 of 8 decided") and tab.is_visible("0 changes")
+}
+
+test "accepting each change in turn ends at the proposal's routes" {
+  tab = open_tab("/")
+  proposed = tab.texts(css(".side-after .loads li"))
+  tab.click("Review the changes")
+  for _ in 0..8 {
+    tab.click("Accept")
+    tab.click("Next")
+  }
+
+  expect tab.texts(css("h2")) == ["Accepted so far"]
+  expect tab.texts(css(".side-after .loads li")) == proposed
+}

@@ -1,0 +1,53 @@
+.review { display: grid; grid-template-columns: 280px minmax(0, 1fr); gap: 20px; align-items: start }
+.comparison { display: grid; grid-template-columns: minmax(0, 1fr); gap: 12px }
+
+.change-list {
+  position: sticky;
+  top: 12px;
+  display: grid;
+  gap: 2px;
+  max-height: calc(100dvh - 24px);
+  overflow: auto;
+  padding: 2px;
+
+  .progress { display: flex; align-items: center; gap: 10px; margin: 6px 10px; font-size: 0.8rem; white-space: nowrap }
+  progress { flex: 1; min-width: 0 }
+}
+
+.entry {
+  position: relative;
+  display: grid;
+  grid-template-columns: 20px 1fr;
+  gap: 0 10px;
+  padding: 7px 10px;
+  border-radius: 10px;
+  line-height: 1.35;
+  text-align: start;
+  white-space: normal;
+
+  &:hover { background: var(--card) }
+  &[aria-current="true"] { background: var(--card); box-shadow: 0 0 0 2px var(--yellow) }
+  small { font-size: 0.75rem; color: var(--muted-foreground) }
+  .kind { font-size: 0.68rem; letter-spacing: 0.05em; text-transform: uppercase }
+  .bad { display: block; font-weight: 600 }
+  &:has([data-verdict="declined"]) b { text-decoration: line-through }
+  &:has([data-verdict="declined"]) :is(b, .bad) { color: var(--muted-foreground); font-weight: 400 }
+}
+
+.verdict {
+  grid-row: span 3;
+  align-self: center;
+  font-size: 18px;
+  color: var(--muted-foreground);
+
+  &[data-verdict="accepted"] { color: var(--better) }
+}
+
+.accept[aria-pressed="true"] { background: var(--better); color: var(--card) }
+.decline[aria-pressed="true"] { background: var(--muted-foreground); color: var(--card) }
+
+@media (width < 1060px) {
+  .review { grid-template-columns: minmax(0, 1fr); gap: 12px }
+  .change-list { position: static; grid-auto-flow: column; grid-auto-columns: max-content }
+  .change-list progress { display: none }
+}
