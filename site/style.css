@@ -16,9 +16,9 @@
 
 html, body { background: var(--paper) }
 
-.bad { color: var(--bad) }
-.worse { color: var(--worse) }
-.better { color: var(--better) }
+.screen .bad { color: var(--bad) }
+.screen .worse { color: var(--worse) }
+.screen .better { color: var(--better) }
 
 .bus-1 { --bus: light-dark(#2563d9, #78a9ff) }
 .bus-2 { --bus: light-dark(#08808a, #45c9d1) }
@@ -63,4 +63,29 @@ html, body { background: var(--paper) }
   hgroup { flex: 1 1 22rem; display: grid; gap: 2px }
   h2 { margin: 0; font-size: 1.35rem }
   p { margin: 0; color: var(--muted-foreground) }
+}
+
+.bus-badge {
+  padding: 1px 8px;
+  border-radius: 99px;
+  font-size: 0.85em;
+  font-weight: 600;
+  white-space: nowrap;
+  background: var(--bus);
+  color: var(--card);
+  print-color-adjust: exact;
+}
+
+.effect-label {
+  display: inline-flex;
+  align-items: center;
+  gap: 5px;
+
+  svg { flex: none; width: 14px; height: 14px; overflow: visible }
+}
+
+.cell {
+  line-height: 1.35;
+
+  small { display: block; font-size: 0.75rem; font-weight: 400; color: var(--muted-foreground) }
 }

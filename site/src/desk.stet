@@ -32,6 +32,8 @@ pub live comparison = match @focus {
   :change(change) => @draft.preview(district, change)
 }
 
+pub live impacts = @comparison.impacts()
+
 pub fn look_at(wanted: Focus) { @wanted_focus = wanted }
 
 // Moves down or up the list, which runs from the whole proposal to what's been accepted.

@@ -1,7 +1,7 @@
 // How the page says times, distances and names.
 import ./rules/changes { Change }
 import ./rules/grid { Corner }
-import ./rules/impact { Comparison, Warning }
+import ./rules/impact { Comparison, Measure, Warning }
 import ./rules/plan { Bus }
 import ./town/streets { corner_name }
 
@@ -14,6 +14,26 @@ pub fn miles(lots: Int) -> Text {
 }
 
 pub fn clock(minutes: Int) -> Text { "{minutes / 60}:{(minutes % 60).zero_pad(2)}" }
+
+pub fn amount(measure: Measure, value: Int) -> Text {
+  match measure {
+    :walk => miles(value)
+    :pickup => clock(value)
+    :ride | :wait => "{value} min"
+  }
+}
+
+pub fn growth(measure: Measure, by: Int) -> Text {
+  if measure == :pickup {
+    return "{by.abs()} min {if by < 0 { "earlier" } else { "later" }}"
+  }
+
+  "{if by < 0 { "−" } else { "+" }}{amount(measure, by.abs())}"
+}
+
+pub fn grade(number: Int) -> Text {
+  if number == 0 { "Grade K" } else { "Grade {number}" }
+}
 
 pub fn bus_name(bus: Bus) -> Text { "Bus {bus.number}" }
 

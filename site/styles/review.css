@@ -46,6 +46,23 @@
 .accept[aria-pressed="true"] { background: var(--better); color: var(--card) }
 .decline[aria-pressed="true"] { background: var(--muted-foreground); color: var(--card) }
 
+.figures {
+  display: grid;
+  grid-template-columns: repeat(auto-fit, minmax(150px, 1fr));
+  gap: 12px;
+  align-items: center;
+  min-height: 96px;
+  margin: 0;
+  padding: 10px 16px;
+  background: var(--card);
+  border: 1px solid var(--border);
+  border-radius: 12px;
+
+  dt { display: flex; align-items: center; gap: 6px; font-size: 0.85rem; font-weight: 600; color: inherit }
+  dd { margin: 0; font-size: 0.78rem; color: var(--muted-foreground) }
+  .count { font-size: 1.4rem; font-weight: 700; line-height: 1.3 }
+}
+
 @media (width < 1060px) {
   .review { grid-template-columns: minmax(0, 1fr); gap: 12px }
   .change-list { position: static; grid-auto-flow: column; grid-auto-columns: max-content }

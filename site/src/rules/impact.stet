@@ -67,7 +67,12 @@ pub fn Impact.effect(self) -> Effect {
 }
 
 // A walk is in lots, and the rest are in minutes. The wait is the one at school, before the bell.
-pub type Measure = walk | pickup | ride | wait
+pub table Measure | label: Str {
+  walk            | "Walk"
+  pickup          | "Pickup"
+  ride            | "Ride"
+  wait            | "Wait for bell"
+}
 
 pub fn Measure.of(self, trip: Trip) -> Int {
   match self {

@@ -4,6 +4,8 @@ import ../desk { Focus }
 import ../rules/changes { Change }
 import ../words
 import ./change_list { ChangeList }
+import ./figures { Figures }
+import ./rider_table { RiderTable }
 import ./twin_maps { TwinMaps }
 
 pub view ReviewScreen() {
@@ -11,7 +13,9 @@ pub view ReviewScreen() {
     <ChangeList/>
     <div class="comparison">
       <Heading/>
+      <Figures impacts={desk.impacts}/>
       <TwinMaps comparison={desk.comparison} titles={map_titles(desk.focus)}/>
+      <RiderTable impacts={desk.impacts}/>
     </div>
   </div>
 }

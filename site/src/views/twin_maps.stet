@@ -8,6 +8,7 @@ import ../rules/service { Service, Trip }
 import ../town/streets
 import ../words
 import ./layers { Home, Routes, StopMark }
+import ./parts { EffectLabel }
 import ./town_map { CrossingMark, CrossingSign, TownMap }
 
 type Side = before | after
@@ -87,12 +88,7 @@ pub view Loads(service: Service) {
 pub view Legend() {
   <ul class="legend" aria-label="Key to the maps">
     for effect in Effect.all {
-      <li>
-        <svg class="home effect-{effect.name}" viewBox="-7 -7 14 14" aria-hidden="true">
-          <path d={layers.house_outline}/>
-        </svg>
-        {effect.label}
-      </li>
+      <li><EffectLabel effect={effect}/></li>
     }
     <li>
       <svg viewBox="-7 -7 14 14" aria-hidden="true"><path class="walk" d="M-5 0h12"/></svg>"Walk"

@@ -1,0 +1,46 @@
+// Small pieces that show one fact about a trip, and how it changes.
+import ../rules/impact { Effect, Impact, Measure }
+import ../rules/plan { Bus }
+import ../town/streets { corner_name }
+import ../words
+import ./layers
+
+pub view BusBadge(bus: Bus) {
+  <span class="bus-badge bus-{bus.number}">{words.bus_name(bus)}</span>
+}
+
+pub view EffectLabel(effect: Effect) {
+  <span class="effect-label">
+    <svg class="home effect-{effect.name}" viewBox="-7 -7 14 14" aria-hidden="true">
+      <path d={layers.house_outline}/>
+    </svg>
+    {effect.label}
+  </span>
+}
+
+pub view StopChange(it: Impact) {
+  if it.after is some(trip) { {corner_name(trip.call.corner)} } else { "None" }
+  if it.before is some(was) and it.after?.call.corner != was.call.corner {
+    <small>" was {corner_name(was.call.corner)}"</small>
+  }
+}
+
+pub view BusChange(it: Impact) {
+  if it.after is some(trip) { <BusBadge bus={trip.call.bus}/> } else { "None" }
+  if it.before is some(was) and it.after?.call.bus != was.call.bus {
+    <small>" was {words.bus_name(was.call.bus)}"</small>
+  }
+}
+
+pub view Growth(it: Impact, measure: Measure) {
+  if it.after is some(trip) { {words.amount(measure, measure.of(trip))} } else { "–" }
+  if it.growth(measure) is some(growth) and growth != 0 {
+    is_worse = if measure == :pickup { growth < 0 } else { growth > 0 }
+    <small class={if is_worse { "worse" } else { "better" }}>
+      " {words.growth(measure, growth)}"
+    </small>
+  }
+  if it.before is some(was) and it.after is none {
+    <small>" was {words.amount(measure, measure.of(was))}"</small>
+  }
+}
