@@ -40,6 +40,9 @@ html, body { background: var(--paper) }
   hgroup p { font-size: 0.8rem; margin: 0 }
 }
 
+.tools { display: flex; align-items: center; gap: 2px; margin-inline-start: auto }
+.family-search { width: 16rem; min-width: 0; margin-inline-end: 6px }
+
 .logo {
   display: grid;
   place-items: center;
@@ -52,6 +55,16 @@ html, body { background: var(--paper) }
 }
 
 .screen { max-width: 1760px; margin-inline: auto; padding: 16px 20px 48px }
+
+.panel {
+  --background: var(--card);
+
+  min-width: 0;
+  padding: 14px 16px;
+  background: var(--card);
+  border: 1px solid var(--border);
+  border-radius: 12px;
+}
 
 .heading {
   display: flex;

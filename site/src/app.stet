@@ -1,6 +1,7 @@
 import icons { Icon }
 import widgets/tooltips
 import ./town/millbrook
+import ./views/doorstep { FamilySearch }
 import ./views/review_screen { ReviewScreen }
 
 view Page() {
@@ -9,6 +10,7 @@ view Page() {
     <hgroup>
       <h1>"Bus Route Change Impact"</h1><p>"{millbrook.school_name}, morning routes"</p>
     </hgroup>
+    <div class="tools"><FamilySearch/></div>
   </header>
   <main class="screen"><ReviewScreen/></main>
   <tooltips.Tooltips/>

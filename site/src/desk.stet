@@ -1,6 +1,8 @@
 // The page's state: the review, and the part of it that's on show.
 import ./rules/changes { Change }
+import ./rules/impact { Impact }
 import ./rules/review { Review, Verdict }
+import ./rules/service { Family }
 import ./town/millbrook { district }
 
 const untouched = Review { proposal: millbrook.proposal, rules: district.rules }
@@ -44,3 +46,15 @@ pub fn step(by: Int) {
 }
 
 pub fn decide(change: Change, verdict: Verdict) { @draft.verdicts[change] = verdict }
+
+// The family whose walk is traced on the maps.
+pub var visited: Family? = none
+
+pub live doorstep: Impact? = @impacts.first_where(it => @visited == it.family)
+
+pub fn visit(family: Family) {
+  @visited = family
+  Window.scroll_into_view("summary")
+}
+
+pub fn leave_doorstep() { @visited = none }

@@ -3,6 +3,9 @@ import ./rules/changes { Change }
 import ./rules/grid { Corner }
 import ./rules/impact { Comparison, Measure, Warning }
 import ./rules/plan { Bus }
+import ./rules/service { Family }
+import ./rules/timetable { Call }
+import ./rules/walks { WalkRules }
 import ./town/streets { corner_name }
 
 // A lot is a twentieth of a mile.
@@ -38,6 +41,21 @@ pub fn grade(number: Int) -> Text {
 pub fn bus_name(bus: Bus) -> Text { "Bus {bus.number}" }
 
 pub fn children(count: Int) -> Text { count.with_noun("child", "children") }
+
+pub fn call(it: Call) -> Text {
+  "{bus_name(it.bus)} from {corner_name(it.corner)} at {clock(it.pickup)}"
+}
+
+pub fn list(items: [Text]) -> Text {
+  if items.size <= 2 { return items.join(" and ") }
+  "{items[..items.size - 1].join(", ")} and {items[items.size - 1]}"
+}
+
+pub fn first_names(family: Family) -> Text { list(family.children.map(child => child.name)) }
+
+pub fn why_unserved(rules: WalkRules) -> Text {
+  "No stop is within a safe walk of {miles(rules.limit)}."
+}
 
 fn children_who(count: Int, one_does: Str, many_do: Str) -> Text {
   count.with_noun("child {one_does}", "children {many_do}")

@@ -75,6 +75,16 @@
   pointer-events: none;
 }
 
+.walk.followed { stroke-width: 4.2; stroke-dasharray: 0 6.5 }
+
+@media (prefers-reduced-motion: no-preference) {
+  .walk.followed { animation: footsteps 0.6s linear infinite }
+}
+
+@keyframes footsteps { to { stroke-dashoffset: -6.5 } }
+
+.twin-maps .home { cursor: pointer }
+
 .stop {
   .disc { fill: var(--bus); stroke: var(--card); stroke-width: 1.5 }
   text { font-size: 10px; font-weight: 700; text-anchor: middle; fill: var(--card) }

@@ -63,6 +63,29 @@
   .count { font-size: 1.4rem; font-weight: 700; line-height: 1.3 }
 }
 
+#summary { scroll-margin-top: 150px }
+
+.doorstep {
+  position: relative;
+  display: flex;
+  flex-wrap: wrap;
+  align-items: center;
+  gap: 10px 32px;
+  min-height: 96px;
+  padding: 10px 56px 10px 16px;
+  background: color-mix(in srgb, var(--yellow) 10%, var(--card));
+  border: 1px solid var(--yellow);
+  border-radius: 12px;
+
+  h3 { margin: 0; font-size: 1.05rem }
+  h3 small, dt, .effect-label { font-size: 0.78rem; font-weight: 400; color: var(--muted-foreground) }
+  p, dl, dd { margin: 0 }
+  dd { font-weight: 600 }
+  .facts { flex: 1 1 30rem; display: flex; flex-wrap: wrap; gap: 4px 20px }
+  .facts > div { flex: 1 1 auto }
+  > button { position: absolute; inset: 6px 6px auto auto }
+}
+
 @media (width < 1060px) {
   .review { grid-template-columns: minmax(0, 1fr); gap: 12px }
   .change-list { position: static; grid-auto-flow: column; grid-auto-columns: max-content }

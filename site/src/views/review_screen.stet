@@ -4,6 +4,7 @@ import ../desk { Focus }
 import ../rules/changes { Change }
 import ../words
 import ./change_list { ChangeList }
+import ./doorstep { Doorstep }
 import ./figures { Figures }
 import ./rider_table { RiderTable }
 import ./twin_maps { TwinMaps }
@@ -13,9 +14,15 @@ pub view ReviewScreen() {
     <ChangeList/>
     <div class="comparison">
       <Heading/>
-      <Figures impacts={desk.impacts}/>
+      <div id="summary">
+        if desk.doorstep is some(it) {
+          <Doorstep it={it}/>
+        } else {
+          <Figures impacts={desk.impacts}/>
+        }
+      </div>
       <TwinMaps comparison={desk.comparison} titles={map_titles(desk.focus)}/>
-      <RiderTable impacts={desk.impacts}/>
+      <section class="panel"><RiderTable impacts={desk.impacts}/></section>
     </div>
   </div>
 }

@@ -1,6 +1,7 @@
 // A row for each child whom a comparison affects.
 import fields
 import extra/data_table { DataTable, column }
+import ../desk
 import ../rules/impact { Impact, Measure }
 import ../town/streets { corner_name }
 import ../words
@@ -12,7 +13,7 @@ data Rider {
   name: Text,
   grade: Text,
   address: Text,
-  severity: Int,
+  severity: Text,
   stop: Text,
   bus: Int?,
   walk: Int?,
@@ -33,7 +34,7 @@ fn riders(impacts: [Impact], shows_everyone: Bool) -> List<Rider> {
         name: "{child.name} {it.family.name}",
         grade: words.grade(child.grade),
         address: it.family.address,
-        severity: Int(it.effect()),
+        severity: "{Int(it.effect())}",
         stop: it.after.map(trip => corner_name(trip.call.corner)) else "None",
         bus: it.after?.call.bus.number,
         walk: it.growth(:walk),
@@ -63,7 +64,7 @@ pub view RiderTable(impacts: [Impact]) {
     default_sort: "severity",
   )
 
-  <DataTable class="riders" table={@table} label="Children" empty="No child's trip changes.">
+  <DataTable table={@table} label="Children" empty="No child's trip changes.">
     view filters() {
       <label>
         <input type="checkbox" role="switch" checked={edit @shows_everyone}/>
@@ -80,7 +81,7 @@ view Cell(rider: Rider, field: Str, it: Impact) {
   <div class="cell" data-column={field}>
     match field {
       "name" => {
-        <b>{rider.name}</b>
+        <button class="link" on.click={desk.visit(it.family)}>{rider.name}</button>
         <small>" {rider.grade} · {rider.address}"</small>
       }
       "severity" => <EffectLabel effect={it.effect()}/>

@@ -48,14 +48,26 @@ view SideMap(side: Side, title: Str, service: Service, impacts: [Impact]) {
           />
         }
         for impact in impacts key impact.family.name {
-          if impact.before?.walk != impact.after?.walk and side.trip(impact) is some(trip) {
+          is_visited = desk.visited == impact.family
+          is_traced = if desk.visited is none {
+            impact.before?.walk != impact.after?.walk
+          } else {
+            is_visited
+          }
+          if is_traced and side.trip(impact) is some(trip) {
             <polyline
               class="walk"
+              class.followed={is_visited}
               data-family={impact.family.name}
               points={town_map.points(trip.walk.path)}
             />
           }
-          <Home family={impact.family} effect={side.effect(impact)}/>
+          <Home
+            family={impact.family}
+            effect={side.effect(impact)}
+            is_ringed={is_visited}
+            on.click={desk.visit(impact.family)}
+          />
         }
         for call in service.calls.values() key call.corner {
           <StopMark call={call} is_ringed={desk.focused_change?.touches(call.corner) else false}/>

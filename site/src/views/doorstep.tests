@@ -1,0 +1,47 @@
+import test_tabs { css, open_tab }
+import ../steps { open_entry }
+
+with test_tabs
+
+test "a family is found by a child's name, and just its walks are traced" {
+  tab = open_tab("/")
+  open_entry(tab, "Cedar & 1st + Cedar & 3rd")
+  tab.type("Find a family", "cedar RAFI")
+  tab.press("enter")
+  expect tab.texts(css(".doorstep h3")) == ["Baptiste family 145 Cedar St"]
+  expect tab.texts(css(".doorstep dd")) == [
+    "Cedar & 2nd was Cedar & 1st",
+    "Bus 1",
+    "0.15 mi +0.10 mi",
+    "7:39 4 min later",
+    "16 min −4 min",
+    "5 min",
+  ]
+  expect tab.attribute(css(".side-before .walk"), "points") == "12,96 0,96"
+  expect tab.attribute(css(".side-after .walk"), "points") == "12,96 24,96 36,96 48,96"
+
+  tab.click("Back to the totals")
+  expect tab.is_visible("Walk farther") and tab.count(css(".side-after .walk")) == 4
+}
+
+test "a home that's picked on the map says why it's unserved" {
+  tab = open_tab("/")
+  tab.click(css(".side-after .home[data-family=Patel]"))
+  expect tab.texts(css(".doorstep .facts"))
+    == ["No stop is within a safe walk of 0.40 mi. They had Bus 3 from Cedar & 10th at 7:38."]
+  expect tab.count(css(".side-after .walk")) == 0
+}
+
+test "a child's name in the table leads to the doorstep" {
+  tab = open_tab("/")
+  tab.click("Pia Farouk")
+  expect tab.is_visible("Hugo, Milo and Pia")
+}
+
+test "a search that matches nobody says so, and picks nobody" {
+  tab = open_tab("/")
+  tab.type("Find a family", "Rumpelstiltskin")
+  expect tab.is_visible("No family, child or address matches.")
+  tab.press("enter")
+  expect tab.count(css(".doorstep")) == 0
+}
