@@ -1,6 +1,7 @@
 @import "stet/look";
 @import "./styles/maps.css";
 @import "./styles/review.css";
+@import "./styles/paperwork.css";
 
 @palette { color: #f5b81c; gray: warm; buttons: ink }
 
@@ -36,6 +37,7 @@ html, body { background: var(--paper) }
   border-bottom: 1px solid var(--border);
 
   h1 { font-size: 1.05rem; margin: 0 }
+  [role="tablist"] { margin-inline-start: 28px; border: 0; box-shadow: none }
   hgroup { display: block }
   hgroup p { font-size: 0.8rem; margin: 0 }
 }
@@ -54,7 +56,7 @@ html, body { background: var(--paper) }
   color: var(--on-yellow);
 }
 
-.screen { max-width: 1760px; margin-inline: auto; padding: 16px 20px 48px }
+.screen { display: grid; grid-template-columns: minmax(0, 1fr); gap: 14px; max-width: 1760px; margin-inline: auto; padding: 16px 20px 48px }
 
 .panel {
   --background: var(--card);

@@ -1,17 +1,42 @@
+// Compares current and proposed school bus routes from each rider's doorstep.
 import icons { Icon }
+import widgets/tabs
 import widgets/tooltips
+import ./desk { Screen }
 import ./town/millbrook
 import ./views/doorstep { FamilySearch }
 import ./views/review_screen { ReviewScreen }
+import ./views/stop_lists { StopLists }
 
 view Page() {
-  <header class="top-bar">
+  <TopBar/>
+  <main>
+    <tabs.Panel id="screens" class="screen">
+      match desk.screen {
+        :review => <ReviewScreen/>
+        :stop_lists => <StopLists service={desk.outcome.after}/>
+      }
+    </tabs.Panel>
+  </main>
+  <tooltips.Tooltips/>
+}
+
+view TopBar() {
+  <header class="top-bar screen-only">
     <span class="logo"><Icon name={icons.bus}/></span>
     <hgroup>
-      <h1>"Bus Route Change Impact"</h1><p>"{millbrook.school_name}, morning routes"</p>
+      <h1>"Bus Route Change Impact"</h1>
+      <p>"{millbrook.school_name}, morning routes"</p>
     </hgroup>
+    <tabs.Tabs
+      id="screens"
+      aria-label="Screens"
+      items={Screen.all}
+      selected={desk.screen}
+      on.select={desk.open(value)}
+    >
+      view label(screen) { {screen.label} }
+    </tabs.Tabs>
     <div class="tools"><FamilySearch/></div>
   </header>
-  <main class="screen"><ReviewScreen/></main>
-  <tooltips.Tooltips/>
 }

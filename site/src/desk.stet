@@ -4,6 +4,7 @@ import ./rules/impact { Impact }
 import ./rules/review { Review, Verdict }
 import ./rules/service { Family }
 import ./town/millbrook { district }
+import ./words
 
 const untouched = Review { proposal: millbrook.proposal, rules: district.rules }
 
@@ -14,6 +15,16 @@ pub live whole_proposal = @draft.whole_proposal(district)
 pub live outcome = @draft.outcome(district)
 pub live accepted_count = @proposed_changes.count(it => @draft.verdict(it) == :accepted)
 pub live undecided_count = @proposed_changes.count(it => @draft.verdict(it) == :undecided)
+pub live basis = words.basis(@accepted_count, @undecided_count)
+
+pub table Screen | label: Str {
+  review         | "Review"
+  stop_lists     | "Stop lists"
+}
+
+pub var screen = Screen.review
+
+pub fn open(wanted: Screen) { @screen = wanted }
 
 // What the twin maps compare.
 pub type Focus = proposal | accepted | change(Change)
@@ -53,6 +64,9 @@ pub var visited: Family? = none
 pub live doorstep: Impact? = @impacts.first_where(it => @visited == it.family)
 
 pub fn visit(family: Family) {
+  // The stop lists and notices show what's been accepted, so the doorstep has to agree with them.
+  if @screen != :review { look_at(:accepted) }
+  open(:review)
   @visited = family
   Window.scroll_into_view("summary")
 }

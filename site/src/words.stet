@@ -53,6 +53,8 @@ pub fn list(items: [Text]) -> Text {
 
 pub fn first_names(family: Family) -> Text { list(family.children.map(child => child.name)) }
 
+pub fn full_names(family: Family) -> Text { "{first_names(family)} {family.name}" }
+
 pub fn why_unserved(rules: WalkRules) -> Text {
   "No stop is within a safe walk of {miles(rules.limit)}."
 }
@@ -115,6 +117,12 @@ pub fn warning(it: Warning) -> Text {
     :strands(count) => "{children_who(count, "loses", "lose")} the bus"
     :overloads(bus, excess) => "{bus_name(bus)} is overloaded by {excess}"
   }
+}
+
+// Says what the stop lists and notices rest on, so that they aren't sent out too soon.
+pub fn basis(accepted: Int, undecided: Int) -> Text {
+  rest = if undecided > 0 { ", and {undecided} still to decide" } else { "" }
+  "{accepted.with_noun("change", "changes")} accepted{rest}."
 }
 
 pub fn cost(comparison: Comparison) -> Text {

@@ -59,6 +59,10 @@ fn assign(family: Family, signs: Signposts, calls: Map<Corner, Call>) -> Assignm
   Assignment { family, trip: Trip { walk, call } }
 }
 
+pub fn Service.route(self, bus: Bus) -> List<Call> {
+  @calls.values().filter(call => call.bus == bus)
+}
+
 pub fn Service.boarding_at(self, corner: Corner) -> List<Assignment> {
   @assignments.filter(it => it.trip is some(trip) and trip.call.corner == corner)
 }

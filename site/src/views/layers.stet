@@ -11,7 +11,7 @@ import ./town_map { place, points }
 
 // Between two stops, a bus goes along the avenue and then along the street.
 fn turns(service: Service, bus: Bus) -> List<Spot> {
-  corners = service.calls.values().filter(call => call.bus == bus).map(call => call.corner)
+  corners = service.route(bus).map(call => call.corner)
   var spots = List<Spot>()
   for corner in corners + [district.school] {
     if spots.last() is some(last) { spots.push(grid.spot(last.x, corner.spot().y)) }
@@ -47,11 +47,13 @@ pub view StopMark(call: Call, is_ringed: Bool, ...g) {
 
 pub const house_outline = "M-5.5 5v-6l5.5 -5 5.5 5v6z"
 
+// A home isn't a stop for the Tab key, since the table and the search lead to the same place.
 pub view Home(family: Family, effect: Effect, is_ringed: Bool = false, ...g) {
   // Homes take turns on the two sides of the street, block by block.
   side = if (family.door.x + family.door.y) / grid.lots_per_block % 2 == 0 { -13 } else { 13 }
 
   <g
+    role="presentation"
     class="home effect-{effect.name}"
     transform="{place(family.door)} translate(0 {side})"
     data-family={family.name}

@@ -1,5 +1,6 @@
 // Small pieces that show one fact about a trip, and how it changes.
-import ../rules/impact { Effect, Impact, Measure }
+import icons { Icon }
+import ../rules/impact { Effect, Impact, Measure, Warning }
 import ../rules/plan { Bus }
 import ../town/streets { corner_name }
 import ../words
@@ -43,4 +44,8 @@ pub view Growth(it: Impact, measure: Measure) {
   if it.before is some(was) and it.after is none {
     <small>" was {words.amount(measure, measure.of(was))}"</small>
   }
+}
+
+pub view WarningBadge(warning: Warning) {
+  <span class="badge danger"><Icon name={icons.triangle_alert}/>{words.warning(warning)}</span>
 }

@@ -8,6 +8,7 @@ import ./doorstep { Doorstep }
 import ./figures { Figures }
 import ./rider_table { RiderTable }
 import ./twin_maps { TwinMaps }
+import ./parts { WarningBadge }
 
 pub view ReviewScreen() {
   <div class="review">
@@ -68,7 +69,7 @@ view Title(text: Str) {
   <div class="row" aria-live="polite">
     <h2>{text}</h2>
     for warning in desk.comparison.warnings() key warning {
-      <span class="badge danger"><Icon name={icons.triangle_alert}/>{words.warning(warning)}</span>
+      <WarningBadge warning={warning}/>
     }
   </div>
 }

@@ -1,0 +1,32 @@
+// The stop lists as a spreadsheet, with a row for every child.
+import csv
+import ./rules/service { Assignment, Service }
+import ./town/streets { corner_name }
+import ./words
+
+pub fn to_csv(service: Service) -> Text {
+  var sheet = csv.Writer.for_people(',')
+  sheet.write_row(["Bus", "Pickup", "Stop", "Walk", "Child", "Grade", "Address"])
+  boarding = service.calls.keys().flat_map(corner => service.boarding_at(corner))
+  for it in boarding + service.unserved() {
+    for child in it.family.children {
+      sheet.write_row(
+        trip_cells(it)
+          + ["{child.name} {it.family.name}", words.grade(child.grade), it.family.address]
+      )
+    }
+  }
+
+  sheet.take_text()
+}
+
+fn trip_cells(assignment: Assignment) -> List<Text> {
+  trip = assignment.trip else return ["Unserved", "", "", ""]
+  call = trip.call
+  [
+    words.bus_name(call.bus),
+    words.clock(call.pickup),
+    corner_name(call.corner),
+    words.miles(trip.walk.lots()),
+  ]
+}
