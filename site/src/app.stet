@@ -1,10 +1,12 @@
 // Compares current and proposed school bus routes from each rider's doorstep.
 import icons { Icon }
 import widgets/tabs
+import widgets/toasts
 import widgets/tooltips
 import ./desk { Screen }
 import ./town/millbrook
 import ./views/doorstep { FamilySearch }
+import ./views/notices { Notices }
 import ./views/review_screen { ReviewScreen }
 import ./views/stop_lists { StopLists }
 
@@ -15,9 +17,11 @@ view Page() {
       match desk.screen {
         :review => <ReviewScreen/>
         :stop_lists => <StopLists service={desk.outcome.after}/>
+        :notices => <Notices outcome={desk.outcome}/>
       }
     </tabs.Panel>
   </main>
+  <toasts.ToastList/>
   <tooltips.Tooltips/>
 }
 
@@ -35,7 +39,12 @@ view TopBar() {
       selected={desk.screen}
       on.select={desk.open(value)}
     >
-      view label(screen) { {screen.label} }
+      view label(screen) {
+        <span>{screen.label}</span>
+        if screen == :notices {
+          <span class="badge notice-count">"{desk.outcome.notices().size}"</span>
+        }
+      }
     </tabs.Tabs>
     <div class="tools"><FamilySearch/></div>
   </header>

@@ -20,6 +20,7 @@ pub live basis = words.basis(@accepted_count, @undecided_count)
 pub table Screen | label: Str {
   review         | "Review"
   stop_lists     | "Stop lists"
+  notices        | "Notices"
 }
 
 pub var screen = Screen.review

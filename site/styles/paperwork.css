@@ -24,7 +24,29 @@
   li { margin: 0 }
 }
 
+.notices { display: grid; grid-template-columns: repeat(auto-fill, minmax(min(100%, 330px), 1fr)); gap: 14px }
+
+.panel.letter {
+  position: relative;
+  display: flex;
+  flex-direction: column;
+  gap: 10px;
+  border-top: 4px solid var(--yellow);
+  border-radius: 4px;
+  break-inside: avoid;
+
+  &.ends-service { border-top-color: var(--bad) }
+  h3, p, dl, dt, dd { margin: 0; font-size: 1rem }
+  h3 small { display: block }
+  small, dt { font-weight: 400; color: var(--muted-foreground) }
+  dl { flex: 1; display: grid; grid-template-columns: auto 1fr; align-content: start; gap: 3px 14px }
+  mark { font-weight: 600; color: inherit; background: color-mix(in srgb, var(--yellow) 32%, transparent) }
+  > button { position: absolute; inset: 8px 8px auto auto }
+}
+
 @media print {
+  .notices { display: block }
+  .panel.letter { margin-bottom: 1cm }
   :root { --paper: white !important }
   .screen-only { display: none !important }
 }

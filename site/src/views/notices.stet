@@ -1,0 +1,82 @@
+// A notice for each family whose stop, bus or pickup time changes.
+import browser
+import icons { Icon }
+import widgets/toasts
+import ../desk
+import ../letters { Letter }
+import ../rules/impact { Comparison }
+
+pub view Notices(outcome: Comparison) {
+  live written = outcome.notices().map(notice => Letter(notice, outcome.after.rules))
+
+  fn download() {
+    Files.download(File([@written.map(letter => letter.text()).join("\n----\n\n")], "notices.txt"))
+  }
+
+  <header class="heading screen-only">
+    <hgroup>
+      <h2>"Notices for families"</h2>
+      <p>
+        "The stop, bus or pickup time changes for {@written.size} of {outcome.after.assignments.size} families. {desk.basis}"
+      </p>
+    </hgroup>
+    <div class="row">
+      <button disabled={@written.is_empty()} on.click={download()}>
+        <Icon name={icons.download}/>"Download text"
+      </button>
+      <button class="primary" disabled={@written.is_empty()} on.click={Window.print()}>
+        <Icon name={icons.printer}/>"Print"
+      </button>
+    </div>
+  </header>
+  if @written.is_empty() {
+    <div class="empty">
+      <Icon name={icons.mail}/>
+      <p>"No family needs a notice yet."</p>
+      <button on.click={desk.open(:review)}>"Go to the review"</button>
+    </div>
+  }
+  <div class="notices">
+    for letter in @written key letter.to { <Notice letter={letter}/> }
+  </div>
+}
+
+action copy_letter(take letter: Letter) {
+  restart if running
+
+  if await Clipboard.write(letter.text()) {
+    toasts.show("Copied the {letter.to}'s notice.")
+  } else {
+    toasts.show("This browser wouldn't copy it.", kind: :error)
+  }
+}
+
+view Notice(letter: Letter) {
+  <article class="panel letter" class.ends-service={letter.facts.is_empty()}>
+    <h3>"{letter.to} " <small>{letter.address}</small></h3>
+    <p>{letter.opening}</p>
+    <dl>
+      for fact in letter.facts {
+        <dt>{fact.label}</dt>
+        <dd>
+          if fact.was is some(was) {
+            <mark>{fact.value}</mark>
+            <small>" was {was}"</small>
+          } else {
+            {fact.value}
+          }
+        </dd>
+      }
+    </dl>
+    <p>{letter.closing}</p>
+    <small>{letters.sender}</small>
+    <button
+      class="icon ghost screen-only"
+      aria-label="Copy the {letter.to}'s notice"
+      data-tip="Copy"
+      on.click={copy_letter(letter)}
+    >
+      <Icon name={icons.clipboard_copy}/>
+    </button>
+  </article>
+}

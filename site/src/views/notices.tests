@@ -1,0 +1,59 @@
+import test_tabs { css, open_tab }
+import ../steps { accept, notice_count, open_notices }
+
+with test_tabs
+
+test "there are no notices for a change that's accepted and then declined" {
+  tab = open_tab("/")
+  accept(tab, "Hazel & 2nd")
+  expect notice_count(tab) == 24
+  tab.click("Decline")
+  open_notices(tab)
+  expect notice_count(tab) == 0 and tab.is_visible("No family needs a notice yet.")
+  expect tab.is_disabled("Print") and tab.is_disabled("Download text")
+}
+
+test "a merger notifies its own riders and those picked up before them, but not those after" {
+  tab = open_tab("/")
+  accept(tab, "Cedar & 1st + Cedar & 3rd")
+  open_notices(tab)
+  expect tab.texts(css(".letter h3")).map(it => "{it.cut(' ').0}")
+    == ["Baptiste", "Bianchi", "Farouk", "Fischer", "Flores", "Haddad", "Yang"]
+  expect tab.texts(css(".letter dd"))[4..8]
+    == ["Alder & 2nd", "Bus 1", "7:36 a.m. was 7:31 a.m.", "0.30 mi"]
+}
+
+test "families are told when they lose a bus or gain one" {
+  tab = open_tab("/")
+  accept(tab, "Cedar & 10th → Cedar & 8th")
+  accept(tab, "Hazel & 4th")
+  open_notices(tab)
+  expect tab.is_visible(
+    "Theo will no longer have Bus 3 from Cedar & 10th at 7:38. No stop is within a safe walk of 0.40 mi."
+  )
+  expect tab.is_visible("There will now be a morning bus for Sana and Alma.")
+}
+
+test "a notice can be copied, and they can all be downloaded" {
+  tab = open_tab("/")
+  accept(tab, "Ivy & 9th → Ivy & 8th")
+  open_notices(tab)
+  expected = """
+    To the Quinn family, 792 Ivy St
+
+    The morning trip for Enzo is changing.
+      Stop: Ivy & 8th (was Ivy & 9th)
+      Bus: Bus 4
+      Pickup: 7:35 a.m. (was 7:34 a.m.)
+      Walk: 0.05 mi (was 0.25 mi)
+    Please be at the stop five minutes early.
+
+    Millbrook Elementary Transportation
+
+    """
+  tab.click("Copy the Quinn family's notice")
+  expect tab.copied() == expected
+  tab.click("Download text")
+  file = tab.downloads()[0].text()
+  expect file.starts_with("To the Ortiz family") and file.ends_with(expected)
+}
