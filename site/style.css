@@ -59,13 +59,14 @@ html, body { background: var(--paper) }
 .screen { display: grid; grid-template-columns: minmax(0, 1fr); gap: 14px; max-width: 1760px; margin-inline: auto; padding: 16px 20px 48px }
 
 .panel {
-  --background: var(--card);
-
   min-width: 0;
   padding: 14px 16px;
   background: var(--card);
   border: 1px solid var(--border);
   border-radius: 12px;
+
+  tr:not(:hover) { --row-background: var(--card) }
+  th { background: var(--card) }
 }
 
 .heading {

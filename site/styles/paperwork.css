@@ -13,11 +13,10 @@
 
 .stop-list {
   header { margin-bottom: 8px }
-  td { white-space: nowrap }
-  td.riders { width: 100%; white-space: normal }
+  td.riders { white-space: normal }
 }
 
-.unserved {
+.panel.unserved {
   border-color: var(--bad);
 
   ul { display: flex; flex-wrap: wrap; gap: 8px 32px; margin: 10px 0 0; padding: 0; list-style: none }
@@ -46,7 +45,7 @@
 
 @media print {
   .notices { display: block }
-  .panel.letter { margin-bottom: 1cm }
+  .panel.letter + .letter { break-before: page }
   :root { --paper: white !important }
   .screen-only { display: none !important }
 }

@@ -5,6 +5,7 @@ import widgets/toasts
 import ../desk
 import ../letters { Letter }
 import ../rules/impact { Comparison }
+import ./parts { WarningBadge }
 
 pub view Notices(outcome: Comparison) {
   live written = outcome.notices().map(notice => Letter(notice, outcome.after.rules))
@@ -15,7 +16,10 @@ pub view Notices(outcome: Comparison) {
 
   <header class="heading screen-only">
     <hgroup>
-      <h2>"Notices for families"</h2>
+      <div class="row">
+        <h2>"Notices for families"</h2>
+        for warning in outcome.warnings() key warning { <WarningBadge warning={warning}/> }
+      </div>
       <p>
         "The stop, bus or pickup time changes for {@written.size} of {outcome.after.assignments.size} families. {desk.basis}"
       </p>

@@ -32,6 +32,7 @@ test "families are told when they lose a bus or gain one" {
     "Theo will no longer have Bus 3 from Cedar & 10th at 7:38. No stop is within a safe walk of 0.40 mi."
   )
   expect tab.is_visible("There will now be a morning bus for Sana and Alma.")
+  expect tab.is_visible("5 children lose the bus")
 }
 
 test "a notice can be copied, and they can all be downloaded" {

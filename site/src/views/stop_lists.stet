@@ -65,10 +65,10 @@ fn rows(service: Service, bus: Bus) -> List<StopRow> {
 view StopList(service: Service, bus: Bus) {
   // A driver needs the stops in order, so they can't be sorted.
   live columns = [
-    column("pickup", "Pickup", sortable: false),
-    column("stop", "Stop", sortable: false),
+    column("pickup", "Pickup", sortable: false, width: 64),
+    column("stop", "Stop", sortable: false, width: 130),
     column("riders", "Riders", sortable: false, cell_class: "riders"),
-    column("count", "Seats", sortable: false),
+    column("count", "Seats", sortable: false, width: 56),
   ]
   live table = data_table.table(rows(service, bus), row => row.stop, @columns, is_paged: false)
 
