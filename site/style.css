@@ -43,7 +43,7 @@ html, body { background: var(--paper) }
 }
 
 .tools { display: flex; align-items: center; gap: 2px; margin-inline-start: auto }
-.family-search { width: 16rem; min-width: 0; margin-inline-end: 6px }
+#family-search { width: 16rem; min-width: 0; margin-inline-end: 6px }
 
 .logo {
   display: grid;

@@ -5,24 +5,27 @@ import widgets/toasts
 import widgets/tooltips
 import ./desk { Screen }
 import ./town/millbrook
+import ./views/commands
 import ./views/doorstep { FamilySearch }
 import ./views/notices { Notices }
 import ./views/review_screen { ReviewScreen }
 import ./views/stop_lists { StopLists }
 
 view Page() {
-  <TopBar/>
-  <main>
-    <tabs.Panel id="screens" class="screen">
-      match desk.screen {
-        :review => <ReviewScreen/>
-        :stop_lists => <StopLists service={desk.outcome.after}/>
-        :notices => <Notices outcome={desk.outcome}/>
-      }
-    </tabs.Panel>
-  </main>
-  <toasts.ToastList/>
-  <tooltips.Tooltips/>
+  <div on.keydown={commands.press(event)}>
+    <TopBar/>
+    <main>
+      <tabs.Panel id="screens" class="screen">
+        match desk.screen {
+          :review => <ReviewScreen/>
+          :stop_lists => <StopLists service={desk.outcome.after}/>
+          :notices => <Notices outcome={desk.outcome}/>
+        }
+      </tabs.Panel>
+    </main>
+    <toasts.ToastList/>
+    <tooltips.Tooltips/>
+  </div>
 }
 
 view TopBar() {
@@ -46,6 +49,6 @@ view TopBar() {
         }
       }
     </tabs.Tabs>
-    <div class="tools"><FamilySearch/></div>
+    <div class="tools"><FamilySearch/><commands.Buttons/></div>
   </header>
 }

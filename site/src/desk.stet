@@ -1,20 +1,17 @@
-// The page's state: the review, and the part of it that's on show.
+// What follows from the saved review, and the part of it that's on show.
 import ./rules/changes { Change }
 import ./rules/impact { Impact }
-import ./rules/review { Review, Verdict }
+import ./rules/review { Verdict }
 import ./rules/service { Family }
+import ./saved
 import ./town/millbrook { district }
 import ./words
 
-const untouched = Review { proposal: millbrook.proposal, rules: district.rules }
-
-pub var draft = untouched
-
-pub live proposed_changes = @draft.changes(district)
-pub live whole_proposal = @draft.whole_proposal(district)
-pub live outcome = @draft.outcome(district)
-pub live accepted_count = @proposed_changes.count(it => @draft.verdict(it) == :accepted)
-pub live undecided_count = @proposed_changes.count(it => @draft.verdict(it) == :undecided)
+pub live proposed_changes = saved.draft.changes(district)
+pub live whole_proposal = saved.draft.whole_proposal(district)
+pub live outcome = saved.draft.outcome(district)
+pub live accepted_count = @proposed_changes.count(it => saved.draft.verdict(it) == :accepted)
+pub live undecided_count = @proposed_changes.count(it => saved.draft.verdict(it) == :undecided)
 pub live basis = words.basis(@accepted_count, @undecided_count)
 
 pub table Screen | label: Str {
@@ -43,7 +40,7 @@ pub live focused_change: Change? = if @focus is :change(change) { change } else 
 pub live comparison = match @focus {
   :proposal => @whole_proposal
   :accepted => @outcome
-  :change(change) => @draft.preview(district, change)
+  :change(change) => saved.draft.preview(district, change)
 }
 
 pub live impacts = @comparison.impacts()
@@ -54,10 +51,13 @@ pub fn look_at(wanted: Focus) { @wanted_focus = wanted }
 pub fn step(by: Int) {
   list = [Focus.proposal] + @proposed_changes.map(it => Focus.change(it)) + [Focus.accepted]
   at = list.find(@focus) else panic("the focus is always in the list")
+  open(:review)
   look_at(list.get(at + by) else return)
 }
 
-pub fn decide(change: Change, verdict: Verdict) { @draft.verdicts[change] = verdict }
+pub fn decide(change: Change, verdict: Verdict) {
+  saved.change(it => it.verdicts[change] = verdict)
+}
 
 // The family whose walk is traced on the maps.
 pub var visited: Family? = none

@@ -3,6 +3,7 @@ import icons { Icon }
 import ../desk { Focus }
 import ../rules/review { Verdict }
 import ../rules/impact { Comparison }
+import ../saved
 import ../town/millbrook { district }
 import ../words
 
@@ -25,8 +26,8 @@ pub view ChangeList() {
       <Entry
         focus={:change(change)}
         title={words.change_title(change)}
-        verdict={desk.draft.verdict(change)}
-        comparison={desk.draft.preview(district, change)}
+        verdict={saved.draft.verdict(change)}
+        comparison={saved.draft.preview(district, change)}
       >
         "{change.kind().label} · {words.change_buses(change)}"
       </Entry>

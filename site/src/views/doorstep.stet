@@ -5,6 +5,7 @@ import widgets/combobox { Combobox }
 import ../desk
 import ../rules/impact { Impact, Measure }
 import ../rules/service { Family }
+import ../saved
 import ../town/millbrook { district }
 import ../words
 import ./parts { BusChange, EffectLabel, Growth, StopChange }
@@ -18,7 +19,7 @@ pub view Doorstep(it: Impact) {
     </div>
     if it.after is none {
       <p class="facts">
-        <b class="bad">"{words.why_unserved(desk.draft.rules)} "</b>
+        <b class="bad">"{words.why_unserved(saved.draft.rules)} "</b>
         if it.before is some(was) { <span>"They had {words.call(was.call)}."</span> }
       </p>
     } else {
@@ -54,7 +55,7 @@ pub view FamilySearch() {
   }
 
   <Combobox
-    class="family-search"
+    id="family-search"
     aria-label="Find a family"
     placeholder="Parent calling? Find the family"
     mode={:auto_highlight}

@@ -9,6 +9,7 @@ import ./figures { Figures }
 import ./rider_table { RiderTable }
 import ./twin_maps { TwinMaps }
 import ./parts { WarningBadge }
+import ../saved
 
 pub view ReviewScreen() {
   <div class="review">
@@ -76,7 +77,7 @@ view Title(text: Str) {
 
 // A verdict doesn't move on to the next change, or a double click would accept one unseen.
 view Decision(change: Change) {
-  live verdict = desk.draft.verdict(change)
+  live verdict = saved.draft.verdict(change)
 
   <button
     class="decline"

@@ -1,0 +1,65 @@
+import test_tabs { css, open_blank_tab, open_tab }
+import ../steps { accept, notice_count, open_entry }
+
+with test_tabs
+
+const small_move = "Ivy & 9th → Ivy & 8th"
+
+test "verdicts can be undone and redone, and outlast a reload" {
+  tab = open_tab("/")
+  accept(tab, small_move)
+  tab.click("Accept")
+  tab.click("Undo")
+  expect notice_count(tab) == 0 and tab.is_disabled("Undo")
+  tab.click("Redo")
+  tab.reload()
+  expect notice_count(tab) == 2 and tab.is_visible("1 of 8 decided")
+}
+
+test "starting over can be undone" {
+  tab = open_tab("/")
+  accept(tab, small_move)
+  tab.click("Start over")
+  expect notice_count(tab) == 0 and tab.is_disabled("Start over")
+  tab.click("Undo")
+  expect notice_count(tab) == 2
+}
+
+test "two tabs share one review, and neither can undo the other's work" {
+  (first, second) = (open_tab("/"), open_tab("/"))
+  open_entry(first, small_move)
+  open_entry(second, "Cedar & 1st + Cedar & 3rd")
+  first.click("Accept")
+  second.click("Accept")
+  expect notice_count(first) == 2 + 7 and notice_count(second) == 2 + 7
+  expect first.is_disabled("Undo")
+}
+
+test "a saved review that can't be read gives way to the original proposal" {
+  tab = open_blank_tab()
+  tab.store(:local, "bus-route-review", `{"proposal": 7}`)
+  tab.visit("/")
+  expect tab.is_visible("0 of 8 decided")
+}
+
+test "the keys step through the changes, but don't decide one from a field or another screen" {
+  tab = open_tab("/")
+  for key in ["k", "a", "j", "a", "j", "d", "j", "j", "k"] { tab.press(key) }
+  expect tab.texts(css("h2")) == ["Cedar & 4th"]
+  tab.press("/")
+  expect tab.is_focused("Find a family")
+  tab.press("a")
+  tab.click("Stop lists")
+  tab.press("a")
+  tab.click("Review")
+  expect tab.texts(css(".change .verdict"))[..3] == ["accepted", "declined", "undecided"]
+}
+
+test "no change is decided from behind the help" {
+  tab = open_tab("/")
+  open_entry(tab, small_move)
+  tab.click("Help")
+  tab.press("a")
+  tab.click("Close")
+  expect tab.is_visible("0 of 8 decided")
+}
