@@ -1,6 +1,7 @@
 @import "stet/look";
 @import "./styles/maps.css";
 @import "./styles/review.css";
+@import "./styles/editor.css";
 @import "./styles/paperwork.css";
 
 @palette { color: #f5b81c; gray: warm; buttons: ink }

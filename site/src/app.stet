@@ -7,6 +7,7 @@ import ./desk { Screen }
 import ./town/millbrook
 import ./views/commands
 import ./views/doorstep { FamilySearch }
+import ./views/editor { Editor }
 import ./views/notices { Notices }
 import ./views/review_screen { ReviewScreen }
 import ./views/stop_lists { StopLists }
@@ -18,6 +19,7 @@ view Page() {
       <tabs.Panel id="screens" class="screen">
         match desk.screen {
           :review => <ReviewScreen/>
+          :editor => <Editor/>
           :stop_lists => <StopLists service={desk.outcome.after}/>
           :notices => <Notices outcome={desk.outcome}/>
         }

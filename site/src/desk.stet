@@ -16,6 +16,7 @@ pub live basis = words.basis(@accepted_count, @undecided_count)
 
 pub table Screen | label: Str {
   review         | "Review"
+  editor         | "Edit proposal"
   stop_lists     | "Stop lists"
   notices        | "Notices"
 }

@@ -1,6 +1,7 @@
 // Keeps the review in the browser, with undo and redo.
 import storage
 import extra/undo
+import ./rules/plan { Plan }
 import ./rules/review { Review }
 import ./town/millbrook { district }
 
@@ -21,6 +22,8 @@ pub fn change(make_change: fn(edit Review)) {
   @history.change(edit edited, it => make_change(edit it))
   @slot.set(edited)
 }
+
+pub fn propose(proposal: Plan) { change(it => it.propose(district, proposal)) }
 
 pub fn step_back() {
   var edited = copy @draft

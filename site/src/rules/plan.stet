@@ -37,3 +37,19 @@ pub fn Plan.corners(self) -> List<Corner> {
 pub fn stop(avenue: Avenue, street: Street, bus: Bus) -> Stop {
   Stop { corner: Corner { street, avenue }, bus }
 }
+
+pub fn Plan.with_stop(self, corner: Corner, bus: Bus?) -> Plan {
+  claim every it: Corner {
+    result.stops.get(it) == if it == corner { bus } else { @stops.get(it) }
+  }
+
+  var stops = @stops
+  if bus is some(chosen) { stops[corner] = chosen } else { stops.swap_remove(corner) }
+  Plan { stops }
+}
+
+// A stop can't be dropped on another, which would be lost.
+pub fn Plan.with_move(self, from: Corner, to: Corner) -> Plan {
+  if @stops.has(to) { return self }
+  @with_stop(from, none).with_stop(to, @stops.get(from))
+}

@@ -62,3 +62,17 @@ pub fn Review.preview(self, district: District, change: Change) -> Comparison {
     after: @service_with(district, others + [change]),
   }
 }
+
+// A verdict is about one exact change. If the new proposal alters that change, it's undecided
+// again.
+pub fn Review.propose(edit self, district: District, proposal: Plan) {
+  claim identical(@proposal, proposal) and identical(@rules, old @rules)
+  claim every change: Change {
+    @verdict(change)
+      == if @changes(district).has(change) { (old self).verdict(change) } else { :undecided }
+  }
+
+  @proposal = proposal
+  remaining = @changes(district)
+  @verdicts.retain((change, _) => remaining.has(change))
+}

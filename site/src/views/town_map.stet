@@ -1,5 +1,5 @@
 // The parts of a map that don't depend on the routes: blocks, street names, hazards and the school.
-import ../rules/grid { Spot, last_avenue, last_street, lots_per_block }
+import ../rules/grid { Corner, Spot, last_avenue, last_street, lots_per_block }
 import ../town/millbrook { district }
 import ../town/streets { Crossing, Hazard }
 
@@ -16,6 +16,16 @@ const height = last_street * block + 68
 pub fn points(spots: [Spot]) -> Text { spots.map(it => "{it.x * lot},{it.y * lot}").join(" ") }
 
 pub fn place(spot: Spot) -> Text { "translate({spot.x * lot} {spot.y * lot})" }
+
+// The corner that's nearest to the pointer, for an event that a TownMap hears.
+pub fn corner_under(event: PointerEvent) -> Corner {
+  avenue = (event.x / event.width * F64(width) + F64(left)) / F64(block)
+  street = (event.y / event.height * F64(height) + F64(top)) / F64(block)
+  grid.corner(
+    avenue.round().to_int_clamped(0, last_avenue),
+    street.round().to_int_clamped(0, last_street),
+  )
+}
 
 pub view TownMap(children: view(), ...svg) {
   <svg class="map" viewBox="{left} {top} {width} {height}" ...>
