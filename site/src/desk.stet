@@ -12,7 +12,7 @@ pub live whole_proposal = saved.draft.whole_proposal(district)
 pub live outcome = saved.draft.outcome(district)
 pub live accepted_count = @proposed_changes.count(it => saved.draft.verdict(it) == :accepted)
 pub live undecided_count = @proposed_changes.count(it => saved.draft.verdict(it) == :undecided)
-pub live basis = words.basis(@accepted_count, @undecided_count)
+pub live basis = words.basis(@accepted_count, @undecided_count, saved.draft.rules != district.rules)
 
 pub table Screen | label: Str {
   review         | "Review"

@@ -120,9 +120,10 @@ pub fn warning(it: Warning) -> Text {
 }
 
 // Says what the stop lists and notices rest on, so that they aren't sent out too soon.
-pub fn basis(accepted: Int, undecided: Int) -> Text {
+pub fn basis(accepted: Int, undecided: Int, has_new_rules: Bool) -> Text {
   rest = if undecided > 0 { ", and {undecided} still to decide" } else { "" }
-  "{accepted.with_noun("change", "changes")} accepted{rest}."
+  rules = if has_new_rules { " The walking rules have been edited." } else { "" }
+  "{accepted.with_noun("change", "changes")} accepted{rest}.{rules}"
 }
 
 pub fn cost(comparison: Comparison) -> Text {

@@ -12,6 +12,10 @@ pub type Limit = Int where 0 <= it <= max_limit
 pub data WalkRules { forbidden: Set<Spot>, limit: Limit }
 pub WalkRules is Json
 
+pub fn WalkRules.toggle(edit self, crossing: Spot) {
+  if @forbidden.has(crossing) { @forbidden.swap_remove(crossing) } else { @forbidden.add(crossing) }
+}
+
 // `path` has every spot from the doorstep to the stop, including both.
 pub data Walk { stop: Corner, path: List<Spot> }
 

@@ -68,3 +68,4 @@ expect Hazard.creek.crossings().map(it => it.road())
   == ["Alder St", "Birch St", "Cedar St", "9th Ave", "Dogwood St", "10th Ave", "11th Ave"]
 
 expect crossings.size == 7 + 11 + 9
+expect Set.of(crossings.map(it => it.name())).size == crossings.size

@@ -7,7 +7,7 @@ import ../rules/review { Review }
 import ../saved
 import ../town/millbrook { district }
 import ../town/streets
-import ./editor_forms { StopForm }
+import ./editor_forms { RulesForm, StopForm }
 import ./figures { Figures }
 import ./layers { Home, Routes, StopMark }
 import ./town_map { CrossingMark, TownMap, corner_under }
@@ -54,6 +54,7 @@ pub view Editor() {
     </div>
     <div class="stack">
       <StopForm picked={edit @picked}/>
+      <RulesForm/>
       <Figures impacts={@comparison.impacts()}/>
     </div>
   </div>
@@ -102,6 +103,9 @@ view EditableMap(comparison: Comparison, edit picked: Corner, edit drag: Drag?, 
       <CrossingMark
         crossing={crossing}
         is_forbidden={comparison.after.rules.forbidden.has(crossing.spot)}
+        role="presentation"
+        on.pointerdown={event.stop_propagation()}
+        on.click={saved.change(it => it.rules.toggle(crossing.spot))}
       />
     }
     for it in comparison.impacts() key it.family.name {

@@ -1,8 +1,11 @@
 // The editor's forms, which can do by keyboard all that the map does by pointer.
+import text_search
+import widgets/combobox { MultiSelect, Option }
 import ../rules/grid { Corner }
 import ../rules/plan { Bus }
+import ../rules/walks
 import ../saved
-import ../town/streets
+import ../town/streets { Crossing }
 import ../words
 
 pub view StopForm(edit picked: Corner) {
@@ -33,4 +36,47 @@ pub view StopForm(edit picked: Corner) {
       }
     </div>
   </section>
+}
+
+pub view RulesForm() {
+  var search = ""
+
+  live rules = saved.draft.rules
+  live guarded = streets.crossings.filter(it => not @rules.forbidden.has(it.spot))
+  live found = streets.crossings.filter(
+    it => @search.words().all(word => text_search.contains(it.name(), word))
+  )
+
+  fn guard_only(chosen: [Option]) {
+    unguarded = streets.crossings.filter(it => not chosen.has(as_option(it)))
+    saved.change(it => it.rules.forbidden = Set.of(unguarded.map(crossing => crossing.spot)))
+  }
+
+  <section class="panel stack">
+    <hgroup>
+      <h3>"Walking rules"</h3>
+      <p>"These apply to the revised routes at once, with nothing to accept."</p>
+    </hgroup>
+    <label>
+      "Longest walk"
+      <select value={@rules.limit} on.change={saved.change(it => it.rules.limit = value)}>
+        for lots in 0..=walks.max_limit { <option value={lots}>{words.miles(lots)}</option> }
+      </select>
+    </label>
+    <div class="guards">
+      <label for="guards">"Guarded crossings"</label>
+      <MultiSelect
+        id="guards"
+        placeholder="Add one, or click it on the map"
+        chosen={@guarded.map(as_option)}
+        options={@found.map(as_option)}
+        on.search={@search = value}
+        on.change={guard_only(value)}
+      />
+    </div>
+  </section>
+}
+
+fn as_option(crossing: Crossing) -> Option {
+  Option { value: crossing.name(), label: crossing.name() }
 }

@@ -47,7 +47,7 @@ view Heading() {
         }
         :accepted => {
           <Title text="Accepted so far"/>
-          <p>"Undecided and declined changes are left out of the revised routes."</p>
+          <p>{desk.basis}</p>
         }
         :change(change) => {
           <Title text={words.change_title(change)}/>
@@ -57,6 +57,11 @@ view Heading() {
     </hgroup>
     <div class="row">
       if desk.focused_change is some(change) { <Decision change={change}/> }
+      if desk.focus == :accepted {
+        <button class="primary" on.click={desk.open(:stop_lists)}>
+          "See the stop lists"<Icon name={icons.arrow_right}/>
+        </button>
+      }
       if desk.focus == :proposal and not desk.proposed_changes.is_empty() {
         <button class="primary" on.click={desk.step(1)}>
           "Review the changes"<Icon name={icons.arrow_right}/>
