@@ -38,7 +38,8 @@ html, body { background: var(--paper) }
   border-bottom: 1px solid var(--border);
 
   h1 { font-size: 1.05rem; margin: 0 }
-  [role="tablist"] { margin-inline-start: 28px; border: 0; box-shadow: none }
+  [role="tablist"] { margin-inline-start: 20px; gap: 4px; border: 0; box-shadow: none }
+  [role="tab"] { padding-inline: 8px }
   hgroup { display: block }
   hgroup p { font-size: 0.8rem; margin: 0 }
 }
@@ -105,4 +106,12 @@ html, body { background: var(--paper) }
   line-height: 1.35;
 
   small { display: block; font-size: 0.75rem; font-weight: 400; color: var(--muted-foreground) }
+}
+
+@media (width < 640px) {
+  .top-bar, .screen { padding-inline: 12px }
+  .top-bar [role="tablist"] { width: 100%; margin: 0; gap: 0; justify-content: space-between }
+  .tools { width: 100% }
+  #family-search { flex: 1; width: 0 }
+  .loads { grid-template-columns: 1fr 1fr; gap: 8px 16px }
 }

@@ -1,4 +1,5 @@
 import test_tabs { css, open_tab }
+import ./steps { accept }
 
 with test_tabs
 
@@ -23,4 +24,19 @@ test "each map shows its buses' loads, and flags the one that's overloaded" {
   expect tab.texts(css(".side-before .loads li > span")) == ["27/28", "18/24", "19/28", "20/24"]
   expect tab.texts(css(".side-after .loads li > span"))
     == ["25/28", "12/24", "20/28", "overloaded 25/24"]
+}
+
+test "every screen fits a phone" {
+  tab = open_tab("/")
+  tab.resize(360, 740)
+  accept(tab, "Cedar & 10th → Cedar & 8th")
+  for screen in ["Edit proposal", "Stop lists", "Notices", "Review"] {
+    tab.click(css("[role=tab] span", text: screen))
+    expect not tab.overflows_horizontally(css("html"))
+  }
+}
+
+test "clicking and typing at random breaks nothing" {
+  set_time_limit(120s)
+  open_tab("/").run_random_steps(60)
 }

@@ -1,11 +1,11 @@
 .editor {
-  --gap: 12px;
-
   display: grid;
   grid-template-columns: minmax(0, 1fr);
   gap: 16px;
   align-items: start;
 
+  .stack { gap: 12px }
+  .guards { display: grid; gap: 6px }
   .map { touch-action: none; cursor: pointer; outline: none }
   .stop { cursor: grab }
   .panel h3 { margin: 0; font-size: 1rem }

@@ -50,7 +50,7 @@
   display: grid;
   grid-template-columns: repeat(auto-fit, minmax(150px, 1fr));
   gap: 12px;
-  align-items: center;
+  align-content: center;
   min-height: 96px;
   margin: 0;
   padding: 10px 16px;

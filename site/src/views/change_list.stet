@@ -10,6 +10,12 @@ import ../words
 pub view ChangeList() {
   live total = desk.proposed_changes.size
 
+  task keep_in_view {
+    restart on desk.focus
+
+    Window.scroll_into_view("current-entry")
+  }
+
   <nav class="change-list" aria-label="Changes">
     <Entry focus={:proposal} title="Whole proposal" comparison={desk.whole_proposal}>
       {@total.with_noun("change", "changes")}
@@ -46,6 +52,7 @@ view Entry(
   children: view(),
 ) {
   <button
+    id={if desk.focus == focus { "current-entry" } else { none }}
     class="entry plain"
     class.change={verdict is not none}
     aria-current={desk.focus == focus}

@@ -25,7 +25,7 @@ test "dragging a stop back over the creek shows at once that nobody is stranded"
   carry(tab, (7, 2), (9, 2))
   expect tab.count(css(".map .effect-stranded")) == 0 and tab.is_disabled("Undo")
   tab.pointer_up()
-  expect tab.is_visible("Review 7 changes") and tab.is_visible("Stop at Cedar & 10th")
+  expect tab.is_visible("Review 7 changes") and tab.is_visible("Corner of Cedar & 10th")
   tab.click("Undo")
   expect tab.is_visible("Review 8 changes") and tab.is_disabled("Undo")
 }

@@ -16,7 +16,7 @@ pub view StopForm(edit picked: Corner) {
   }
 
   <section class="panel stack">
-    <h3>"Stop at {streets.corner_name(@picked)}"</h3>
+    <h3>"Corner of {streets.corner_name(@picked)}"</h3>
     <div class="row">
       <select aria-label="Street" value={edit @picked.street}>
         for street, name in streets.street_names key street {

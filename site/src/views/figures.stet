@@ -1,6 +1,6 @@
 // The totals for a comparison, counted in children.
 import icons { Icon }
-import ../rules/impact { Impact, Measure, children_with }
+import ../rules/impact { Impact, Measure, Tally, children_with }
 import ../words
 
 pub view Figures(impacts: [Impact]) {
@@ -30,9 +30,13 @@ view Figure(label: Str, measure: Measure, impacts: [Impact], children: view()) {
   <div>
     <dt>children() {label}</dt>
     <dd class="count" class.worse={@tally.more > 0}>{words.children(@tally.more)}</dd>
-    <dd>
-      if @tally.more > 0 { "by up to {words.amount(measure, @tally.worst)} · " }
-      "shorter for {@tally.less}"
-    </dd>
+    <dd>{detail(@tally, measure)}</dd>
   </div>
+}
+
+fn detail(tally: Tally, measure: Measure) -> Text {
+  var parts = List<Text>()
+  if tally.more > 0 { parts.push("by up to {words.amount(measure, tally.worst)}") }
+  if tally.less > 0 { parts.push("shorter for {tally.less}") }
+  if parts.is_empty() { "no change" } else { parts.join(" · ") }
 }

@@ -86,7 +86,6 @@ view StopList(service: Service, bus: Bus) {
       table={@table}
       label="Stops of {words.bus_name(bus)}"
       empty="This bus has no stops."
-      cards={false}
     />
   </section>
 }

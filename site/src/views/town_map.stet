@@ -31,7 +31,7 @@ pub view TownMap(children: view(), ...svg) {
   <svg class="map" viewBox="{left} {top} {width} {height}" ...>
     for street in 0..=last_street {
       <line class="road" x1="0" x2={last_avenue * block} y1={street * block} y2={street * block}/>
-      <text class="street-name" x="-14" y={street * block + 4}>{streets.street_names[street]}</text>
+      <text class="street-name" x="-18" y={street * block + 4}>{streets.street_names[street]}</text>
     }
     for avenue in 0..=last_avenue {
       <line class="road" y1="0" y2={last_street * block} x1={avenue * block} x2={avenue * block}/>
