@@ -9,6 +9,7 @@ import ./figures { Figures }
 import ./rider_table { RiderTable }
 import ./twin_maps { TwinMaps }
 import ./parts { WarningBadge }
+import ../rules/review { Verdict }
 import ../saved
 
 pub view ReviewScreen() {
@@ -84,18 +85,19 @@ view Title(text: Str) {
 view Decision(change: Change) {
   live verdict = saved.draft.verdict(change)
 
-  <button
-    class="decline"
-    aria-pressed={@verdict == :declined}
-    on.click={desk.decide(change, :declined)}
-  >
+  // The second half of a double click was meant for the button that was here before.
+  fn decide(click: PointerEvent, chosen: Verdict) {
+    if click.click_count <= 1 { desk.decide(change, chosen) }
+  }
+
+  <button class="decline" aria-pressed={@verdict == :declined} on.click={decide(event, :declined)}>
     <Icon name={icons.x}/>"Decline"
   </button>
   <button
     class="accept"
     class.primary={@verdict == :undecided}
     aria-pressed={@verdict == :accepted}
-    on.click={desk.decide(change, :accepted)}
+    on.click={decide(event, :accepted)}
   >
     <Icon name={icons.check}/>"Accept"
   </button>

@@ -63,3 +63,11 @@ test "accepting each change in turn ends at the proposal's routes" {
   expect tab.texts(css("h2")) == ["Accepted so far"]
   expect tab.texts(css(".side-after .loads li")) == proposed
 }
+
+test "a double click on the way in doesn't land on the Accept that appears under it" {
+  tab = open_tab("/")
+  tab.resize(1440, 900)
+  tab.point_at("Review the changes", 5.0, 5.0)
+  tab.double_click("Review the changes")
+  expect tab.is_visible("0 of 8 decided")
+}
