@@ -1,5 +1,9 @@
-import test_tabs { css, open_tab }
-import ./steps { accept }
+import json
+import test_tabs { BrowserTab, css, open_blank_tab, open_tab }
+import ./rules/plan { Plan, stop }
+import ./rules/review { Review, Verdict }
+import ./steps { accept, notice_count, open_notices }
+import ./town/millbrook { district }
 
 with test_tabs
 
@@ -39,4 +43,56 @@ test "every screen fits a phone" {
 test "clicking and typing at random breaks nothing" {
   set_time_limit(120s)
   open_tab("/").run_random_steps(60)
+}
+
+fn open_with(proposal: Plan, is_accepted: Bool) -> BrowserTab {
+  var review = Review { proposal, rules: district.rules }
+  if is_accepted {
+    review.verdicts = Map.of(review.changes(district), it => (it, Verdict.accepted))
+  }
+
+  tab = open_blank_tab()
+  tab.store(:local, "bus-route-review", json.encode(review))
+  tab.visit("/")
+  tab
+}
+
+// Each address's bus, pickup and stop, as the downloaded spreadsheet gives them.
+fn downloaded_trips(tab: BrowserTab) -> Map<Text, Text> {
+  tab.click("Stop lists")
+  tab.click("Download CSV")
+  sheet = (tab.downloads().last()?.text() else "").replace("\"", "")
+  Map.of(sheet.lines()[1..], line => {
+    cells = line.split(',').list()
+    ("{cells[6]}", cells[..3].join(" "))
+  })
+}
+
+test "the notices go to just the families whose lines in the stop lists differ" {
+  tab = open_with(millbrook.proposal, is_accepted: true)
+  open_notices(tab)
+  notified = tab.texts(css(".letter h3 small"))
+  revised = downloaded_trips(tab)
+  tab.click("Start over")
+  changed = downloaded_trips(tab).filter((address, trip) => revised.get(address) != trip)
+  expect notified.sorted() == changed.keys().sorted() and 0 < changed.size < revised.size
+}
+
+test "a proposal that changes nothing has nothing to review" {
+  tab = open_with(district.plan, is_accepted: false)
+  expect tab.is_visible("0 of 0 decided") and not tab.is_visible("Review the changes")
+}
+
+test "closing every stop lists every child as unserved" {
+  tab = open_with(Plan([]), is_accepted: true)
+  tab.click("Stop lists")
+  expect tab.is_visible("Unserved: 87 children") and tab.is_visible("This bus has no stops.")
+  expect notice_count(tab) == 56 - 2
+}
+
+test "one bus can be sent to every corner, and is flagged" {
+  set_time_limit(120s)
+  tab = open_with(Plan(List.filled_by(99, n => stop(n % 11, n / 11, :one))), is_accepted: true)
+  tab.click("Stop lists")
+  expect tab.texts(css(".stop-list .danger")) == ["Bus 1 is overloaded by 59"]
 }
