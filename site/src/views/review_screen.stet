@@ -9,7 +9,6 @@ import ./figures { Figures }
 import ./rider_table { RiderTable }
 import ./twin_maps { TwinMaps }
 import ./parts { WarningBadge }
-import ../rules/review { Verdict }
 import ../saved
 
 pub view ReviewScreen() {
@@ -85,19 +84,18 @@ view Title(text: Str) {
 view Decision(change: Change) {
   live verdict = saved.draft.verdict(change)
 
-  // The second half of a double click was meant for the button that was here before.
-  fn decide(click: PointerEvent, chosen: Verdict) {
-    if click.click_count <= 1 { desk.decide(change, chosen) }
-  }
-
-  <button class="decline" aria-pressed={@verdict == :declined} on.click={decide(event, :declined)}>
+  <button
+    class="decline"
+    aria-pressed={@verdict == :declined}
+    on.click={desk.decide(change, :declined)}
+  >
     <Icon name={icons.x}/>"Decline"
   </button>
   <button
     class="accept"
     class.primary={@verdict == :undecided}
     aria-pressed={@verdict == :accepted}
-    on.click={decide(event, :accepted)}
+    on.click={desk.decide(change, :accepted)}
   >
     <Icon name={icons.check}/>"Accept"
   </button>
