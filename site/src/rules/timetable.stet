@@ -68,8 +68,15 @@ fn in_driving_order(corners: [Corner], school: Corner) -> List<Corner> {
 // Of places that are equally good, the last gives the new stop's children the shortest ride.
 fn best_place(order: [Corner], corner: Corner, school: Corner) -> Int {
   places = List.filled_by(order.size + 1, at => at)
-  places.min_by(at => (blocks_driven(order[..at] + [corner] + order[at..], school), -at))
+  places.min_by(at => (detour(order, at, corner, school), -at))
     else panic("there's always one place")
+}
+
+// The blocks that calling at `corner` adds to a route, if it goes in at position `at`.
+fn detour(order: [Corner], at: Int, corner: Corner, school: Corner) -> Int {
+  next = order.get(at) else school
+  if at == 0 { return corner.blocks_to(next) }
+  order[at - 1].blocks_to(corner) + corner.blocks_to(next) - order[at - 1].blocks_to(next)
 }
 
 fn blocks_driven(corners: [Corner], school: Corner) -> Int {
