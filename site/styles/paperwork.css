@@ -13,7 +13,9 @@
 
 .stop-list {
   header { margin-bottom: 8px }
-  td.riders { white-space: normal }
+  
+  /* On a phone each row is a card, where the riders get a line of their own. */
+  td.riders { white-space: normal; flex-basis: 100%; order: 1 }
 }
 
 .panel.unserved {

@@ -59,7 +59,7 @@
   border-radius: 12px;
 
   dt { display: flex; align-items: center; gap: 6px; font-size: 0.85rem; font-weight: 600; color: inherit }
-  dd { margin: 0; font-size: 0.78rem; color: var(--muted-foreground) }
+  dd { margin: 0; font-size: 0.78rem; text-wrap: balance; color: var(--muted-foreground) }
   .count { font-size: 1.4rem; font-weight: 700; line-height: 1.3 }
 }
 
