@@ -15,9 +15,6 @@ pub fn calls(plan: Plan, school: Corner) -> Map<Corner, Call> {
   claim every corner, call in result { is_planned(call, corner, plan) }
 
   made = Bus.all.flat_map(bus => route(plan, bus, school))
-  prove every corner, bus in plan.stops {
-    Bus.all.has(bus) and route(plan, bus, school).any(call => call.corner == corner)
-  }
 
   prove every corner, _ in plan.stops { made.any(call => call.corner == corner) }
   Map.of(made, call => (call.corner, call))

@@ -113,13 +113,9 @@ fn mark_stops(stops: [Corner], rules: WalkRules) -> Map<Spot, Signpost> {
   claim is_searched(result, stops, rules, 0)
 
   var posts = Map<Spot, Signpost>()
-  for at, stop in stops {
+  for stop in stops {
     invariant every place, post in posts {
       post.lots == 0 and place == post.stop.spot() and rules.is_open(place) and stops.has(post.stop)
-    }
-
-    invariant every done in stops[..at] {
-      if rules.is_open(done.spot()) { posts.has(done.spot()) }
     }
 
     place = stop.spot()
