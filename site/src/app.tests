@@ -17,6 +17,14 @@ test "the first screen has the current and proposed stops side by side" {
   expect tab.count(css(".side-after .crossing.forbidden")) == 27 - 4
 }
 
+test "a home is drawn beside its door, and a stop tells its pickup time" {
+  tab = open_tab("/")
+  expect tab.attribute(css(".side-before .home[data-family=Patel]"), "transform")
+    == "translate(444 144) translate(0 -13)"
+  expect tab.attribute(css(".side-before .stop[transform='translate(432 96)']"), "data-tip")
+    == "Cedar & 10th: Bus 3 at 7:38"
+}
+
 test "a route is drawn through its stops to the school" {
   tab = open_tab("/")
   expect tab.attribute(css(".side-before .route.bus-3"), "points")

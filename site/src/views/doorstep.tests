@@ -17,6 +17,7 @@ test "a family is found by a child's name, and just its walks are traced" {
     "16 min −4 min",
     "5 min",
   ]
+  expect tab.texts(css(".doorstep .worse")) == ["+0.10 mi"]
   expect tab.attribute(css(".side-before .walk"), "points") == "12,96 0,96"
   expect tab.attribute(css(".side-after .walk"), "points") == "12,96 24,96 36,96 48,96"
 

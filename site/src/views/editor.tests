@@ -24,6 +24,8 @@ test "dragging a stop back over the creek shows at once that nobody is stranded"
   expect tab.count(css(".map .effect-stranded")) == 3
   carry(tab, (7, 2), (9, 2))
   expect tab.count(css(".map .effect-stranded")) == 0 and tab.is_disabled("Undo")
+  expect tab.texts(css(".loads li > span"))[1..3] == ["13/24", "24/28"]
+  expect tab.count(css(".map .walk")) == 3 and tab.texts(css(".figures dd"))[6] == "0 children"
   tab.pointer_up()
   expect tab.is_visible("Review 7 changes") and tab.is_visible("Corner of Cedar & 10th")
   tab.click("Undo")
