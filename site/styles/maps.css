@@ -78,7 +78,7 @@
 .walk.followed { stroke-width: 4.2; stroke-dasharray: 0 6.5 }
 
 @media (prefers-reduced-motion: no-preference) {
-  .walk.followed { animation: footsteps 0.6s linear infinite }
+  .walk.followed { animation: footsteps 0.6s linear 8 }
 }
 
 @keyframes footsteps { to { stroke-dashoffset: -6.5 } }
