@@ -2,8 +2,21 @@
 import ./plan { Bus }
 import ./service { Family, Service, Trip }
 
-pub data Comparison { before: Service, after: Service }
+pub type Comparison { pub readonly before: Service, pub readonly after: Service }
   where before.assignments.size == after.assignments.size
+  // Trips are paired by position, so in any other order a family would be told another's trip.
+  claim have_same_families(@before, @after)
+
+pub spec fn have_same_families(before: Service, after: Service) -> Bool {
+  before.assignments.map(it => it.family) == after.assignments.map(it => it.family)
+}
+
+pub fn Comparison.new(take before: Service, take after: Service) -> Comparison {
+  proved require have_same_families(before, after)
+  claim identical(result.before, before) and identical(result.after, after)
+
+  Comparison { before, after }
+}
 
 pub data Impact { family: Family, before: Trip?, after: Trip? }
 
@@ -11,6 +24,7 @@ pub fn Comparison.impacts(self) -> List<Impact> {
   claim result.size == @before.assignments.size
   claim every i in 0..result.size {
     result[i].family == @before.assignments[i].family
+      and result[i].family == @after.assignments[i].family
       and result[i].before == @before.assignments[i].trip
       and result[i].after == @after.assignments[i].trip
   }

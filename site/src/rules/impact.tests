@@ -3,7 +3,7 @@ import ./plan { Stop, stop }
 import ./village { serve, stops_today }
 
 fn change_to(stops: [Stop], forbidden: [Spot] = []) -> Comparison {
-  Comparison { before: serve(stops_today), after: serve(stops, forbidden) }
+  Comparison(serve(stops_today), serve(stops, forbidden))
 }
 
 fn notified(comparison: Comparison) -> List<Text> { comparison.notices().map(it => it.family.name) }
@@ -39,7 +39,7 @@ test "losing or gaining a bus brings a notice" {
 
 test "a longer way round to the same bus brings no notice" {
   stops = [stop(0, 1, :one)]
-  detour = Comparison { before: serve(stops), after: serve(stops, forbidden: [spot(0, 2)]) }
+  detour = Comparison(serve(stops), serve(stops, forbidden: [spot(0, 2)]))
   expect effects(detour)[0] == :farther and notified(detour) == []
 }
 
@@ -48,5 +48,5 @@ test "there's a warning when children lose their bus, or an overload gets worse"
   expect change_to([stop(0, 0, :one)]).warnings() == [:strands(22)]
   crowded = change_to([stop(3, 0, :two)])
   expect crowded.warnings() == [:overloads(:two, 1)]
-  expect Comparison { before: crowded.after, after: crowded.after }.warnings() == []
+  expect Comparison(crowded.after, crowded.after).warnings() == []
 }

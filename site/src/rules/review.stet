@@ -31,7 +31,7 @@ fn Review.service_with(self, district: District, made: [Change]) -> Service {
 fn today(district: District) -> Service { Service(district, district.plan, district.rules) }
 
 pub fn Review.whole_proposal(self, district: District) -> Comparison {
-  Comparison { before: today(district), after: Service(district, @proposal, @rules) }
+  Comparison(today(district), Service(district, @proposal, @rules))
 }
 
 // Today's routes against the revised ones. The stop lists and the notices come from this.
@@ -51,16 +51,13 @@ pub fn Review.outcome(self, district: District) -> Comparison {
       == if is_accepted { @proposal.stops.get(corner) } else { district.plan.stops.get(corner) }
   }
 
-  Comparison { before: today(district), after: @service_with(district, @accepted(district)) }
+  Comparison(today(district), @service_with(district, @accepted(district)))
 }
 
 // What one change does, on top of the others that have been accepted.
 pub fn Review.preview(self, district: District, change: Change) -> Comparison {
   others = @accepted(district).filter(other => other != change)
-  Comparison {
-    before: @service_with(district, others),
-    after: @service_with(district, others + [change]),
-  }
+  Comparison(@service_with(district, others), @service_with(district, others + [change]))
 }
 
 // A verdict is about one exact change. If the new proposal alters that change, it's undecided
