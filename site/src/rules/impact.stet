@@ -70,6 +70,18 @@ pub table Effect | label: Str {
 }
 
 pub fn Impact.effect(self) -> Effect {
+  claim (result == :stranded) == loses_bus(self)
+  claim (result == :gained) == (@before is none and @after is not none)
+  claim (result == :unserved) == (@before is none and @after is none)
+  claim if @before is some(was) and @after is some(now) {
+    (result == :farther) == (now.walk.path.size > was.walk.path.size)
+      and (result == :nearer) == (now.walk.path.size < was.walk.path.size)
+      and (result == :same) == (now.walk.path.size == was.walk.path.size and now.call == was.call)
+  }
+
+  // The table of children hides these two, so neither may be said of a family that gets a notice.
+  claim if result is :same | :unserved { not is_changed(@before, @after) }
+
   if @after is none {
     return if @before is none { :unserved } else { :stranded }
   }
@@ -79,6 +91,8 @@ pub fn Impact.effect(self) -> Effect {
   if extra < 0 { return :nearer }
   if @needs_notice() { :rescheduled } else { :same }
 }
+
+spec fn loses_bus(impact: Impact) -> Bool { impact.before is not none and impact.after is none }
 
 // A walk is in lots, and the rest are in minutes. The wait is the one at school, before the bell.
 pub table Measure | label: Str {
@@ -99,13 +113,35 @@ pub fn Measure.of(self, trip: Trip) -> Int {
 
 // This is none unless the family has a bus both before and after.
 pub fn Impact.growth(self, measure: Measure) -> Int? {
+  claim (result is none) == (@before is none or @after is none)
+  claim (result else 0) == increase(self, measure)
+
   measure.of(try @after) - measure.of(try @before)
+}
+
+// How much more of a measure a family has afterward, or 0 if it lacks a bus on either side.
+spec fn increase(impact: Impact, measure: Measure) -> Int {
+  was = impact.before else return 0
+  now = impact.after else return 0
+  later_pickup = now.call.pickup - was.call.pickup
+  later_arrival = now.call.bus.arrival() - was.call.bus.arrival()
+  match measure {
+    :walk => now.walk.path.size - was.walk.path.size
+    :pickup => later_pickup
+    :ride => later_arrival - later_pickup
+    :wait => -later_arrival
+  }
 }
 
 // How many children have more of a measure, how many have less, and the largest increase.
 pub data Tally { more: Int = 0, less: Int = 0, worst: Int = 0 }
 
 pub fn tally(impacts: [Impact], measure: Measure) -> Tally {
+  claim result.more == impacts.sum(it => children_if(increase(it, measure) > 0, it))
+  claim result.less == impacts.sum(it => children_if(increase(it, measure) < 0, it))
+  claim result.worst >= 0 and every it in impacts { increase(it, measure) <= result.worst }
+  claim result.worst == 0 or any it in impacts { increase(it, measure) == result.worst }
+
   var total = Tally {}
   for impact in impacts {
     growth = impact.growth(measure) else continue
@@ -117,7 +153,13 @@ pub fn tally(impacts: [Impact], measure: Measure) -> Tally {
   total
 }
 
+spec fn children_if(is_counted: Bool, impact: Impact) -> Int {
+  if is_counted { impact.family.children.size } else { 0 }
+}
+
 pub fn children_with(impacts: [Impact], effect: Effect) -> Int {
+  claim result == impacts.sum(it => children_if(it.effect() == effect, it))
+
   impacts.filter(it => it.effect() == effect).sum(it => it.family.children.size)
 }
 
@@ -126,13 +168,53 @@ pub type Warning = strands(children: Int) | overloads(bus: Bus, excess: Int)
 // What the router should think twice about. An overload that gets no worse isn't this change's
 // doing.
 pub fn Comparison.warnings(self) -> List<Warning> {
+  spec losing = @impacts().sum(it => children_if(loses_bus(it), it))
+  claim every count: Int {
+    result.has(:strands(count)) == (count == losing and count > 0)
+  }
+
+  claim every bus: Bus {
+    every excess: Int {
+      result.has(:overloads(bus, excess)) == @overloads_by(bus, excess)
+    }
+  }
+
+  // With no warning, no child loses the bus, and no bus that had enough seats runs out of them.
+  claim if result.is_empty() {
+    (every it in @impacts() { not loses_bus(it) or it.family.children.is_empty() })
+      and (every bus: Bus {
+        @before.riders(bus) > bus.seats or @after.riders(bus) <= bus.seats
+      })
+  }
+
   var warnings = List<Warning>()
   stranded = children_with(@impacts(), :stranded)
   if stranded > 0 { warnings.push(:strands(stranded)) }
-  for bus in @after.overloaded() {
+  overloaded = @after.overloaded()
+  for at, bus in overloaded {
+    invariant every it: Warning {
+      warnings.has(it) == match it {
+        :strands(count) => count == stranded and count > 0
+        :overloads(done, excess) => overloaded[..at].has(done) and @overloads_by(done, excess)
+      }
+    }
+
     load = @after.load(bus)
     if load > @before.load(bus) { warnings.push(:overloads(bus, load - bus.seats)) }
   }
 
+  prove every bus: Bus {
+    excess = @after.riders(bus) - bus.seats
+    if @overloads_by(bus, excess) {
+      overloaded.has(bus) and warnings.has(:overloads(bus, excess))
+    }
+  }
+
   warnings
+}
+
+// The bus has `excess` more children than seats, and more children than it had before.
+spec fn Comparison.overloads_by(self, bus: Bus, excess: Int) -> Bool {
+  riders = @after.riders(bus)
+  excess == riders - bus.seats and excess > 0 and riders > @before.riders(bus)
 }

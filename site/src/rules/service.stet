@@ -74,18 +74,18 @@ pub fn count_children(assignments: [Assignment]) -> Int {
 }
 
 pub fn Service.load(self, bus: Bus) -> Int {
-  claim result == @assignments.sum(it => seats_taken(it, bus))
+  claim result == @riders(bus)
 
   @assignments.sum(it => if it.trip?.call.bus == bus { it.family.children.size } else { 0 })
 }
 
 pub fn Service.overloaded(self) -> List<Bus> {
-  claim every bus: Bus {
-    result.has(bus) == (@assignments.sum(it => seats_taken(it, bus)) > bus.seats)
-  }
+  claim every bus: Bus { result.has(bus) == (@riders(bus) > bus.seats) }
 
   Bus.all.filter(bus => @load(bus) > bus.seats)
 }
+
+pub spec fn Service.riders(self, bus: Bus) -> Int { @assignments.sum(it => seats_taken(it, bus)) }
 
 spec fn seats_taken(assignment: Assignment, bus: Bus) -> Int {
   if assignment.trip is some(trip) and trip.call.bus == bus {

@@ -1,7 +1,7 @@
 // The invented district as it runs today, and the routes that have been proposed for it.
 import ../rules/grid { Avenue, Spot, Street, corner, spot }
 import ../rules/plan { Bus, Plan, Stop }
-import ../rules/service { District }
+import ../rules/service { District, Service }
 import ../rules/walks { WalkRules }
 import ./families { families }
 import ./streets
@@ -38,3 +38,7 @@ pub const district = District {
 pub const proposal = Plan(proposed_stops)
 
 expect guarded.all(it => streets.crossings.any(crossing => crossing.spot == it))
+
+// A warning leaves out an overload that gets no worse. There's none today, so the warnings above
+// the notices name every overloaded bus.
+expect Service(district, district.plan, district.rules).overloaded() == []

@@ -35,6 +35,18 @@ test "families are told when they lose a bus or gain one" {
   expect tab.is_visible("5 children lose the bus")
 }
 
+test "the warnings above the notices are for what's been accepted, and not for the proposal" {
+  tab = open_tab("/")
+  open_notices(tab)
+  expect tab.texts(css(".heading .danger")) == []
+  tab.click("Go to the review")
+  accept(tab, "Hazel & 2nd")
+  accept(tab, "Cedar & 10th → Cedar & 8th")
+  open_notices(tab)
+  expect tab.texts(css(".heading .danger"))
+    == ["5 children lose the bus", "Bus 4 is overloaded by 3"]
+}
+
 test "a notice can be copied, and they can all be downloaded" {
   tab = open_tab("/")
   accept(tab, "Ivy & 9th → Ivy & 8th")

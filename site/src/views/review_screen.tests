@@ -71,3 +71,27 @@ test "a double click on the way in doesn't land on the Accept that appears under
   tab.double_click("Review the changes")
   expect tab.is_visible("0 of 8 decided")
 }
+
+test "each warning in the list is on its own change, and follows what's been accepted" {
+  tab = open_tab("/")
+  (strands, overloads) = ("5 children lose the bus.", "Bus 4 is overloaded by 3.")
+  whole: List<Text> = [strands, "Bus 4 is overloaded by 1."]
+  warned = css(".entry:has(.bad) b")
+
+  // Cedar & 4th adds the Eriksens' two children and the Moreaus' one to Bus 1, which has 27 of 28.
+  expect tab.texts(warned)
+    == ["Whole proposal", "Cedar & 4th", "Cedar & 10th → Cedar & 8th", "Hazel & 2nd"]
+  expect tab.texts(css(".entry .bad")) == whole + ["Bus 1 is overloaded by 2.", strands, overloads]
+
+  // Hazel & 4th would now put three more children on a bus that's already overloaded.
+  accept(tab, "Hazel & 2nd")
+  expect tab.texts(warned) == [
+    "Whole proposal",
+    "Cedar & 10th → Cedar & 8th",
+    "Hazel & 2nd",
+    "Hazel & 4th",
+    "Accepted so far",
+  ]
+  expect tab.texts(css(".entry .bad"))
+    == whole + [strands, overloads, "Bus 4 is overloaded by 6.", overloads]
+}
