@@ -57,7 +57,7 @@ pub fn step(by: Int) {
 }
 
 pub fn decide(change: Change, verdict: Verdict) {
-  saved.change(it => it.verdicts[change] = verdict)
+  saved.change(it => it = it.with_verdict(change, verdict))
 }
 
 // The family whose walk is traced on the maps.

@@ -30,8 +30,22 @@ pub fn Plan.stop_at(self, corner: Corner) -> Stop? { Stop { corner, bus: try @st
 // The corners are sorted so that nothing depends on the order in which a plan was put together.
 pub fn Plan.corners(self) -> List<Corner> {
   claim every corner: Corner { result.has(corner) == @stops.has(corner) }
+  claim every j in 0..result.size {
+    every i in 0..j { result[i] < result[j] }
+  }
 
   @stops.keys().sorted()
+}
+
+pub spec fn Plan.agrees_with(self, other: Plan) -> Bool {
+  every corner: Corner { @stops.get(corner) == other.stops.get(corner) }
+}
+
+pub proof fn same_corners(a: Plan, b: Plan) {
+  require a.agrees_with(b)
+  claim a.corners() == b.corners()
+
+  same_members_sorted(a.corners(), b.corners(), (x, y) => x < y)
 }
 
 pub fn stop(avenue: Avenue, street: Street, bus: Bus) -> Stop {

@@ -20,6 +20,16 @@ pub fn Review.changes(self, district: District) -> List<Change> {
 
 pub fn Review.verdict(self, change: Change) -> Verdict { @verdicts.get(change) else :undecided }
 
+pub fn Review.with_verdict(take self, change: Change, verdict: Verdict) -> Review {
+  claim identical(result.proposal, old @proposal) and identical(result.rules, old @rules)
+  claim every it: Change {
+    result.verdict(it) == if it == change { verdict } else { (old self).verdict(it) }
+  }
+
+  @verdicts[change] = verdict
+  self
+}
+
 pub fn Review.accepted(self, district: District) -> List<Change> {
   @changes(district).filter(change => @verdict(change) == :accepted)
 }
@@ -31,6 +41,9 @@ fn Review.service_with(self, district: District, made: [Change]) -> Service {
 fn today(district: District) -> Service { Service(district, district.plan, district.rules) }
 
 pub fn Review.whole_proposal(self, district: District) -> Comparison {
+  claim identical(result.before, Service(district, district.plan, district.rules))
+  claim identical(result.after, Service(district, @proposal, @rules))
+
   Comparison(today(district), Service(district, @proposal, @rules))
 }
 
@@ -72,4 +85,48 @@ pub fn Review.propose(edit self, district: District, proposal: Plan) {
   @proposal = proposal
   remaining = @changes(district)
   @verdicts.retain((change, _) => remaining.has(change))
+}
+
+// A preview's second side is what she gets on accepting that change, down to every walk and pickup
+// time. Its first side is what she gets on declining it, or leaving it undecided.
+pub proof fn preview_comes_true(
+  review: Review,
+  district: District,
+  change: Change,
+  verdict: Verdict,
+) {
+  require review.changes(district).has(change)
+
+  spec shown = review.preview(district, change)
+  spec decided = review.with_verdict(change, verdict)
+  claim identical(
+    decided.outcome(district).after,
+    if verdict == :accepted { shown.after } else { shown.before },
+  )
+
+  others = review.accepted(district).filter(other => other != change)
+  revised = changes.revise(district.plan, review.proposal, decided.accepted(district))
+  if verdict == :accepted {
+    service.same_service(
+      district,
+      revised,
+      changes.revise(district.plan, review.proposal, others + [change]),
+      review.rules,
+    )
+  } else {
+    service.same_service(
+      district,
+      revised,
+      changes.revise(district.plan, review.proposal, others),
+      review.rules,
+    )
+  }
+}
+
+pub proof fn accepting_all_gives_the_proposal(review: Review, district: District) {
+  require every change in review.changes(district) { review.verdict(change) == :accepted }
+  claim identical(review.outcome(district), review.whole_proposal(district))
+
+  revised = changes.revise(district.plan, review.proposal, review.accepted(district))
+  service.same_service(district, revised, review.proposal, review.rules)
 }

@@ -1,6 +1,6 @@
 // What a plan means at each doorstep: who boards where, who's unserved, and how full each bus is.
 import ./grid { Corner, Spot }
-import ./plan { Bus, Plan }
+import ./plan { Bus, Plan, bell_time }
 import ./timetable { Call }
 import ./walks { Signposts, Walk, WalkRules, is_allowed, is_shortest }
 
@@ -120,4 +120,20 @@ pub proof fn the_bus_comes(district: District, plan: Plan, rules: WalkRules) {
         and plan.stops.get(trip.call.corner) == trip.call.bus
     }
   }
+}
+
+// No family is told of a pickup that's after its bus has reached school, or after the bell.
+pub proof fn the_bus_is_in_time(district: District, plan: Plan, rules: WalkRules) {
+  claim every it in Service(district, plan, rules).assignments {
+    if it.trip is some(trip) { trip.call.pickup < trip.call.bus.arrival() < bell_time }
+  }
+}
+
+// The order in which a plan was put together has no effect on anyone's trip.
+pub proof fn same_service(district: District, a: Plan, b: Plan, rules: WalkRules) {
+  require a.agrees_with(b)
+  claim identical(Service(district, a, rules), Service(district, b, rules))
+
+  plan.same_corners(a, b)
+  timetable.same_calls(a, b, district.school)
 }

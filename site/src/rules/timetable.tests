@@ -41,3 +41,9 @@ test "a bus always has time to drive from each stop to the next" (plan: Plan) {
     }
   }
 }
+
+// The claims set no earliest time, and a notice can't show one that's on the day before.
+test "even a bus that calls at every corner starts after midnight" {
+  stops = List.filled_by(99, n => stop(n % 11, n / 11, :four))
+  expect calls(Plan(stops), school).all((_, call) => call.pickup >= 0)
+}

@@ -1,4 +1,4 @@
-import test_tabs { css, open_tab }
+import test_tabs { BrowserTab, css, open_tab }
 import ../steps { accept, open_entry }
 
 with test_tabs
@@ -62,6 +62,29 @@ test "accepting each change in turn ends at the proposal's routes" {
 
   expect tab.texts(css("h2")) == ["Accepted so far"]
   expect tab.texts(css(".side-after .loads li")) == proposed
+}
+
+// The loads and the routes on one of the twin maps.
+fn drawn(tab: BrowserTab, side: Str) -> List<Text> {
+  routes = [1, 2, 3, 4].map(
+    bus => tab.attribute(css(".side-{side} .route.bus-{bus}"), "points")
+      else panic("a route is missing")
+  )
+  tab.texts(css(".side-{side} .loads li")) + routes
+}
+
+test "a change's two maps are what she has before and after accepting it" {
+  tab = open_tab("/")
+  var revised = drawn(tab, "before")
+  for title in ["Hazel & 11th", "Cedar & 4th", "Hazel & 2nd"] {
+    open_entry(tab, title)
+    promised = drawn(tab, "after")
+    expect drawn(tab, "before") == revised and promised != revised
+    tab.click("Accept")
+    open_entry(tab, "Accepted so far")
+    revised = drawn(tab, "after")
+    expect revised == promised
+  }
 }
 
 test "a double click on the way in doesn't land on the Accept that appears under it" {
