@@ -2,7 +2,7 @@
 import ./grid { Corner, Spot }
 import ./plan { Bus, Plan, bell_time }
 import ./timetable { Call }
-import ./walks { Signposts, Walk, WalkRules, is_allowed, is_shortest }
+import ./walks { Signposts, Walk, WalkRules, is_allowed, is_first_of_equals, is_shortest, rank }
 
 // Kindergarten is grade 0.
 pub data Child { name: Text, grade: Int }
@@ -30,6 +30,26 @@ spec fn is_sound(assignment: Assignment, calls: Map<Corner, Call>, rules: WalkRu
     and is_allowed(trip.walk.path, assignment.family.door, trip.call.corner, rules)
 }
 
+// A stop of today beats a new one. After that the more northerly wins, and then the more westerly.
+spec fn wins_tie(corner: Corner, other: Corner, today: Plan) -> Bool {
+  if today.stops.has(corner) == today.stops.has(other) {
+    corner <= other
+  } else {
+    today.stops.has(corner)
+  }
+}
+
+spec fn wins_every_tie(it: Assignment, stops: [Corner], today: Plan, rules: WalkRules) -> Bool {
+  trip = it.trip else return true
+  every other in stops {
+    every path: List<Spot> {
+      if is_allowed(path, it.family.door, other, rules) and path.size == trip.walk.path.size {
+        wins_tie(trip.call.corner, other, today)
+      }
+    }
+  }
+}
+
 pub fn Service.new(district: District, plan: Plan, rules: WalkRules) -> Service {
   claim identical(result.rules, rules)
   claim identical(result.calls, timetable.calls(plan, district.school))
@@ -40,19 +60,34 @@ pub fn Service.new(district: District, plan: Plan, rules: WalkRules) -> Service 
     is_shortest(it.trip?.walk, it.family.door, plan.corners(), rules)
   }
 
-  calls = timetable.calls(plan, district.school)
+  claim every it in result.assignments { wins_every_tie(it, plan.corners(), district.plan, rules) }
 
-  // Today's stops come first, so that nobody is sent to a new stop that's no nearer.
-  stops = plan.corners().sorted_by(corner => not district.plan.stops.has(corner))
+  calls = timetable.calls(plan, district.school)
+  stops = in_tie_order(plan, district.plan)
   signs = Signposts(stops, rules)
   assignments = district.families.map(family => assign(family, signs, calls))
   Service { rules, calls, assignments }
+}
+
+// Today's stops come first, so that nobody is sent to a new stop that's no nearer.
+fn in_tie_order(plan: Plan, today: Plan) -> List<Corner> {
+  claim is_permutation(result, plan.corners())
+  claim every a in result {
+    every b in result { rank(a, result) > rank(b, result) or wins_tie(a, b, today) }
+  }
+
+  plan.corners().sorted_by(corner => (not today.stops.has(corner), corner))
 }
 
 fn assign(family: Family, signs: Signposts, calls: Map<Corner, Call>) -> Assignment {
   proved require every corner in signs.stops { calls.get(corner)?.corner == corner }
   claim result.family == family and is_sound(result, calls, signs.rules)
   claim is_shortest(result.trip?.walk, family.door, signs.stops, signs.rules)
+  claim if result.trip is some(trip) {
+    trip.call.corner == trip.walk.stop
+      and signs.stops.has(trip.walk.stop)
+      and is_first_of_equals(trip.walk, family.door, signs.stops, signs.rules)
+  }
 
   walk = signs.walk_from(family.door) else return Assignment { family, trip: none }
   call = calls.get(walk.stop) else panic("every stop has a call")
@@ -136,4 +171,44 @@ pub proof fn same_service(district: District, a: Plan, b: Plan, rules: WalkRules
 
   plan.same_corners(a, b)
   timetable.same_calls(a, b, district.school)
+}
+
+// Under today's walking rules, a family whose stop stays open keeps it, unless it gets a nearer
+// one.
+pub proof fn nobody_is_moved_for_nothing(
+  district: District,
+  plan: Plan,
+  rules: WalkRules,
+  at: Int,
+) {
+  require rules == district.rules and 0 <= at < district.families.size
+
+  spec was = Service(district, district.plan, district.rules).assignments[at]
+  spec now = Service(district, plan, rules).assignments[at]
+  claim if was.trip is some(usual) and plan.stops.has(usual.call.corner) {
+    now.trip is some(trip)
+      and (trip.call.corner == usual.call.corner or trip.walk.path.size < usual.walk.path.size)
+  }
+
+  door = district.families[at].door
+  prove was.family.door == door and now.family.door == door
+  if was.trip is some(usual) and plan.stops.has(usual.call.corner) {
+    prove is_allowed(usual.walk.path, door, usual.call.corner, rules)
+    prove plan.corners().has(usual.call.corner)
+    prove district.plan.stops.has(usual.call.corner) by {
+      the_bus_comes(district, district.plan, district.rules)
+    }
+
+    if now.trip is some(trip) {
+      prove is_allowed(trip.walk.path, door, trip.call.corner, district.rules)
+      prove trip.walk.path.size <= usual.walk.path.size
+      prove wins_every_tie(now, plan.corners(), district.plan, rules)
+      prove wins_every_tie(was, district.plan.corners(), district.plan, district.rules)
+      if trip.walk.path.size == usual.walk.path.size {
+        prove wins_tie(trip.call.corner, usual.call.corner, district.plan)
+        prove district.plan.corners().has(trip.call.corner)
+        prove wins_tie(usual.call.corner, trip.call.corner, district.plan)
+      }
+    }
+  }
 }

@@ -40,6 +40,19 @@ pub spec fn is_shortest(found: Walk?, door: Spot, stops: [Corner], rules: WalkRu
   }
 }
 
+// Of the stops that are just as near as the one that the walk goes to, none is listed before it.
+pub spec fn is_first_of_equals(walk: Walk, door: Spot, stops: [Corner], rules: WalkRules) -> Bool {
+  every stop in stops {
+    every path: List<Spot> {
+      if is_allowed(path, door, stop, rules) and path.size == walk.path.size {
+        rank(walk.stop, stops) <= rank(stop, stops)
+      }
+    }
+  }
+}
+
+pub spec fn rank(stop: Corner, stops: [Corner]) -> Int { stops.find(stop) else stops.size }
+
 fn WalkRules.is_open(self, place: Spot) -> Bool { place.is_on_road() and not @forbidden.has(place) }
 
 // The nearest stop is `lots` away, by way of `next`.
@@ -78,6 +91,7 @@ pub type Signposts {
   posts: Map<Spot, Signpost>,
 }
   claim is_searched(@posts, @stops, @rules, @rules.limit)
+  claim favor_first(@posts, @stops)
 
 // The search began at every stop, and is complete out to `reach` lots.
 spec fn is_searched(
@@ -95,6 +109,33 @@ spec fn is_searched(
     })
 }
 
+// No neighbor that's a lot nearer to its stop leads to one that's listed earlier.
+spec fn favor_first(posts: Map<Spot, Signpost>, stops: [Corner]) -> Bool {
+  every place, post in posts {
+    every other, near in posts {
+      if are_adjacent(other, place) and post.lots == near.lots + 1 {
+        rank(post.stop, stops) <= rank(near.stop, stops)
+      }
+    }
+  }
+}
+
+// Signposts at the same distance were put up in the order of their stops. That's what settles ties.
+spec fn are_in_turn(posts: [Signpost], stops: [Corner]) -> Bool {
+  every j in 0..posts.size {
+    every i in 0..j {
+      posts[i].lots != posts[j].lots or rank(posts[i].stop, stops) <= rank(posts[j].stop, stops)
+    }
+  }
+}
+
+// No signpost that's `lots` from its stop leads to one that's listed after `stop`.
+spec fn is_turn_of(stop: Corner, lots: Int, posts: Map<Spot, Signpost>, stops: [Corner]) -> Bool {
+  every _, post in posts {
+    post.lots != lots or rank(post.stop, stops) <= rank(stop, stops)
+  }
+}
+
 // Where two stops are equally near, the signposts lead to the one that's listed first.
 pub fn Signposts.new(stops: [Corner], rules: WalkRules) -> Signposts {
   claim result.stops == stops and identical(result.rules, rules)
@@ -102,6 +143,7 @@ pub fn Signposts.new(stops: [Corner], rules: WalkRules) -> Signposts {
   var posts = mark_stops(stops, rules)
   for reach in 0..rules.limit {
     invariant is_searched(posts, stops, rules, reach)
+    invariant are_in_turn(posts.values(), stops) and favor_first(posts, stops)
 
     widen(edit posts, stops, rules, reach)
   }
@@ -111,9 +153,13 @@ pub fn Signposts.new(stops: [Corner], rules: WalkRules) -> Signposts {
 
 fn mark_stops(stops: [Corner], rules: WalkRules) -> Map<Spot, Signpost> {
   claim is_searched(result, stops, rules, 0)
+  claim are_in_turn(result.values(), stops) and favor_first(result, stops)
 
   var posts = Map<Spot, Signpost>()
-  for stop in stops {
+  for at, stop in stops {
+    invariant every _, post in posts { rank(post.stop, stops) < at }
+    invariant every done in stops[..at] { posts.has(done.spot()) or not rules.is_open(done.spot()) }
+    invariant are_in_turn(posts.values(), stops)
     invariant every place, post in posts {
       post.lots == 0 and place == post.stop.spot() and rules.is_open(place) and stops.has(post.stop)
     }
@@ -127,14 +173,34 @@ fn mark_stops(stops: [Corner], rules: WalkRules) -> Map<Spot, Signpost> {
 
 fn widen(edit posts: Map<Spot, Signpost>, stops: [Corner], rules: WalkRules, reach: Size) {
   proved require is_searched(posts, stops, rules, reach)
+  proved require are_in_turn(posts.values(), stops) and favor_first(posts, stops)
   claim is_searched(posts, stops, rules, reach + 1)
+  claim are_in_turn(posts.values(), stops) and favor_first(posts, stops)
 
-  edge = posts.filter((_, post) => post.lots == reach)
-  for place, post in edge {
+  edge = edge_of(posts, reach)
+  for at, entry in edge {
     invariant lead_to_stops(posts, stops, rules) and only_adds(old posts, posts, reach + 1)
-    invariant every done, _ in edge { _rest.has(done) or has_spread(posts, done, reach, rules) }
+    invariant every done in edge[..at] { has_spread(posts, done.key, reach, rules) }
+    invariant every later in edge[at..] { is_turn_of(later.value.stop, reach + 1, posts, stops) }
+    invariant are_in_turn(posts.values(), stops)
+    invariant favor_first(posts, stops)
 
-    spread(edit posts, place, post, rules)
+    prove every i, it in edge {
+      if i < at {
+        has_spread(posts, it.key, reach, rules)
+      } else {
+        rank(entry.value.stop, stops) <= rank(it.value.stop, stops)
+      }
+    }
+
+    prove every place, post in posts {
+      if post.lots == reach {
+        has_spread(posts, place, reach, rules)
+          or rank(entry.value.stop, stops) <= rank(post.stop, stops)
+      }
+    }
+
+    spread(edit posts, entry.key, entry.value, stops, rules)
   }
 
   prove every place, post in old posts {
@@ -142,8 +208,27 @@ fn widen(edit posts: Map<Spot, Signpost>, stops: [Corner], rules: WalkRules, rea
   }
 
   prove every place, post in old posts {
-    if post.lots == reach { edge.has(place) and has_spread(posts, place, reach, rules) }
+    if post.lots == reach { has_spread(posts, place, reach, rules) }
   }
+}
+
+fn edge_of(posts: Map<Spot, Signpost>, reach: Size) -> List<MapEntry<Spot, Signpost>> {
+  claim every it in result { posts.get(it.key) == it.value and it.value.lots == reach }
+  claim every place, post in posts {
+    post.lots != reach or any it in result { it.key == place }
+  }
+
+  claim every stops: List<Corner> {
+    if are_in_turn(posts.values(), stops) {
+      every j in 0..result.size {
+        every i in 0..j {
+          rank(result[i].value.stop, stops) <= rank(result[j].value.stop, stops)
+        }
+      }
+    }
+  }
+
+  posts.entry_list().filter(it => it.value.lots == reach)
 }
 
 // Every signpost is still there, and the new ones are `lots` from their stops.
@@ -152,8 +237,23 @@ spec fn only_adds(before: Map<Spot, Signpost>, after: Map<Spot, Signpost>, lots:
     and (every place, post in after { before.has(place) or post.lots == lots })
 }
 
-fn spread(edit posts: Map<Spot, Signpost>, place: Spot, post: Signpost, rules: WalkRules) {
+fn spread(
+  edit posts: Map<Spot, Signpost>,
+  place: Spot,
+  post: Signpost,
+  stops: [Corner],
+  rules: WalkRules,
+) {
   proved require every _, near in posts { near.lots <= post.lots + 1 }
+  proved require are_in_turn(posts.values(), stops) and favor_first(posts, stops)
+  proved require is_turn_of(post.stop, post.lots + 1, posts, stops)
+  proved require every other, rival in posts {
+    if rival.lots == post.lots and rank(rival.stop, stops) < rank(post.stop, stops) {
+      has_spread(posts, other, post.lots, rules)
+    }
+  }
+
+  claim are_in_turn(posts.values(), stops) and favor_first(posts, stops)
   claim has_spread(posts, place, post.lots, rules)
   claim every other, kept in old posts { posts.get(other) == kept }
   claim every other, added in posts {
@@ -166,6 +266,9 @@ fn spread(edit posts: Map<Spot, Signpost>, place: Spot, post: Signpost, rules: W
   }
 
   for at, other in place.neighbors() {
+    invariant are_in_turn(posts.values(), stops) and favor_first(posts, stops)
+    invariant is_turn_of(post.stop, post.lots + 1, posts, stops)
+    invariant only_adds(old posts, posts, post.lots + 1)
     invariant every done in place.neighbors()[..at] { posts.has(done) or not rules.is_open(done) }
     invariant every _, near in posts { near.lots <= post.lots + 1 }
 
@@ -181,6 +284,7 @@ pub fn Signposts.walk_from(self, door: Spot) -> Walk? {
   }
 
   claim is_shortest(result, door, @stops, @rules)
+  claim if result is some(walk) { is_first_of_equals(walk, door, @stops, @rules) }
 
   prove every stop in @stops {
     every path: List<Spot> {
@@ -191,6 +295,16 @@ pub fn Signposts.walk_from(self, door: Spot) -> Walk? {
   }
 
   first = try @posts.get(door)
+  prove every stop in @stops {
+    every other: List<Spot> {
+      if is_allowed(other, door, stop, @rules) and other.size == first.lots + 1 {
+        rank(first.stop, @stops) <= rank(stop, @stops)
+      }
+    }
+  } by {
+    wins_ties_along(self, other, door, stop, 0)
+  }
+
   var post = first
   var path: List<Spot> = [door]
   while post.lots > 0 {
@@ -207,10 +321,35 @@ pub fn Signposts.walk_from(self, door: Spot) -> Walk? {
 }
 
 // The search reaches each spot of an allowed path, by induction from the stop's end.
-proof fn reaches_along(signs: Signposts, path: [Spot], door: Spot, stop: Corner, at: Size) {
-  claim if is_allowed(path, door, stop, signs.rules) and signs.stops.has(stop) and at < path.size {
+proof fn reaches_along(signs: Signposts, path: [Spot], door: Spot, stop: Corner, at: Int) {
+  claim if is_allowed(path, door, stop, signs.rules)
+      and signs.stops.has(stop)
+      and 0 <= at < path.size {
     is_within(signs.posts, path[at], path.size - 1 - at)
   }
 
   if at + 1 < path.size { reaches_along(signs, path, door, stop, at + 1) }
+}
+
+// Where the rest of an allowed path is as short as the signposts' way, their stop isn't listed
+// later.
+proof fn wins_ties_along(signs: Signposts, path: [Spot], door: Spot, stop: Corner, at: Int) {
+  claim if is_allowed(path, door, stop, signs.rules)
+      and signs.stops.has(stop)
+      and 0 <= at < path.size {
+    if signs.posts.get(path[at]) is some(post) and post.lots == path.size - 1 - at {
+      rank(post.stop, signs.stops) <= rank(stop, signs.stops)
+    }
+  }
+
+  if at + 1 < path.size {
+    reaches_along(signs, path, door, stop, at + 1)
+    wins_ties_along(signs, path, door, stop, at + 1)
+    if is_allowed(path, door, stop, signs.rules) and signs.stops.has(stop) and at >= 0 {
+      ahead = signs.posts[path[at + 1]]
+      prove are_adjacent(path[at + 1], path[at]) and signs.rules.is_open(path[at])
+      prove has_spread(signs.posts, path[at + 1], ahead.lots, signs.rules)
+      prove is_within(signs.posts, path[at], ahead.lots + 1)
+    }
+  }
 }
