@@ -130,3 +130,21 @@ pub proof fn accepting_all_gives_the_proposal(review: Review, district: District
   revised = changes.revise(district.plan, review.proposal, review.accepted(district))
   service.same_service(district, revised, review.proposal, review.rules)
 }
+
+// Until she accepts a change or edits the walking rules, nobody gets a notice, whatever is
+// proposed.
+pub proof fn nothing_accepted_means_no_notice(review: Review, district: District) {
+  require every change in review.changes(district) { review.verdict(change) != :accepted }
+  require review.rules == district.rules
+  claim review.outcome(district).notices().is_empty()
+
+  revised = changes.revise(district.plan, review.proposal, review.accepted(district))
+  outcome = review.outcome(district)
+  prove every at in 0..district.families.size {
+    outcome.after.assignments[at].trip?.call == outcome.before.assignments[at].trip?.call
+  } by {
+    service.same_call(district, revised, review.rules, at)
+  }
+
+  prove every it in outcome.impacts() { not it.needs_notice() }
+}

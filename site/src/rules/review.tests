@@ -1,5 +1,6 @@
 import ./plan { stop }
 import ./village { district }
+import ./walks { Limit }
 
 // This moves the first stop a block east, and gives the second to bus 1.
 fn proposed() -> Review {
@@ -20,4 +21,21 @@ test "a preview starts from the other accepted changes, whether or not its own i
   expect review.preview(district, move).before.load(:one) == 25
   expect review.preview(district, transfer).before.load(:one) == 1
   expect review.preview(district, transfer).after.load(:one) == 25
+}
+
+// The proofs cover only calls that return, so this runs the calls too.
+test "any proposal can be accepted a change at a time, starting with no notices" (
+  proposal: Plan,
+  limit: Limit,
+) {
+  var review = Review { proposal, rules: district.rules }
+  expect review.outcome(district).notices() == []
+  review.rules.limit = limit
+  for change in review.changes(district) {
+    shown = review.preview(district, change)
+    review = review.with_verdict(change, :accepted)
+    expect review.outcome(district).after == shown.after
+  }
+
+  expect review.outcome(district) == review.whole_proposal(district)
 }

@@ -212,3 +212,25 @@ pub proof fn nobody_is_moved_for_nothing(
     }
   }
 }
+
+// Today's stops and walking rules give today's stop, bus and time. Rules that were edited and put
+// back count as today's, though their Set is then in another order.
+pub proof fn same_call(district: District, plan: Plan, rules: WalkRules, at: Int) {
+  require plan.agrees_with(district.plan) and rules == district.rules
+  require 0 <= at < district.families.size
+
+  spec was = Service(district, district.plan, district.rules).assignments[at]
+  spec now = Service(district, plan, rules).assignments[at]
+  claim now.trip?.call == was.trip?.call
+
+  timetable.same_calls(plan, district.plan, district.school)
+  nobody_is_moved_for_nothing(district, plan, rules, at)
+  the_bus_comes(district, plan, rules)
+  door = district.families[at].door
+  prove was.family.door == door and now.family.door == door
+  if now.trip is some(trip) {
+    prove district.plan.corners().has(trip.call.corner)
+    prove is_allowed(trip.walk.path, door, trip.call.corner, district.rules)
+    prove was.trip is some(usual) and usual.walk.path.size <= trip.walk.path.size
+  }
+}
