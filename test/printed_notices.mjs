@@ -1,0 +1,54 @@
+#!/usr/bin/env node
+// Prints the notices, and checks that each sheet has one family's whole notice and nothing else.
+// A page test can't, since it doesn't split the page into sheets.
+import assert from "node:assert/strict";
+import { withTab } from "./support/chromium.mjs";
+import { pageTexts } from "./support/pdf.mjs";
+
+const papers = {
+  "Letter": { paperWidth: 8.5, paperHeight: 11 },
+  "A4": { paperWidth: 8.27, paperHeight: 11.69 },
+  "Letter, sideways": { paperWidth: 8.5, paperHeight: 11, landscape: true },
+};
+
+// This runs in the page. It accepts every change, and returns the notices as the screen has them.
+async function openAllNotices() {
+  async function find(selector, index = 0) {
+    for (let tries = 0; tries < 1000; tries++) {
+      const element = document.querySelectorAll(selector)[index];
+      if (element) return element;
+      await new Promise((resolve) => setTimeout(resolve, 20));
+    }
+    throw new Error(`The page never showed ${selector}`);
+  }
+
+  await find(".change");
+  for (let at = 0; at < document.querySelectorAll(".change").length; at++) {
+    (await find(".change", at)).click();
+    (await find(".accept[aria-pressed=false]")).click();
+    await find(".accept[aria-pressed=true]");
+  }
+  (await find(".notice-count")).click();
+
+  // Copying a notice shows a toast, which mustn't be printed on anyone's sheet.
+  (await find(".letter button")).click();
+  await find(".toast");
+  return [...document.querySelectorAll(".letter")].map((letter) => letter.innerText);
+}
+
+// A PDF keeps no spaces between its lines, and may draw "fi" as one glyph.
+const squeeze = (text) => text.normalize("NFKC").replace(/\s/g, "");
+
+await withTab(process.env.SITE, async (tab) => {
+  const notices = await tab.run(openAllNotices);
+  for (const kind of ["is changing", "will no longer have", "will now be a morning bus"]) {
+    assert(notices.some((notice) => notice.includes(kind)), `No notice says "${kind}".`);
+  }
+
+  for (const [name, paper] of Object.entries(papers)) {
+    const sheets = pageTexts(await tab.print(paper));
+    console.log(`${name}: ${notices.length} notices on ${sheets.length} sheets`);
+    assert.equal(sheets.length, notices.length);
+    sheets.forEach((sheet, at) => assert.equal(squeeze(sheet), squeeze(notices[at])));
+  }
+});
