@@ -86,6 +86,18 @@ test "the notices go to just the families whose lines in the stop lists differ" 
   expect notified.sorted() == changed.keys().sorted() and 0 < changed.size < revised.size
 }
 
+test "every notice gives the bus, time and stop that the driver's list has for that family" {
+  tab = open_with(millbrook.proposal, is_accepted: true)
+  trips = downloaded_trips(tab)
+  open_notices(tab)
+  addresses = tab.texts(css(".letter:not(.ends-service) h3 small"))
+  facts = tab.texts(css(".letter dd")).map(it => "{it.cut_text(" was ").0}".replace(" a.m.", ""))
+  told = facts.chunks(4).map(it => "{it[1]} {it[2]} {it[0]}")
+  expect told == addresses.map(it => trips[it]) and told.size == 45 - 3
+  expect tab.texts(css(".ends-service h3 small")).map(it => "{trips[it].trim()}")
+    == ["Unserved", "Unserved", "Unserved"]
+}
+
 test "a proposal that changes nothing has nothing to review" {
   tab = open_with(district.plan, is_accepted: false)
   expect tab.is_visible("0 of 0 decided") and not tab.is_visible("Review the changes")
