@@ -172,7 +172,7 @@ fn mark_stops(stops: [Corner], rules: WalkRules) -> Map<Spot, Signpost> {
 }
 
 fn widen(edit posts: Map<Spot, Signpost>, stops: [Corner], rules: WalkRules, reach: Size) {
-  proved require is_searched(posts, stops, rules, reach)
+  proved require is_searched(posts, stops, rules, reach) and reach < rules.limit
   proved require are_in_turn(posts.values(), stops) and favor_first(posts, stops)
   claim is_searched(posts, stops, rules, reach + 1)
   claim are_in_turn(posts.values(), stops) and favor_first(posts, stops)
@@ -244,6 +244,7 @@ fn spread(
   stops: [Corner],
   rules: WalkRules,
 ) {
+  proved require place.is_on_road() and post.lots < max_limit
   proved require every _, near in posts { near.lots <= post.lots + 1 }
   proved require are_in_turn(posts.values(), stops) and favor_first(posts, stops)
   proved require is_turn_of(post.stop, post.lots + 1, posts, stops)
@@ -254,6 +255,7 @@ fn spread(
   }
 
   claim are_in_turn(posts.values(), stops) and favor_first(posts, stops)
+  claim never panics
   claim has_spread(posts, place, post.lots, rules)
   claim every other, kept in old posts { posts.get(other) == kept }
   claim every other, added in posts {
