@@ -42,6 +42,7 @@ fn today(district: District) -> Service { Service(district, district.plan, distr
 
 pub fn Review.whole_proposal(self, district: District) -> Comparison {
   claim never panics
+  claim terminates
   claim identical(result.before, Service(district, district.plan, district.rules))
   claim identical(result.after, Service(district, @proposal, @rules))
 
@@ -51,6 +52,7 @@ pub fn Review.whole_proposal(self, district: District) -> Comparison {
 // Today's routes against the revised ones. The stop lists and the notices come from this.
 pub fn Review.outcome(self, district: District) -> Comparison {
   claim never panics
+  claim terminates
   claim identical(result.before.rules, district.rules) and identical(result.after.rules, @rules)
   claim result.before.assignments.map(it => it.family) == district.families
   claim result.after.assignments.map(it => it.family) == district.families
@@ -72,6 +74,7 @@ pub fn Review.outcome(self, district: District) -> Comparison {
 // What one change does, on top of the others that have been accepted.
 pub fn Review.preview(self, district: District, change: Change) -> Comparison {
   claim never panics
+  claim terminates
 
   others = @accepted(district).filter(other => other != change)
   Comparison(@service_with(district, others), @service_with(district, others + [change]))

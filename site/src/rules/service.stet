@@ -52,6 +52,7 @@ spec fn wins_every_tie(it: Assignment, stops: [Corner], today: Plan, rules: Walk
 
 pub fn Service.new(district: District, plan: Plan, rules: WalkRules) -> Service {
   claim never panics
+  claim terminates
   claim identical(result.rules, rules)
   claim identical(result.calls, timetable.calls(plan, district.school))
   claim result.assignments.map(it => it.family) == district.families

@@ -78,14 +78,12 @@ fn route(plan: Plan, bus: Bus, school: Corner) -> List<Call> {
   own = plan.corners().filter(it => plan.stops.get(it) == bus)
   corners = in_driving_order(own, school)
   prove own.all_distinct(it => it)
-  prove corners.all_distinct(it => it)
   made = List.filled_by(corners.size, at => {
     ahead = corners[at..]
     minutes = blocks_driven(ahead, school) * minutes_per_block + ahead.size * minutes_per_stop
     Call { corner: corners[at], bus, pickup: bus.arrival() - minutes }
   })
 
-  prove every at in 0..corners.size { corners[at..][1..] == corners[at + 1..] }
   prove is_timed_in_turn(made, bus, school)
   prove every at in 0..made.size { has_time_from(made, at, school) } by {
     has_time(made, bus, school, at)
@@ -161,11 +159,7 @@ fn blocks_driven(corners: [Corner], school: Corner) -> Int {
   claim result == distance(corners, school)
 
   var blocks = 0
-  for at, corner in corners {
-    invariant blocks + distance(corners[at..], school) == distance(corners, school)
-
-    blocks += corner.blocks_to(corners.get(at + 1) else school)
-  }
+  for at, corner in corners { blocks += corner.blocks_to(corners.get(at + 1) else school) }
 
   blocks
 }

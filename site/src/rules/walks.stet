@@ -142,6 +142,7 @@ pub fn Signposts.new(stops: [Corner], rules: WalkRules) -> Signposts {
 
   var posts = mark_stops(stops, rules)
   for reach in 0..rules.limit {
+    // Each round reaches one lot farther, and keeps the order that settles ties.
     invariant is_searched(posts, stops, rules, reach)
     invariant are_in_turn(posts.values(), stops) and favor_first(posts, stops)
 
@@ -185,15 +186,18 @@ fn widen(edit posts: Map<Spot, Signpost>, stops: [Corner], rules: WalkRules, rea
     invariant are_in_turn(posts.values(), stops)
     invariant favor_first(posts, stops)
 
+    // The edge is in turn, so the signposts of every earlier stop have already spread.
     prove every i, it in edge {
-      if i < at {
-        has_spread(posts, it.key, reach, rules)
-      } else {
-        rank(entry.value.stop, stops) <= rank(it.value.stop, stops)
-      }
+      i < at or rank(entry.value.stop, stops) <= rank(it.value.stop, stops)
     }
 
-    prove every place, post in posts {
+    prove every it in edge {
+      has_spread(posts, it.key, reach, rules)
+        or rank(entry.value.stop, stops) <= rank(it.value.stop, stops)
+    }
+
+    prove every place, post in posts { post.lots != reach or (old posts).get(place) == post }
+    prove every place, post in old posts {
       if post.lots == reach {
         has_spread(posts, place, reach, rules)
           or rank(entry.value.stop, stops) <= rank(post.stop, stops)
@@ -275,6 +279,17 @@ fn spread(
     invariant every _, near in posts { near.lots <= post.lots + 1 }
 
     if rules.is_open(other) and not posts.has(other) {
+      // If a neighbor led to an earlier stop, it would have taken this spot already.
+      prove every beside, rival in old posts {
+        if are_adjacent(beside, other) and rival.lots == post.lots {
+          rank(post.stop, stops) <= rank(rival.stop, stops)
+        }
+      }
+
+      prove every beside, rival in posts {
+        rival.lots != post.lots or (old posts).get(beside) == rival
+      }
+
       posts[other] = Signpost { stop: post.stop, lots: post.lots + 1, next: place }
     }
   }
@@ -351,7 +366,6 @@ proof fn wins_ties_along(signs: Signposts, path: [Spot], door: Spot, stop: Corne
       ahead = signs.posts[path[at + 1]]
       prove are_adjacent(path[at + 1], path[at]) and signs.rules.is_open(path[at])
       prove has_spread(signs.posts, path[at + 1], ahead.lots, signs.rules)
-      prove is_within(signs.posts, path[at], ahead.lots + 1)
     }
   }
 }
