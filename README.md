@@ -5,7 +5,7 @@ A web page for a school district's router, who has a proposed set of bus routes 
 It's written in Stet, whose pages are experimental. It has no server, and has only been tried in Chromium.
 
     stet run --watch    # serves it at http://127.0.0.1:8080
-    stet test
+    stet test --scripts # the script prints the notices, with Node and Chromium
     stet prove
 
 ## Using it
@@ -19,26 +19,49 @@ Your work is saved in the browser, and can be undone. Press `?` for the keys.
 
 ## What the brief left open
 
-- A family walks to its nearest stop by road, up to 0.40 mi unless you change that. Brothers and sisters go together. In a tie, a stop that exists today beats a new one.
+- A family walks to its nearest stop by road, up to 0.40 mi unless you change that. Brothers and sisters go together. In a tie, a stop that exists today beats a new one. After that the more northerly wins, and then the more westerly.
 - The page puts each bus's stops in order, since a half-accepted proposal has no order of its own. The route is sensible, but not always the shortest. A block and a stop each take a minute.
 - Each bus reaches school at its own fixed time, and "waits longer" means the wait there for the bell.
 - A closed stop has moved or merged if the proposal has one within two blocks. Otherwise it's removed.
 - Guards and the walking limit apply to the revised routes at once, with nothing to accept. The current routes keep today's.
+- A change isn't warned of for an overload that it makes no worse. The maps and stop lists still flag that bus.
 - Losing or gaining a bus brings a notice. A different walk to the same stop, bus and time doesn't, since the brief says "exactly when".
 
 ## The rules, and what's proved
 
-These are proved in site/src/rules, for any families, stops and forbidden crossings on this grid. The proofs cover calls that return, and don't rule out a panic.
+These are proved in site/src/rules, for any families, stops and forbidden crossings on this grid. Working out the trips for a preview, the whole proposal or what's accepted is proved to end without a panic. The proofs about notices, loads, totals and warnings cover the calls that return.
 
 | Rule | What's proved | Where |
 |-|-|-|
 | Every child is assigned to one stop or listed as unserved. | Each family boards at exactly one stop or else is unserved. Its bus does call there. No other stop is a shorter allowed walk away, and it's unserved only if there's no allowed walk to any stop. | service, walks |
+| Nobody is moved for nothing. | Ties are settled as above. While the walking rules are today's, a family whose stop stays open keeps it, unless it gets a nearer one. | service, walks |
 | No assigned walk uses a forbidden crossing. | A walk runs along the roads from the door to the stop without a gap, touches no forbidden crossing, and is within the limit. | walks, service |
 | Any overloaded bus is flagged. | A bus is counted as overloaded exactly when it has more children than seats. | service |
-| A family gets a notice exactly when its stop, bus or pickup time changes. | Just those families are picked for a notice. If a family with a bus isn't picked, that bus still comes to the same stop at the same time. | impact |
+| A bus can keep its pickup times. | At a minute for each block and stop, a bus has time to get from each stop to every later one, and to school. It never idles, and arrives just when it's due. Every pickup is before that, and that's before the bell. | timetable, service |
+| A family gets a notice exactly when its stop, bus or pickup time changes. | Just those families are picked for a notice. If a family with a bus isn't picked, that bus still comes to the same stop at the same time. A family's trip is only ever compared with its own. Nobody is picked while nothing is accepted and the walking rules are today's. | impact, review |
+| The router knows who's worse off. | A family is marked as losing or gaining the bus, walking farther or less, or unchanged, exactly when it is. Among families with a bus on both sides, the totals count just the children who walk, ride or wait more or less, and give the largest increase. | impact |
+| She's warned of the worst. | There's a warning, with the right number, exactly when children lose the bus, or a bus gains riders and ends up with more than it seats. | impact |
+| She gets what she's shown. | A change's preview is exactly what she has on accepting it, and its other side is what she has on declining it, down to each walk and time. The whole proposal is exactly what she has on accepting every change. | review |
 | Only accepted changes alter the stops. | Each corner where the plans differ belongs to exactly one change. It follows the proposal if that change is accepted, and otherwise stays as it is. Redrawing the proposal keeps the verdicts on just the changes that it leaves alone. | changes, review |
 
-**Only tested:** the order of stops and the pickup times; which kind a change is, and which stops it groups; where the roads and crossings are; a single change's preview; the totals and warnings; the wording of notices and the CSV; saving and undo; and everything that the page draws, including its lists and flags. Page tests read those back and compare them with answers worked out separately.
+**Where the proofs stop:**
+
+- Pickup times are proved for whatever order the stops are put in. Any order would pass, however long the ride.
+- A preview holds for the verdicts and walking rules of that moment. Deciding another change can alter it.
+- With the guards edited, a family could be moved between two of today's stops that have become equally near. It would get a notice.
+- The warnings above the notices name every overloaded bus only because none is overloaded today, which is tested.
+- The claims take the town, each bus's seats and arrival, and the grid's directions from the code.
+- No claim says what's drawn, or that a screen is given the right comparison.
+
+**Only tested:**
+
+- The order of stops, and that a bus sent to every corner still starts after midnight.
+- Which kind a change is, and which stops it groups; where the roads and crossings are; saving and undo.
+- The wording of notices and the CSV, and that each notice gives the bus, time and stop that the CSV does.
+- Everything that the page draws, including its lists, totals, flags and warnings. Page tests read those back.
+- Printed notices come one family to a page. test/printed_notices.mjs prints the whole proposal's notices to PDF in Chromium, on Letter both ways and on A4, and reads each sheet back. Nothing checks how the stop lists print.
+
+**Checked at run time:** a comparison's two sides are the same size, which is also proved.
 
 ## The code
 
