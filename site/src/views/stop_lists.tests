@@ -28,6 +28,14 @@ test "an overloaded bus is flagged on its list" {
   expect tab.count(css(".unserved")) == 0
 }
 
+test "an overloaded bus is flagged in the spreadsheet too" {
+  tab = open_tab("/")
+  accept(tab, "Hazel & 2nd")
+  tab.click("Stop lists")
+  tab.click("Download CSV")
+  expect tab.downloads()[0].text().contains("Bus 4 is overloaded by 3")
+}
+
 test "the spreadsheet has every child just once" {
   tab = open_tab("/")
   accept(tab, "Cedar & 10th → Cedar & 8th")
