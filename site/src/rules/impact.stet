@@ -165,6 +165,18 @@ pub fn children_with(impacts: [Impact], effect: Effect) -> Int {
 
 pub type Warning = strands(children: Int) | overloads(bus: Bus, excess: Int)
 
+// The flag for a bus's stop list, whatever made it so full.
+pub fn overload(service: Service, bus: Bus) -> Warning? {
+  spec excess = service.riders(bus) - bus.seats
+  claim (result is none) == (excess <= 0)
+  claim if result is some(flag) {
+    flag is :overloads(named, by) and named == bus and by == excess
+  }
+
+  load = service.load(bus)
+  if load > bus.seats { :overloads(bus, load - bus.seats) } else { none }
+}
+
 // What the router should think twice about. An overload that gets no worse isn't this change's
 // doing.
 pub fn Comparison.warnings(self) -> List<Warning> {

@@ -5,6 +5,7 @@ import icons { Icon }
 import extra/data_table { column }
 import ../desk
 import ../roster
+import ../rules/impact
 import ../rules/plan { Bus }
 import ../rules/service { Service, count_children }
 import ../town/streets { corner_name }
@@ -78,9 +79,7 @@ view StopList(service: Service, bus: Bus) {
       <p class="muted">
         "{service.load(bus)} of {bus.seats} seats · at school by {words.clock(bus.arrival())}"
       </p>
-      if service.overloaded().has(bus) {
-        <WarningBadge warning={:overloads(bus, service.load(bus) - bus.seats)}/>
-      }
+      if impact.overload(service, bus) is some(warning) { <WarningBadge warning={warning}/> }
     </header>
     <data_table.Table
       table={@table}
