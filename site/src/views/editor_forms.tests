@@ -3,6 +3,22 @@ import ../steps { accept, notice_count, open_notices }
 
 with test_tabs
 
+test "moving a stop by keyboard doesn't take back her acceptance of a change nearby" {
+  tab = open_tab("/")
+  accept(tab, "Ivy & 9th → Ivy & 8th")
+  tab.click("Edit proposal")
+  tab.type("Street", "Ginkgo St")
+  tab.type("Avenue", "8th Ave")
+
+  // Until the stop has its new corner, it's taken to merge into Ivy & 8th.
+  tab.click("No stop")
+  tab.type("Avenue", "7th Ave")
+  tab.click("Bus 4")
+  tab.click("Review 9 changes")
+  expect tab.texts(css(".change:has([data-verdict=accepted]) b")) == ["Ivy & 9th → Ivy & 8th"]
+  expect notice_count(tab) == 2
+}
+
 test "a guard at the creek lets two stranded children reach the moved stop" {
   tab = open_tab("/")
   accept(tab, "Cedar & 10th → Cedar & 8th")
