@@ -89,9 +89,22 @@ pub fn Review.propose(edit self, district: District, proposal: Plan) {
       == if @changes(district).has(change) { (old self).verdict(change) } else { :undecided }
   }
 
+  // She never loses a verdict by editing some other corner.
+  claim every change: Change {
+    if leaves_alone(change, old @proposal, proposal) {
+      @verdict(change) == (old self).verdict(change)
+    }
+  }
+
   @proposal = proposal
   remaining = @changes(district)
   @verdicts.retain((change, _) => remaining.has(change))
+}
+
+spec fn leaves_alone(change: Change, was: Plan, now: Plan) -> Bool {
+  every corner: Corner {
+    not change.touches(corner) or was.stops.get(corner) == now.stops.get(corner)
+  }
 }
 
 // A preview's second side is what she gets on accepting that change, down to every walk and pickup
