@@ -23,7 +23,7 @@ pub fn change(make_change: fn(edit Review)) {
   @slot.set(edited)
 }
 
-pub fn propose(proposal: Plan) { change(it => it.propose(district, proposal)) }
+pub fn propose(proposal: Plan) { change(it => it.propose(proposal)) }
 
 pub fn step_back() {
   var edited = copy @draft

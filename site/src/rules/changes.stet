@@ -60,7 +60,19 @@ pub fn recognize(current: Plan, proposed: Plan) -> List<Change> {
     }
   }
 
+  claim every change in result { tells_proposal(change, proposed) }
+
   successors(current, proposed).map(corner => change_ending_at(corner, current, proposed))
+}
+
+// Of the corners that a change touches, the proposal has a stop at just the one that it names.
+spec fn tells_proposal(change: Change, proposed: Plan) -> Bool {
+  every corner: Corner {
+    if change.touches(corner) {
+      proposed.stops.get(corner)
+        == if change.after?.corner == corner { change.after?.bus } else { none }
+    }
+  }
 }
 
 fn differs_at(corner: Corner, current: Plan, proposed: Plan) -> Bool {
@@ -110,6 +122,8 @@ fn change_ending_at(end: Corner, current: Plan, proposed: Plan) -> Change {
       == ((current.stops.has(corner) or proposed.stops.has(corner))
         and successor(corner, current, proposed) == end)
   }
+
+  claim tells_proposal(result, proposed)
 
   replaced = current.corners().filter(corner => successor(corner, current, proposed) == end)
   Change { before: replaced.filter_map(it => current.stop_at(it)), after: proposed.stop_at(end) }

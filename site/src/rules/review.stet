@@ -80,31 +80,36 @@ pub fn Review.preview(self, district: District, change: Change) -> Comparison {
   Comparison(@service_with(district, others), @service_with(district, others + [change]))
 }
 
-// A verdict is about one exact change. If the new proposal alters that change, it's undecided
-// again.
-pub fn Review.propose(edit self, district: District, proposal: Plan) {
+// A verdict is about one exact change, and lasts until she edits one of that change's own corners.
+// An edit nearby may only regroup the stops for a while, so a verdict outlasts being off the list.
+pub fn Review.propose(edit self, proposal: Plan) {
   claim identical(@proposal, proposal) and identical(@rules, old @rules)
   claim every change: Change {
     @verdict(change)
-      == if @changes(district).has(change) { (old self).verdict(change) } else { :undecided }
+      == if leaves_alone(change, old @proposal, proposal) {
+        (old self).verdict(change)
+      } else {
+        :undecided
+      }
   }
 
-  // She never loses a verdict by editing some other corner.
-  claim every change: Change {
-    if leaves_alone(change, old @proposal, proposal) {
-      @verdict(change) == (old self).verdict(change)
-    }
-  }
-
+  corners = @proposal.corners() + proposal.corners()
+  edited = corners.filter(it => @proposal.stops.get(it) != proposal.stops.get(it))
+  @verdicts.retain((change, _) => not edited.any(corner => change.touches(corner)))
   @proposal = proposal
-  remaining = @changes(district)
-  @verdicts.retain((change, _) => remaining.has(change))
 }
 
 spec fn leaves_alone(change: Change, was: Plan, now: Plan) -> Bool {
   every corner: Corner {
     not change.touches(corner) or was.stops.get(corner) == now.stops.get(corner)
   }
+}
+
+// So a change that's on the list both before and after an edit keeps its verdict.
+pub proof fn listed_changes_are_left_alone(current: Plan, was: Plan, now: Plan, change: Change) {
+  require changes.recognize(current, was).has(change)
+    and changes.recognize(current, now).has(change)
+  claim leaves_alone(change, was, now)
 }
 
 // A preview's second side is what she gets on accepting that change, down to every walk and pickup

@@ -57,6 +57,18 @@ test "an accepted change that's altered has to be decided again, and the others 
   expect tab.is_visible("This stop passes from Bus 4 to Bus 2, and moves 1 block west.")
 }
 
+test "an accepted change that's altered and put back has to be decided again" {
+  tab = open_tab("/")
+  accept(tab, "Hazel & 4th")
+  tab.click("Edit proposal")
+  tab.type("Street", "Hazel St")
+  tab.type("Avenue", "4th Ave")
+  tab.click("No stop")
+  tab.click("Bus 4")
+  tab.click("Review 8 changes")
+  expect notice_count(tab) == 0 and tab.is_visible("0 of 8 decided")
+}
+
 test "stops are added and removed at the corner that's picked" {
   tab = open_editor()
   carry(tab, (0, 5), (0, 5))
