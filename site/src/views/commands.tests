@@ -1,5 +1,8 @@
-import test_tabs { css, open_blank_tab, open_tab }
+import json
+import test_tabs { BrowserTab, css, open_blank_tab, open_tab }
+import ../rules/review { Review, Verdict }
 import ../steps { accept, notice_count, open_entry }
+import ../town/millbrook { district }
 
 with test_tabs
 
@@ -33,6 +36,20 @@ test "two tabs share one review, and neither can undo the other's work" {
   second.click("Accept")
   expect notice_count(first) == 2 + 7 and notice_count(second) == 2 + 7
   expect first.is_disabled("Undo")
+}
+
+// Saves as another tab would, at a moment when this one is frozen and doesn't hear of it.
+fn save_unheard(tab: BrowserTab, review: Review) {
+  tab.store(:local, "bus-route-review", json.encode(review), is_heard: false)
+}
+
+test "a tab that missed another's save doesn't erase its verdicts" {
+  tab = open_tab("/")
+  var others = Review { proposal: millbrook.proposal, rules: district.rules }
+  others.verdicts = Map.of(others.changes(district)[..3], it => (it, Verdict.accepted))
+  save_unheard(tab, others)
+  accept(tab, small_move)
+  expect tab.texts(css(".progress")) == ["4 of 8 decided"]
 }
 
 test "a saved review that can't be read gives way to the original proposal" {
