@@ -1,5 +1,6 @@
 import json
 import test_tabs { BrowserTab, css, open_blank_tab, open_tab }
+import ../rules/grid { corner, spot }
 import ../rules/review { Review, Verdict }
 import ../steps { accept, notice_count, open_entry }
 import ../town/millbrook { district }
@@ -50,6 +51,62 @@ test "a tab that missed another's save doesn't erase its verdicts" {
   save_unheard(tab, others)
   accept(tab, small_move)
   expect tab.texts(css(".progress")) == ["4 of 8 decided"]
+}
+
+// Every control that saves.
+type Control =
+  | verdict
+  | stop_form
+  | drag
+  | limit
+  | guard_list
+  | guard_map
+  | undo
+  | redo
+  | start_over
+
+fn use_control(tab: BrowserTab, control: Control) {
+  match control {
+    :verdict => accept(tab, "Hazel & 2nd")
+    :stop_form => tab.click("Bus 2")
+    :drag => tab.drag(css(".stop[data-tip^='Cedar & 8th']"), css(".home[data-family=Gallagher]"))
+    :limit => tab.type("Longest walk", "0.30 mi")
+    :guard_list => tab.click("Remove: Railway at 6th Ave")
+    :guard_map => tab.click(css("[data-tip='Mill Creek at Cedar St: forbidden']"))
+    :undo => tab.click("Undo")
+    :redo => tab.click("Redo")
+    :start_over => {
+      tab.click("Start over")
+      tab.click("Undo")
+    }
+  }
+}
+
+fn stored_review(tab: BrowserTab) -> Review {
+  json.decode<Review>(tab.stored(:local, "bus-route-review") else panic("nothing is saved"))
+}
+
+test "no control erases a verdict, a stop or a guard that its tab hadn't heard of" {
+  control = each(Control.all)
+  tab = open_tab("/")
+  accept(tab, small_move)
+  accept(tab, "Hazel & 4th")
+  tab.click("Undo")
+  if control != :verdict { tab.click("Edit proposal") }
+
+  var others = stored_review(tab)
+  (declined, added, guarded) = (others.changes(district)[0], corner(0, 5), spot(0, 22))
+  others.verdicts[declined] = :declined
+  others.proposal.stops[added] = :one
+  others.rules.toggle(guarded)
+  save_unheard(tab, others)
+
+  use_control(tab, control)
+  kept = stored_review(tab)
+  expect kept.verdict(declined) == :declined and kept.proposal.stops.has(added)
+  expect not kept.rules.forbidden.has(guarded)
+  expect (kept == others) == (control is :undo | :redo | :start_over)
+  if control is :undo | :redo { expect tab.is_disabled("Undo") and tab.is_disabled("Redo") }
 }
 
 test "a saved review that can't be read gives way to the original proposal" {
