@@ -17,22 +17,42 @@ pub live is_untouched = @draft == untouched
 pub live can_undo = @history.can_undo()
 pub live can_redo = @history.can_redo()
 
-pub fn change(make_change: fn(edit Review)) {
-  var edited = copy @draft
-  @history.change(edit edited, it => make_change(edit it))
-  @slot.set(edited)
+// The change is made to the newest saved review, which this tab may not have heard of yet. So it
+// should say only what she did, and carry nothing over from the draft.
+pub fn change(make_change: pure fn(edit Review)) {
+  shown = copy @draft
+  before = @slot.change(it => {
+    newest = copy it
+    make_change(edit it)
+    newest
+  })
+
+  if before != shown { @history.clear() }
+  if before != @draft { @history.record(before) }
 }
 
-pub fn propose(proposal: Plan) { change(it => it.propose(proposal)) }
+pub fn redraw(redrawn: pure fn(Plan) -> Plan) { change(it => it.propose(redrawn(it.proposal))) }
 
 pub fn step_back() {
-  var edited = copy @draft
-  if @history.undo(edit edited) { @slot.set(edited) }
+  var earlier = copy @draft
+  if @history.undo(edit earlier) { restore(earlier) }
 }
 
 pub fn step_forward() {
-  var edited = copy @draft
-  if @history.redo(edit edited) { @slot.set(edited) }
+  var later = copy @draft
+  if @history.redo(edit later) { restore(later) }
+}
+
+// A step replaces the whole review, so it's refused if another tab has saved since.
+fn restore(step: Review) {
+  shown = copy @draft
+  is_restored = @slot.change(it => {
+    if it != shown { return false }
+    it = step
+    true
+  })
+
+  if not is_restored { @history.clear() }
 }
 
 pub fn start_over() { change(it => it = untouched) }

@@ -12,8 +12,13 @@ pub type Limit = Int where 0 <= it <= max_limit
 pub data WalkRules { forbidden: Set<Spot>, limit: Limit }
 pub WalkRules is Json
 
-pub fn WalkRules.toggle(edit self, crossing: Spot) {
-  if @forbidden.has(crossing) { @forbidden.swap_remove(crossing) } else { @forbidden.add(crossing) }
+pub fn WalkRules.set_guard(edit self, crossing: Spot, is_guarded: Bool) {
+  claim @limit == old @limit
+  claim every it: Spot {
+    @forbidden.has(it) == if it == crossing { not is_guarded } else { (old @forbidden).has(it) }
+  }
+
+  if is_guarded { @forbidden.swap_remove(crossing) } else { @forbidden.add(crossing) }
 }
 
 // `path` has every spot from the doorstep to the stop, including both.

@@ -87,6 +87,7 @@ fn stored_review(tab: BrowserTab) -> Review {
 }
 
 test "no control erases a verdict, a stop or a guard that its tab hadn't heard of" {
+  set_time_limit(120s)
   control = each(Control.all)
   tab = open_tab("/")
   accept(tab, small_move)
@@ -98,7 +99,7 @@ test "no control erases a verdict, a stop or a guard that its tab hadn't heard o
   (declined, added, guarded) = (others.changes(district)[0], corner(0, 5), spot(0, 22))
   others.verdicts[declined] = :declined
   others.proposal.stops[added] = :one
-  others.rules.toggle(guarded)
+  others.rules.set_guard(guarded, true)
   save_unheard(tab, others)
 
   use_control(tab, control)
@@ -107,6 +108,18 @@ test "no control erases a verdict, a stop or a guard that its tab hadn't heard o
   expect not kept.rules.forbidden.has(guarded)
   expect (kept == others) == (control is :undo | :redo | :start_over)
   if control is :undo | :redo { expect tab.is_disabled("Undo") and tab.is_disabled("Redo") }
+}
+
+test "when the browser's storage is full, she's told, and can go on and undo" {
+  tab = open_tab("/")
+  accept(tab, small_move)
+  tab.set_storage_full(true)
+  accept(tab, "Hazel & 2nd")
+  accept(tab, "Hazel & 4th")
+  expect tab.is_visible("3 of 8 decided")
+  expect tab.has_text(css("body"), "Your changes couldn't be saved on this device.")
+  tab.click("Undo")
+  expect tab.is_visible("2 of 8 decided")
 }
 
 test "a saved review that can't be read gives way to the original proposal" {

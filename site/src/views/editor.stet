@@ -46,7 +46,7 @@ pub view Editor() {
           comparison={@comparison}
           picked={edit @picked}
           drag={edit @drag}
-          on.drop_stop={saved.propose(@tried)}
+          on.drop_stop={saved.redraw(plan => plan.with_move(value.from, value.to))}
         />
         <Loads service={@comparison.after}/>
       </div>
@@ -60,7 +60,12 @@ pub view Editor() {
   </div>
 }
 
-view EditableMap(comparison: Comparison, edit picked: Corner, edit drag: Drag?, on.drop_stop) {
+view EditableMap(
+  comparison: Comparison,
+  edit picked: Corner,
+  edit drag: Drag?,
+  on.drop_stop: Drag,
+) {
   live ringed = @drag?.to else @picked
 
   fn pick_up(event: PointerEvent) {
@@ -81,9 +86,10 @@ view EditableMap(comparison: Comparison, edit picked: Corner, edit drag: Drag?, 
   }
 
   fn put_down(event: PointerEvent) {
-    if @drag?.pointer != event.id { return }
-    @picked = @ringed
-    on.drop_stop()
+    held = copy (@drag else return)
+    if held.pointer != event.id { return }
+    @picked = held.to
+    on.drop_stop(held)
     @drag = none
   }
 
@@ -100,12 +106,13 @@ view EditableMap(comparison: Comparison, edit picked: Corner, edit drag: Drag?, 
     <Routes service={comparison.after} featured={Bus.all}/>
     <circle class="ring" r="17" transform={town_map.place(@ringed.spot())}/>
     for crossing in streets.crossings {
+      is_forbidden = comparison.after.rules.forbidden.has(crossing.spot)
       <CrossingMark
         crossing={crossing}
-        is_forbidden={comparison.after.rules.forbidden.has(crossing.spot)}
+        is_forbidden={is_forbidden}
         role="presentation"
         on.pointerdown={event.stop_propagation()}
-        on.click={saved.change(it => it.rules.toggle(crossing.spot))}
+        on.click={saved.change(it => it.rules.set_guard(crossing.spot, is_forbidden))}
       />
     }
     for it in comparison.impacts() key it.family.name {

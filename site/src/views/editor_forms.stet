@@ -12,7 +12,8 @@ pub view StopForm(edit picked: Corner) {
   live bus = saved.draft.proposal.stops.get(@picked)
 
   fn choose(chosen: Bus?) {
-    saved.propose(saved.draft.proposal.with_stop(@picked, chosen))
+    corner = copy @picked
+    saved.redraw(plan => plan.with_stop(corner, chosen))
   }
 
   <section class="panel stack">
@@ -48,8 +49,12 @@ pub view RulesForm() {
   )
 
   fn guard_only(chosen: [Option]) {
-    unguarded = streets.crossings.filter(it => not chosen.has(as_option(it)))
-    saved.change(it => it.rules.forbidden = Set.of(unguarded.map(crossing => crossing.spot)))
+    altered = streets.crossings.filter(it => chosen.has(as_option(it)) != @guarded.has(it))
+    saved.change(it => {
+      for crossing in altered {
+        it.rules.set_guard(crossing.spot, chosen.has(as_option(crossing)))
+      }
+    })
   }
 
   <section class="panel stack">
