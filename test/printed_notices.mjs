@@ -12,16 +12,7 @@ const papers = {
 };
 
 // This runs in the page. It accepts every change, and returns the notices as the screen has them.
-async function openAllNotices() {
-  async function find(selector, index = 0) {
-    for (let tries = 0; tries < 1000; tries++) {
-      const element = document.querySelectorAll(selector)[index];
-      if (element) return element;
-      await new Promise((resolve) => setTimeout(resolve, 20));
-    }
-    throw new Error(`The page never showed ${selector}`);
-  }
-
+async function openAllNotices(find) {
   await find(".change");
   for (let at = 0; at < document.querySelectorAll(".change").length; at++) {
     (await find(".change", at)).click();

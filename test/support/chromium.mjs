@@ -30,6 +30,7 @@ function launch(profile) {
   return spawn(program, [...flags, `--user-data-dir=${profile}`], {
     stdio: ["ignore", "ignore", "pipe", "pipe", "pipe"],
     timeout: timeLimitMs,
+    detached: true, // Its processes get a group of their own, so that a crash can end them all.
   });
 }
 
@@ -57,28 +58,53 @@ function connect(browser) {
 // Opens the site that's in `folder`, and gives its tab to `steps`.
 export async function withTab(folder, steps) {
   const url = await serve(folder);
-  const profile = await mkdtemp(join(tmpdir(), "print-"));
-  const browser = launch(profile);
-  const ended = once(browser, "close");
+  const profile = await mkdtemp(join(tmpdir(), "profile-"));
+  let browser, ended, send;
+
+  async function start() {
+    browser = launch(profile);
+    ended = once(browser, "close");
+    const sendTo = connect(browser);
+    const { targetId } = await sendTo("Target.createTarget", { url: "about:blank" });
+    const { sessionId } = await sendTo("Target.attachToTarget", { targetId, flatten: true });
+    send = (method, params) => sendTo(method, params, sessionId);
+    await send("Page.navigate", { url });
+  }
+
   try {
-    const send = connect(browser);
-    const { targetId } = await send("Target.createTarget", { url: "about:blank" });
-    const { sessionId } = await send("Target.attachToTarget", { targetId, flatten: true });
-    await send("Page.navigate", { url }, sessionId);
+    await start();
     await steps({
-      async run(code) {
-        const params = { expression: `(${code})()`, awaitPromise: true, returnByValue: true };
-        const { result, exceptionDetails } = await send("Runtime.evaluate", params, sessionId);
+      // Runs a function in the page, and passes it `find` and then `values`.
+      async run(code, ...values) {
+        const expression = `(${code})(${find}, ...${JSON.stringify(values)})`;
+        const params = { expression, awaitPromise: true, returnByValue: true };
+        const { result, exceptionDetails } = await send("Runtime.evaluate", params);
         if (exceptionDetails) throw new Error(result.description);
         return result.value;
       },
       async print(paper) {
-        return Buffer.from((await send("Page.printToPDF", paper, sessionId)).data, "base64");
+        return Buffer.from((await send("Page.printToPDF", paper)).data, "base64");
+      },
+      // Kills the browser with no warning, and opens the site again.
+      async crash() {
+        process.kill(-browser.pid, "SIGKILL");
+        await ended;
+        await start();
       },
     });
   } finally {
-    browser.kill();
+    browser?.kill();
     await ended;
     await rm(profile, { recursive: true, force: true, maxRetries: 5 });
   }
+}
+
+// This runs in the page, and waits for an element to appear.
+async function find(selector, index = 0) {
+  for (let tries = 0; tries < 1000; tries++) {
+    const element = document.querySelectorAll(selector)[index];
+    if (element) return element;
+    await new Promise((resolve) => setTimeout(resolve, 20));
+  }
+  throw new Error(`The page never showed ${selector}`);
 }
