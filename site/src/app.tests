@@ -1,5 +1,5 @@
 import json
-import test_tabs { BrowserTab, css, open_blank_tab, open_tab }
+import test_tabs { BrowserTab, css, open_tab }
 import ./rules/plan { Plan, stop }
 import ./rules/review { Review, Verdict }
 import ./steps { accept, notice_count, open_notices }
@@ -59,9 +59,9 @@ fn open_with(proposal: Plan, is_accepted: Bool) -> BrowserTab {
     review.verdicts = Map.of(review.changes(district), it => (it, Verdict.accepted))
   }
 
-  tab = open_blank_tab()
-  tab.store(:local, "bus-route-review", json.encode(review))
-  tab.visit("/")
+  tab = open_tab("/")
+  tab.store(:unsent, "bus-route-review", json.encode(review))
+  tab.reload()
   tab
 }
 

@@ -9,8 +9,16 @@ const untouched = Review { proposal: millbrook.proposal, rules: district.rules }
 
 var history = undo.History<Review>.new()
 
-// After another tab has saved, Undo would erase its work.
-live slot = storage.slot("bus-route-review", untouched, on.outside_change: @history.clear())
+// Earlier versions of the page saved here. It stands in until she next saves.
+live older_slot = storage.slot("bus-route-review", untouched)
+
+// The :unsent area outlasts a crash. After another tab has saved, Undo would erase its work.
+live slot = storage.slot(
+  "bus-route-review",
+  @older_slot.value,
+  area: :unsent,
+  on.outside_change: @history.clear(),
+)
 
 pub live draft = @slot.value
 pub live is_untouched = @draft == untouched

@@ -1,5 +1,5 @@
 import json
-import test_tabs { BrowserTab, css, open_blank_tab, open_tab }
+import test_tabs { BrowserTab, TabStorageArea, css, open_blank_tab, open_tab }
 import ../rules/grid { corner, spot }
 import ../rules/review { Review, Verdict }
 import ../steps { accept, notice_count, open_entry }
@@ -41,7 +41,7 @@ test "two tabs share one review, and neither can undo the other's work" {
 
 // Saves as another tab would, at a moment when this one is frozen and doesn't hear of it.
 fn save_unheard(tab: BrowserTab, review: Review) {
-  tab.store(:local, "bus-route-review", json.encode(review), is_heard: false)
+  tab.store(:unsent, "bus-route-review", json.encode(review), is_heard: false)
 }
 
 test "a tab that missed another's save doesn't erase its verdicts" {
@@ -83,7 +83,7 @@ fn use_control(tab: BrowserTab, control: Control) {
 }
 
 fn stored_review(tab: BrowserTab) -> Review {
-  json.decode<Review>(tab.stored(:local, "bus-route-review") else panic("nothing is saved"))
+  json.decode<Review>(tab.stored(:unsent, "bus-route-review") else panic("nothing is saved"))
 }
 
 test "no control erases a verdict, a stop or a guard that its tab hadn't heard of" {
@@ -122,10 +122,25 @@ test "when the browser's storage is full, she's told, and can go on and undo" {
   expect tab.is_visible("2 of 8 decided")
 }
 
-test "a saved review that can't be read gives way to the original proposal" {
+test "a review that an earlier version of the page saved is carried on, until she starts over" {
+  var earlier = Review { proposal: millbrook.proposal, rules: district.rules }
+  earlier.verdicts = Map.of(earlier.changes(district)[..3], it => (it, Verdict.accepted))
   tab = open_blank_tab()
-  tab.store(:local, "bus-route-review", `{"proposal": 7}`)
+  tab.store(:local, "bus-route-review", json.encode(earlier))
   tab.visit("/")
+  expect tab.is_visible("3 of 8 decided")
+  accept(tab, small_move)
+  tab.reload()
+  expect tab.is_visible("4 of 8 decided")
+  tab.click("Start over")
+  tab.reload()
+  expect tab.is_visible("0 of 8 decided")
+}
+
+test "a saved review that can't be read gives way to the original proposal" {
+  tab = open_tab("/")
+  tab.store(each(TabStorageArea.local, :unsent), "bus-route-review", `{"proposal": 7}`)
+  tab.reload()
   expect tab.is_visible("0 of 8 decided")
 }
 
