@@ -137,11 +137,15 @@ test "a review that an earlier version of the page saved is carried on, until sh
   expect tab.is_visible("0 of 8 decided")
 }
 
-test "a saved review that can't be read gives way to the original proposal" {
+test "a saved review that can't be read gives way to the original proposal, and she's told" {
+  warning = "Your saved review couldn't be read, so this may not be your latest work."
   tab = open_tab("/")
+  expect not tab.is_visible(warning)
   tab.store(each(TabStorageArea.local, :unsent), "bus-route-review", `{"proposal": 7}`)
   tab.reload()
-  expect tab.is_visible("0 of 8 decided")
+  expect tab.is_visible("0 of 8 decided") and tab.is_visible(warning)
+  accept(tab, small_move)
+  expect not tab.is_visible(warning)
 }
 
 test "the keys step through the changes, but don't decide one from a field or another screen" {
