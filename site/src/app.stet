@@ -4,6 +4,7 @@ import widgets/tabs
 import widgets/toasts
 import widgets/tooltips
 import ./desk { Screen }
+import ./saved
 import ./town/millbrook
 import ./views/commands
 import ./views/doorstep { FamilySearch }
@@ -17,6 +18,11 @@ view Page() {
     <TopBar/>
     <main>
       <tabs.Panel id="screens" class="screen">
+        if saved.is_unreadable {
+          <p class="alert warning screen-only" role="alert">
+            "Your saved review couldn't be read, so this may not be your latest work."
+          </p>
+        }
         match desk.screen {
           :review => <ReviewScreen/>
           :editor => <Editor/>

@@ -21,6 +21,7 @@ live slot = storage.slot(
 )
 
 pub live draft = @slot.value
+pub live is_unreadable = @slot.is_unreadable or (@slot.found is none and @older_slot.is_unreadable)
 pub live is_untouched = @draft == untouched
 pub live can_undo = @history.can_undo()
 pub live can_redo = @history.can_redo()
