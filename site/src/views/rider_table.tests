@@ -1,5 +1,5 @@
 import test_tabs { BrowserTab, css, open_tab }
-import ../steps { open_entry }
+import ../steps { accept, open_entry }
 
 with test_tabs
 
@@ -28,4 +28,13 @@ test "with nothing accepted the table is empty, until unaffected children are in
   expect tab.is_visible("No child's trip changes.")
   tab.click("Include unaffected children")
   expect cells(tab, "severity")[..4] == ["Unserved", "Unserved", "Unserved", "No change"]
+}
+
+test "the children who lose the bus come first, though she had paged through another comparison" {
+  tab = open_tab("/")
+  accept(tab, "Cedar & 10th → Cedar & 8th")
+  accept(tab, "Hazel & 2nd")
+  tab.click("Page 2")
+  open_entry(tab, "Accepted so far")
+  expect cells(tab, "severity").count(it => it == "Loses the bus") == 5
 }
