@@ -38,3 +38,14 @@ test "the children who lose the bus come first, though she had paged through ano
   open_entry(tab, "Accepted so far")
   expect cells(tab, "severity").count(it => it == "Loses the bus") == 5
 }
+
+test "every comparison opens on its first page, from the last page of any other" {
+  tab = open_tab("/")
+  tab.click("Include unaffected children")
+  for key in List.filled(9, "j") + List.filled(9, "k") {
+    tab.click("Page 4")
+    expect tab.is_visible("76–87 of 87")
+    tab.press(key)
+    expect tab.is_visible("1–25 of 87")
+  }
+}
