@@ -1,6 +1,6 @@
 // A row for each child whom a comparison affects.
 import fields
-import extra/data_table { DataTable, column }
+import extra/data_table { DataTable, Query, column }
 import ../desk
 import ../rules/impact { Impact, Measure }
 import ../town/streets { corner_name }
@@ -50,6 +50,14 @@ fn riders(impacts: [Impact], shows_everyone: Bool) -> List<Rider> {
 
 pub view RiderTable(impacts: [Impact]) {
   var shows_everyone = false
+  var query = Query {}
+
+  // The worst off are on the first page. Her search and her order carry over.
+  task turn_to_first_page {
+    restart on desk.focus
+
+    @query.page = 1
+  }
 
   live columns = [
     column("name", "Child", also_shows: ["address"]),
@@ -61,7 +69,9 @@ pub view RiderTable(impacts: [Impact]) {
     riders(impacts, @shows_everyone),
     rider => rider.name,
     @columns,
+    @query,
     default_sort: "severity",
+    on.query: @query = value,
   )
 
   <DataTable table={@table} label="Children" empty="No child's trip changes.">

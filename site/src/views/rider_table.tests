@@ -49,3 +49,11 @@ test "every comparison opens on its first page, from the last page of any other"
     expect tab.is_visible("1–25 of 87")
   }
 }
+
+test "a search carries over to the next comparison" {
+  tab = open_tab("/")
+  tab.type("Search", "Quinn")
+  tab.press("enter")
+  open_entry(tab, "Ivy & 9th → Ivy & 8th")
+  expect cells(tab, "name") == ["Enzo Quinn Grade K · 792 Ivy St"]
+}
