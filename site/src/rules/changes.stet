@@ -60,6 +60,11 @@ pub fn recognize(current: Plan, proposed: Plan) -> List<Change> {
     }
   }
 
+  // What she's told of a change's stops is what the two plans have there.
+  claim every change in result {
+    every stop in change.before { current.stops.get(stop.corner) == stop.bus }
+  }
+
   claim every change in result { tells_proposal(change, proposed) }
 
   successors(current, proposed).map(corner => change_ending_at(corner, current, proposed))

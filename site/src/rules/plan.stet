@@ -64,6 +64,17 @@ pub fn Plan.with_stop(self, corner: Corner, bus: Bus?) -> Plan {
 
 // A stop can't be dropped on another, which would be lost.
 pub fn Plan.with_move(self, from: Corner, to: Corner) -> Plan {
+  claim every it: Corner {
+    result.stops.get(it)
+      == if @stops.has(to) or (it != from and it != to) {
+        @stops.get(it)
+      } else if it == to {
+        @stops.get(from)
+      } else {
+        none
+      }
+  }
+
   if @stops.has(to) { return self }
   @with_stop(from, none).with_stop(to, @stops.get(from))
 }

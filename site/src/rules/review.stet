@@ -53,6 +53,7 @@ pub fn Review.whole_proposal(self, district: District) -> Comparison {
 pub fn Review.outcome(self, district: District) -> Comparison {
   claim never panics
   claim terminates
+  claim identical(result.before, Service(district, district.plan, district.rules))
   claim identical(result.before.rules, district.rules) and identical(result.after.rules, @rules)
   claim result.before.assignments.map(it => it.family) == district.families
   claim result.after.assignments.map(it => it.family) == district.families

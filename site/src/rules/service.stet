@@ -140,6 +140,16 @@ pub proof fn is_listed_once(service: Service, it: Assignment, a: Corner, b: Corn
   claim if service.boarding_at(a).has(it) and service.boarding_at(b).has(it) { a == b }
 }
 
+// It's listed as unserved only if it has no trip. Otherwise its own bus's list has it, at its stop.
+pub proof fn is_listed_rightly(service: Service, it: Assignment) {
+  require service.assignments.has(it)
+  claim service.unserved().has(it) == (it.trip is none)
+  claim if it.trip is some(trip) {
+    service.boarding_at(trip.call.corner).has(it)
+      and every bus: Bus { service.route(bus).has(trip.call) == (bus == trip.call.bus) }
+  }
+}
+
 // The harm that matters most, said without the search's own definitions.
 pub proof fn nobody_is_sent_into_danger(district: District, plan: Plan, rules: WalkRules) {
   claim every it in Service(district, plan, rules).assignments {
