@@ -3,13 +3,7 @@
 // A page test can't, since it doesn't split the page into sheets.
 import assert from "node:assert/strict";
 import { withTab } from "./support/chromium.mjs";
-import { pageTexts } from "./support/pdf.mjs";
-
-const papers = {
-  "Letter": { paperWidth: 8.5, paperHeight: 11 },
-  "A4": { paperWidth: 8.27, paperHeight: 11.69 },
-  "Letter, sideways": { paperWidth: 8.5, paperHeight: 11, landscape: true },
-};
+import { pageTexts, papers, squeeze } from "./support/pdf.mjs";
 
 // This runs in the page. It accepts every change, and returns the notices as the screen has them.
 async function openAllNotices(find) {
@@ -26,9 +20,6 @@ async function openAllNotices(find) {
   await find(".toast");
   return [...document.querySelectorAll(".letter")].map((letter) => letter.innerText);
 }
-
-// A PDF keeps no spaces between its lines, and may draw "fi" as one glyph.
-const squeeze = (text) => text.normalize("NFKC").replace(/\s/g, "");
 
 await withTab(process.env.SITE, async (tab) => {
   const notices = await tab.run(openAllNotices);

@@ -65,6 +65,7 @@ export async function withTab(folder, steps) {
     browser = launch(profile);
     ended = once(browser, "close");
     const sendTo = connect(browser);
+    await sendTo("Browser.setDownloadBehavior", { behavior: "deny" });
     const { targetId } = await sendTo("Target.createTarget", { url: "about:blank" });
     const { sessionId } = await sendTo("Target.attachToTarget", { targetId, flatten: true });
     send = (method, params) => sendTo(method, params, sessionId);

@@ -1,6 +1,15 @@
 // Reads the text on each page of a PDF. It knows only as much of the format as Chromium writes.
 import { inflateSync } from "node:zlib";
 
+export const papers = {
+  "Letter": { paperWidth: 8.5, paperHeight: 11 },
+  "A4": { paperWidth: 8.27, paperHeight: 11.69 },
+  "Letter, sideways": { paperWidth: 8.5, paperHeight: 11, landscape: true },
+};
+
+// A PDF keeps no spaces between its lines, and may draw "fi" as one glyph.
+export const squeeze = (text) => text.normalize("NFKC").replace(/\s/g, "");
+
 export function pageTexts(pdf) {
   const found = pdf.toString("latin1").matchAll(/^(\d+) 0 obj\n(.*?)\nendobj$/gms);
   const objects = new Map([...found].map(([, number, body]) => [number, body]));
