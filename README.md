@@ -5,17 +5,29 @@ A web page for a school district's router, who has a proposed set of bus routes 
 It's written in Stet, whose pages are experimental. It has no server, and has only been tried in Chromium.
 
     stet run --watch    # serves it at http://127.0.0.1:8080
-    stet test --scripts # the script prints the notices, with Node and Chromium
+    stet test --scripts # the scripts print and crash the page, with Node and Chromium
     stet prove
+
+## Questions for the owner
+
+The brief doesn't settle these. Each says what the page does now, and then the alternative.
+
+1. **Should it remember which notices were sent?** Notices always compare with today's routes. If she sends some and then takes a change back, those families drop off the list with no correction. It could compare with the last notices that she sent.
+2. **Should a notice say which way to walk?** It gives the stop and the length of the safe walk, but not the crossings to avoid. If she takes a guard away after sending it, a family whose stop, bus and time stay the same hears nothing. Notices could give the way, and go out when it changes.
+3. **Should routes be the shortest, or keep today's order?** They're neither. With "Cedar & 1st + Cedar & 3rd" and "Cedar & 4th" accepted, Bus 1 drives 20 blocks where 17 would do. Either alternative would change pickup times in reviews that are already saved.
+4. **Should a parent's call always be answered from what's accepted?** On the Review screen, the search uses the comparison on show. After a reload that's the whole proposal, including changes that she has declined. It could switch to "Accepted so far", as it does from the other screens.
+5. **Should declining be warned of too?** A change's warnings are only for what accepting it makes worse. Declining Hazel & 11th after accepting Hazel & 2nd overloads Bus 4, which its map and "Accepted so far" flag, but its heading doesn't. The heading could warn of both sides.
+6. **Should two stops that move side by side stay two changes?** Stops are matched by place, so moving Cedar & 1st to Cedar & 2nd and Cedar & 3rd to Dogwood & 3rd reads as a merger and an added stop. The page could pair them off first, or remember what she dragged.
+7. **Should Start over ask first?** Undo brings her work back, but not after a reload or another tab's save. It could ask, or keep a copy.
 
 ## Using it
 
-- **Review** lists the stops that are moved, merged, transferred, added or removed. Pick one, and twin maps show who walks farther, rides or waits longer, or loses the bus. Then accept or decline it. Each change is judged on top of those already accepted: Hazel & 2nd overloads Bus 4, until you accept Hazel & 11th.
+- **Review** lists the stops that are moved, merged, transferred, added or removed. Pick one, and twin maps and a table show who walks farther, rides or waits longer, or loses the bus. Then accept or decline it. Each change is judged on top of those already accepted: Hazel & 2nd overloads Bus 4, until you accept Hazel & 11th.
 - **When a parent calls,** search for the family or click its home, to see its trip and its walk on both maps.
 - **Edit proposal** lets you drag, add, transfer and remove stops, post crossing guards, and set the longest walk.
-- **Stop lists** and **Notices** follow what you've accepted, and can be printed or downloaded.
+- **Stop lists** and **Notices** follow what you've accepted, and can be printed or downloaded. The CSV flags an overloaded bus in the Warning column of each of its rows.
 
-Your work is saved in the browser, and can be undone. Press `?` for the keys.
+Your work is saved in the browser, where it outlasts a crash and is shared by every tab. It can be undone until you reload or another tab saves. The page says so if it can't be saved or read. Press `?` for the keys.
 
 ## What the brief left open
 
@@ -23,8 +35,9 @@ Your work is saved in the browser, and can be undone. Press `?` for the keys.
 - The page puts each bus's stops in order, since a half-accepted proposal has no order of its own. The route is sensible, but not always the shortest. A block and a stop each take a minute.
 - Each bus reaches school at its own fixed time, and "waits longer" means the wait there for the bell.
 - A closed stop has moved or merged if the proposal has one within two blocks. Otherwise it's removed.
+- Editing one of a change's own corners takes back its verdict. An edit nearby may regroup its stops into another change, which is undecided. If the first comes back as it was, so does its verdict.
 - Guards and the walking limit apply to the revised routes at once, with nothing to accept. The current routes keep today's.
-- A change isn't warned of for an overload that it makes no worse. The maps and stop lists still flag that bus.
+- A change isn't warned of for an overload that it makes no worse. The maps, the stop lists and the CSV still flag that bus.
 - Losing or gaining a bus brings a notice. A different walk to the same stop, bus and time doesn't, since the brief says "exactly when".
 
 ## The rules, and what's proved
@@ -33,22 +46,22 @@ These are proved in site/src/rules, for any families, stops and forbidden crossi
 
 | Rule | What's proved | Where |
 |-|-|-|
-| Every child is assigned to one stop or listed as unserved. | Each family boards at exactly one stop or else is unserved. Its bus does call there. No other stop is a shorter allowed walk away, and it's unserved only if there's no allowed walk to any stop. | service, walks |
+| Every child is assigned to one stop or listed as unserved. | Each family boards at exactly one stop or else is unserved. Its bus does call there, and that stop is on that bus's list and no other. No other stop is a shorter allowed walk away, and it's unserved only if there's no allowed walk to any stop. | service, walks |
 | Nobody is moved for nothing. | Ties are settled as above. While the walking rules are today's, a family whose stop stays open keeps it, unless it gets a nearer one. | service, walks |
 | No assigned walk uses a forbidden crossing. | A walk runs along the roads from the door to the stop without a gap, touches no forbidden crossing, and is within the limit. | walks, service |
-| Any overloaded bus is flagged. | A bus is counted as overloaded exactly when it has more children than seats. | service |
+| Any overloaded bus is flagged. | A bus is counted as overloaded exactly when it has more children than seats, and its list's flag has the right number. | service, impact |
 | A bus can keep its pickup times. | At a minute for each block and stop, a bus has time to get from each stop to every later one, and to school. It never idles, and arrives just when it's due. Every pickup is before that, and that's before the bell. | timetable, service |
 | A family gets a notice exactly when its stop, bus or pickup time changes. | Just those families are picked for a notice. If a family with a bus isn't picked, that bus still comes to the same stop at the same time. A family's trip is only ever compared with its own. Nobody is picked while nothing is accepted and the walking rules are today's. | impact, review |
 | The router knows who's worse off. | A family is marked as losing or gaining the bus, walking farther or less, or unchanged, exactly when it is. Among families with a bus on both sides, the totals count just the children who walk, ride or wait more or less, and give the largest increase. | impact |
 | She's warned of the worst. | There's a warning, with the right number, exactly when children lose the bus, or a bus gains riders and ends up with more than it seats. | impact |
 | She gets what she's shown. | A change's preview is exactly what she has on accepting it, and its other side is what she has on declining it, down to each walk and time. The whole proposal is exactly what she has on accepting every change. | review |
-| Only accepted changes alter the stops. | Each corner where the plans differ belongs to exactly one change. It follows the proposal if that change is accepted, and otherwise stays as it is. Redrawing the proposal keeps the verdicts on just the changes that it leaves alone. | changes, review |
+| Only accepted changes alter the stops. | Each corner where the plans differ belongs to exactly one change. It follows the proposal if that change is accepted, and otherwise stays as it is. Redrawing the proposal keeps the verdicts on just the changes whose own corners it leaves alone. A drag moves one stop, and loses none. | changes, review, plan |
 
 **Where the proofs stop:**
 
 - Pickup times are proved for whatever order the stops are put in. Any order would pass, however long the ride.
 - A preview holds for the verdicts and walking rules of that moment. Deciding another change can alter it.
-- With the guards edited, a family could be moved between two of today's stops that have become equally near. It would get a notice.
+- With the guards edited, the rules could move a family between two of today's stops that have become equally near, or close today's walk to a family that gets no notice. Tests show that no set of guards does either in this town.
 - The warnings above the notices name every overloaded bus only because none is overloaded today, which is tested.
 - The claims take the town, each bus's seats and arrival, and the grid's directions from the code.
 - No claim says what's drawn, or that a screen is given the right comparison.
@@ -56,10 +69,12 @@ These are proved in site/src/rules, for any families, stops and forbidden crossi
 **Only tested:**
 
 - The order of stops, and that a bus sent to every corner still starts after midnight.
-- Which kind a change is, and which stops it groups; where the roads and crossings are; saving and undo.
-- The wording of notices and the CSV, and that each notice gives the bus, time and stop that the CSV does.
+- Which kind a change is, and which stops it groups; where the roads and crossings are.
+- Saving and undo, with two tabs and with storage that's full or unreadable. test/crash.mjs kills Chromium and looks for her verdicts. The browser has no lock, so if two tabs save within a few milliseconds, one change may be lost.
+- The wording of notices and the CSV, that the CSV has its flags, and that each notice gives the bus, time and stop that the CSV does.
 - Everything that the page draws, including its lists, totals, flags and warnings. Page tests read those back.
-- Printed notices come one family to a page. test/printed_notices.mjs prints the whole proposal's notices to PDF in Chromium, on Letter both ways and on A4, and reads each sheet back. Nothing checks how the stop lists print.
+- Printed notices come one family to a page. test/printed_notices.mjs prints the whole proposal's notices to PDF in Chromium, on Letter both ways and on A4, and reads each sheet back.
+- Printed stop lists have every stop, child and flag. test/printed_stop_lists.mjs checks the PDF's text against the CSV, but not how it looks.
 
 **Checked at run time:** a comparison's two sides are the same size, which is also proved.
 
