@@ -132,6 +132,12 @@ pub proof fn preview_comes_true(
 
   others = review.accepted(district).filter(other => other != change)
   revised = changes.revise(district.plan, review.proposal, decided.accepted(district))
+  prove decided.changes(district) == review.changes(district)
+  prove every it: Change {
+    decided.accepted(district).has(it)
+      == (others.has(it) or (it == change and verdict == :accepted))
+  }
+
   if verdict == :accepted {
     service.same_service(
       district,
