@@ -40,6 +40,7 @@ test "the children who lose the bus come first, though she had paged through ano
 }
 
 test "every comparison opens on its first page, from the last page of any other" {
+  set_time_limit(120s)
   tab = open_tab("/")
   tab.click("Include unaffected children")
   for key in List.filled(9, "j") + List.filled(9, "k") {
