@@ -8,18 +8,6 @@ It's written in Stet, whose pages are experimental. It has no server, and has on
     stet test --scripts # the scripts print and crash the page, with Node and Chromium
     stet prove
 
-## Questions for the owner
-
-The brief doesn't settle these. Each says what the page does now, and then the alternative.
-
-1. **Should it remember which notices were sent?** Notices always compare with today's routes. If she sends some and then takes a change back, those families drop off the list with no correction. It could compare with the last notices that she sent.
-2. **Should a notice say which way to walk?** It gives the stop and the length of the safe walk, but not the crossings to avoid. If she takes a guard away after sending it, a family whose stop, bus and time stay the same hears nothing. Notices could give the way, and go out when it changes.
-3. **Should routes be the shortest, or keep today's order?** They're neither. With "Cedar & 1st + Cedar & 3rd" and "Cedar & 4th" accepted, Bus 1 drives 20 blocks where 17 would do. Either alternative would change pickup times in reviews that are already saved.
-4. **Should a parent's call always be answered from what's accepted?** On the Review screen, the search uses the comparison on show. After a reload that's the whole proposal, including changes that she has declined. It could switch to "Accepted so far", as it does from the other screens.
-5. **Should declining be warned of too?** A change's warnings are only for what accepting it makes worse. Declining Hazel & 11th after accepting Hazel & 2nd overloads Bus 4, which its map and "Accepted so far" flag, but its heading doesn't. The heading could warn of both sides.
-6. **Should two stops that move side by side stay two changes?** Stops are matched by place, so moving Cedar & 1st to Cedar & 2nd and Cedar & 3rd to Dogwood & 3rd reads as a merger and an added stop. The page could pair them off first, or remember what she dragged.
-7. **Should Start over ask first?** Undo brings her work back, but not after a reload or another tab's save. It could ask, or keep a copy.
-
 ## Using it
 
 - **Review** lists the stops that are moved, merged, transferred, added or removed. Pick one, and twin maps and a table show who walks farther, rides or waits longer, or loses the bus. Then accept or decline it. Each change is judged on top of those already accepted: Hazel & 2nd overloads Bus 4, until you accept Hazel & 11th.
@@ -29,16 +17,36 @@ The brief doesn't settle these. Each says what the page does now, and then the a
 
 Your work is saved in the browser, where it outlasts a crash and is shared by every tab. It can be undone until you reload or another tab saves. The page says so if it can't be saved or read. Press `?` for the keys.
 
+## Keeping families informed
+
+These must always hold:
+
+- A family has a notice due exactly when its stop, bus or pickup time differs from what it was last told. So none is due just after marking them sent.
+- A family whose latest notice or call sends it over a crossing that's now forbidden either has a notice due or is listed to be called.
+- Only marking notices sent, marking a call, or choosing to forget alters the record of what was sent.
+
+The rules behind them:
+
+- **The search** answers from "Accepted so far", on every screen. Clicking a home, or a name in the table, uses the comparison on show.
+- **What a family was last told** is its latest sent notice, or else today's trip. Losing or gaining a bus is a difference, and a different walk alone isn't. The tab's count, printing and the download follow the notices that are due. The Review screen and the stop lists ignore the record.
+- **Mark as sent** asks first, and then records each notice that was on the list when she pressed it. Printing, copying and downloading record nothing, and Undo and Redo never alter the record. A review that was saved before there was a record opens with nothing sent.
+- **A notice's "was" values** are what the family was last told. If one was sent before, it says "This replaces our earlier notice."
+- **A notice names each guarded crossing** on the walk, in walking order: "Cross only with the guard: Mill Creek at Cedar St." With none, it has no such line.
+- **Call these families,** on Notices, lists a family that was told to use a crossing that's now forbidden, and has no notice due. It gives the closed crossing, and the new walk's length and crossings. The entry stays until the guard is back, a notice is due, or she marks it called, which records the new walk as told. It isn't printed, downloaded or counted on the tab.
+- **A change's heading warns of declining too,** whatever the verdict, for each bus that's overloaded without the change and carries fewer children with it: "Without this change, Bus 4 is overloaded by 3". If it's overloaded either way, it adds "(by 1 with it)".
+- **Start over** asks first, and cancelling changes nothing. It keeps the record, unless she ticks "Also forget which notices were sent", which starts unticked and can't be undone.
+
 ## What the brief left open
 
+The owner has accepted these.
+
 - A family walks to its nearest stop by road, up to 0.40 mi unless you change that. Brothers and sisters go together. In a tie, a stop that exists today beats a new one. After that the more northerly wins, and then the more westerly.
-- The page puts each bus's stops in order, since a half-accepted proposal has no order of its own. The route is sensible, but not always the shortest. A block and a stop each take a minute.
+- The page puts each bus's stops in order, since a half-accepted proposal has no order of its own. The route is sensible, but not always the shortest or in today's order. A block and a stop each take a minute.
 - Each bus reaches school at its own fixed time, and "waits longer" means the wait there for the bell.
-- A closed stop has moved or merged if the proposal has one within two blocks. Otherwise it's removed.
+- A closed stop has moved or merged if the proposal has one within two blocks. Otherwise it's removed. Changes are grouped by place, so two stops that move side by side can read as a merger and an added stop.
 - Editing one of a change's own corners takes back its verdict. An edit nearby may regroup its stops into another change, which is undecided. If the first comes back as it was, so does its verdict.
 - Guards and the walking limit apply to the revised routes at once, with nothing to accept. The current routes keep today's.
 - A change isn't warned of for an overload that it makes no worse. The maps, the stop lists and the CSV still flag that bus.
-- Losing or gaining a bus brings a notice. A different walk to the same stop, bus and time doesn't, since the brief says "exactly when".
 
 ## The rules, and what's proved
 
