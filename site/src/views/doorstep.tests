@@ -46,3 +46,20 @@ test "a search that matches nobody says so, and picks nobody" {
   tab.press("enter")
   expect tab.count(css(".doorstep")) == 0
 }
+
+test "a parent isn't told of a change that she has declined" {
+  tab = open_tab("/")
+  open_entry(tab, "Cedar & 10th → Cedar & 8th")
+  tab.click("Decline")
+  tab.reload()
+  tab.type("Find a family", "Patel")
+  tab.press("enter")
+  expect tab.texts(css(".doorstep .effect-label")) == ["No change"]
+  expect tab.texts(css("h2")) == ["Accepted so far"]
+  expect tab.texts(css(".doorstep dd"))[..4] == ["Cedar & 10th", "Bus 3", "0.25 mi", "7:38"]
+
+  open_entry(tab, "Whole proposal")
+  tab.click(css(".side-after .home[data-family=Patel]"))
+  expect tab.texts(css("h2")) == ["The whole proposal"]
+  expect tab.texts(css(".doorstep .effect-label")) == ["Loses the bus"]
+}
