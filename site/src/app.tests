@@ -59,6 +59,10 @@ fn open_with(proposal: Plan, is_accepted: Bool) -> BrowserTab {
     review.verdicts = Map.of(review.changes(district), it => (it, Verdict.accepted))
   }
 
+  open_review(review)
+}
+
+fn open_review(review: Review) -> BrowserTab {
   tab = open_tab("/")
   tab.store(:unsent, "bus-route-review", json.encode(review))
   tab.reload()
@@ -96,6 +100,45 @@ test "every notice gives the bus, time and stop that the driver's list has for t
   expect told == addresses.map(it => trips[it]) and told.size == 45 - 3
   expect tab.texts(css(".ends-service h3 small")).map(it => "{trips[it].trim()}")
     == ["Unserved", "Unserved", "Unserved"]
+}
+
+// A family's bus, pickup and stop, as the search gives them.
+fn searched_trip(tab: BrowserTab, name: Str) -> Text {
+  tab.type("Find a family", name)
+  tab.press("enter")
+  match tab.texts(css(".doorstep dd")).map(it => "{it.cut_text(" was ").0}") {
+    [corner, bus, _, pickup, ..] => "{bus} {pickup.cut(' ').0} {corner}"
+    else => "Unserved"
+  }
+}
+
+test "whatever is decided and on show, the search gives the trip that the driver's list has" {
+  set_time_limit(120s)
+
+  // Over the three runs, each change has each verdict.
+  turn = each(0..3)
+  var review = Review { proposal: millbrook.proposal, rules: district.rules }
+  for at, change in review.changes(district) {
+    review.verdicts[change] = Verdict.all[(at + turn) % 3]
+  }
+
+  tab = open_review(review)
+  trips = downloaded_trips(tab)
+  shown = [review.whole_proposal(district)]
+    + review.changes(district).map(it => review.preview(district, it))
+  for at, comparison in shown {
+    family = comparison.notices()[0].family
+    tab.click("Review")
+    tab.click(css(".entry:nth-of-type({at + 1})"))
+    expect searched_trip(tab, family.name) == trips[family.address].trim()
+    expect tab.texts(css("h2")) == ["Accepted so far"]
+  }
+
+  for screen in Screen.all {
+    tab.click(css(".entry b", text: "Whole proposal"))
+    tab.click(css("[role=tab] span", text: screen.label))
+    expect searched_trip(tab, "Patel") == trips["1038 Dogwood St"].trim()
+  }
 }
 
 test "a proposal that changes nothing has nothing to review" {
