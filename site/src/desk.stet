@@ -66,11 +66,15 @@ pub var visited: Family? = none
 pub live doorstep: Impact? = @impacts.first_where(it => @visited == it.family)
 
 pub fn visit(family: Family) {
-  // The stop lists and notices show what's been accepted, so the doorstep has to agree with them.
-  if @screen != :review { look_at(:accepted) }
-  open(:review)
   @visited = family
   Window.scroll_into_view("summary")
+}
+
+// What a parent is told has to agree with the stop lists, whatever was on show when they called.
+pub fn look_up(family: Family) {
+  open(:review)
+  look_at(:accepted)
+  visit(family)
 }
 
 pub fn leave_doorstep() { @visited = none }

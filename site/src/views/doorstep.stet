@@ -51,7 +51,7 @@ pub view FamilySearch() {
 
   fn pick(family: Family) {
     @query = ""
-    desk.visit(family)
+    desk.look_up(family)
   }
 
   <Combobox

@@ -1,11 +1,11 @@
 import test_tabs { css, open_tab }
-import ../steps { open_entry }
+import ../steps { accept, open_entry }
 
 with test_tabs
 
 test "a family is found by a child's name, and just its walks are traced" {
   tab = open_tab("/")
-  open_entry(tab, "Cedar & 1st + Cedar & 3rd")
+  accept(tab, "Cedar & 1st + Cedar & 3rd")
   tab.type("Find a family", "cedar RAFI")
   tab.press("enter")
   expect tab.texts(css(".doorstep h3")) == ["Baptiste family 145 Cedar St"]
