@@ -1,7 +1,7 @@
 // How the page says times, distances and names.
 import ./rules/changes { Change }
 import ./rules/grid { Corner }
-import ./rules/impact { Comparison, Measure, Warning }
+import ./rules/impact { Comparison, Measure, Relief, Warning }
 import ./rules/plan { Bus }
 import ./rules/service { Family }
 import ./rules/timetable { Call }
@@ -117,6 +117,11 @@ pub fn warning(it: Warning) -> Text {
     :strands(count) => "{children_who(count, "loses", "lose")} the bus"
     :overloads(bus, excess) => "{bus_name(bus)} is overloaded by {excess}"
   }
+}
+
+pub fn relief(it: Relief) -> Text {
+  with_it = it.remaining.map(remaining => " (by {remaining} with it)") else ""
+  "Without this change, {warning(:overloads(it.bus, it.excess))}{with_it}"
 }
 
 // Says what the stop lists and notices rest on, so that they aren't sent out too soon.

@@ -46,6 +46,9 @@
 .accept[aria-pressed="true"] { background: var(--better); color: var(--card) }
 .decline[aria-pressed="true"] { background: var(--muted-foreground); color: var(--card) }
 
+/* This one is too long for a phone's width. */
+.badge.relief { flex: 0 1 auto; width: auto; height: auto; white-space: normal }
+
 .figures {
   display: grid;
   grid-template-columns: repeat(auto-fit, minmax(150px, 1fr));

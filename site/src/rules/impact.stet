@@ -230,3 +230,38 @@ spec fn Comparison.overloads_by(self, bus: Bus, excess: Int) -> Bool {
   riders = @after.riders(bus)
   excess == riders - bus.seats and excess > 0 and riders > @before.riders(bus)
 }
+
+// An overload that a change eases. `remaining` is what's left of it, if anything.
+pub data Relief { key bus: Bus, excess: Int, remaining: Int? }
+
+// What the router should think twice about before declining.
+pub fn Comparison.reliefs(self) -> List<Relief> {
+  claim every bus: Bus {
+    result.any(it => it.bus == bus)
+      == (@before.riders(bus) > bus.seats and @after.riders(bus) < @before.riders(bus))
+  }
+
+  claim every it in result {
+    left = @after.riders(it.bus) - it.bus.seats
+    it.excess == @before.riders(it.bus) - it.bus.seats
+      and if it.remaining is some(remaining) { remaining == left and left > 0 } else { left <= 0 }
+  }
+
+  // With no warning, declining puts no bus over its seats that accepting would have kept within
+  // them.
+  claim if result.is_empty() {
+    every bus: Bus {
+      @before.riders(bus) <= bus.seats or @after.riders(bus) > bus.seats
+    }
+  }
+
+  eased = @before.overloaded().filter(bus => @after.load(bus) < @before.load(bus))
+  eased.map(bus => {
+    left = @after.load(bus) - bus.seats
+    Relief {
+      bus,
+      excess: @before.load(bus) - bus.seats,
+      remaining: if left > 0 { left } else { none },
+    }
+  })
+}

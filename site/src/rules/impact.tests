@@ -50,3 +50,17 @@ test "there's a warning when children lose their bus, or an overload gets worse"
   expect crowded.warnings() == [:overloads(:two, 1)]
   expect Comparison(crowded.after, crowded.after).warnings() == []
 }
+
+test "declining is warned of when a change takes children off an overloaded bus" {
+  crowded = serve([stop(3, 0, :two)])
+  expect Comparison(crowded, serve(stops_today)).reliefs()
+    == [Relief { bus: :two, excess: 1, remaining: none }]
+  expect Comparison(crowded, crowded).reliefs() == []
+  expect Comparison(serve(stops_today), crowded).reliefs() == []
+
+  // Bus 2 is exactly full today, so emptying it eases no overload.
+  expect change_to([stop(0, 0, :one)]).reliefs() == []
+
+  packed = serve([stop(3, 0, :two), stop(10, 0, :two)])
+  expect Comparison(packed, crowded).reliefs() == [Relief { bus: :two, excess: 4, remaining: 1 }]
+}

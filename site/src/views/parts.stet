@@ -1,6 +1,6 @@
 // Small pieces that show one fact about a trip, and how it changes.
 import icons { Icon }
-import ../rules/impact { Effect, Impact, Measure, Warning }
+import ../rules/impact { Effect, Impact, Measure, Relief, Warning }
 import ../rules/plan { Bus }
 import ../town/streets { corner_name }
 import ../words
@@ -48,4 +48,8 @@ pub view Growth(it: Impact, measure: Measure) {
 
 pub view WarningBadge(warning: Warning) {
   <span class="badge danger"><Icon name={icons.triangle_alert}/>{words.warning(warning)}</span>
+}
+
+pub view ReliefBadge(relief: Relief) {
+  <span class="badge warning relief"><Icon name={icons.triangle_alert}/>{words.relief(relief)}</span>
 }

@@ -8,7 +8,7 @@ import ./doorstep { Doorstep }
 import ./figures { Figures }
 import ./rider_table { RiderTable }
 import ./twin_maps { TwinMaps }
-import ./parts { WarningBadge }
+import ./parts { ReliefBadge, WarningBadge }
 import ../saved
 
 pub view ReviewScreen() {
@@ -76,6 +76,9 @@ view Title(text: Str) {
     <h2>{text}</h2>
     for warning in desk.comparison.warnings() key warning {
       <WarningBadge warning={warning}/>
+    }
+    if desk.focused_change is not none {
+      for relief in desk.comparison.reliefs() { <ReliefBadge relief={relief}/> }
     }
   </div>
 }

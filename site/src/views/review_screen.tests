@@ -42,6 +42,35 @@ test "a transfer overloads a bus until another has made room on it" {
   expect tab.texts(css(".side-after .loads li > span")) == ["20/28", "18/24", "24/28", "22/24"]
 }
 
+test "a change that makes room on an overloaded bus says so, whatever its verdict" {
+  tab = open_tab("/")
+  accept(tab, "Hazel & 2nd")
+  open_entry(tab, "Ivy & 9th → Ivy & 8th")
+  expect tab.texts(css(".heading .badge")) == []
+
+  warning = "Without this change, Bus 4 is overloaded by 3"
+  open_entry(tab, "Hazel & 11th")
+  expect tab.texts(css(".heading .badge")) == [warning]
+  for verdict in ["Decline", "Accept"] {
+    tab.click(verdict)
+    expect tab.texts(css(".heading .badge")) == [warning]
+  }
+}
+
+test "a bus that's overloaded either way is given both figures, which fit a phone" {
+  set_time_limit(120s)
+  tab = open_tab("/")
+  for title in tab.texts(css(".change b")) {
+    if title != "Hazel & 11th" { accept(tab, title) }
+  }
+
+  open_entry(tab, "Hazel & 11th")
+  expect tab.texts(css(".heading .badge"))
+    == ["Without this change, Bus 4 is overloaded by 6 (by 1 with it)"]
+  tab.resize(360, 740)
+  expect not tab.overflows_horizontally(css("html"))
+}
+
 test "a double click accepts one change, and she can change her mind" {
   tab = open_tab("/")
   tab.click("Review the changes")
