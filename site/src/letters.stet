@@ -10,7 +10,15 @@ pub const sender = "{millbrook.school_name} Transportation"
 
 // `was` is there only if the fact has changed.
 pub data Fact { key label: Text, value: Text, was: Text? }
-pub data Letter { to: Text, address: Text, opening: Text, facts: List<Fact>, closing: Text }
+
+pub data Letter {
+  to: Text,
+  address: Text,
+  opening: Text,
+  facts: List<Fact>,
+  where_to_cross: Text?,
+  closing: Text,
+}
 
 pub fn Letter.new(notice: Impact, rules: WalkRules) -> Letter {
   Letter {
@@ -18,6 +26,7 @@ pub fn Letter.new(notice: Impact, rules: WalkRules) -> Letter {
     address: notice.family.address,
     opening: opening(notice, rules),
     facts: if notice.after is some(trip) { facts(notice.before, trip) } else { [] },
+    where_to_cross: if notice.after is some(trip) { words.where_to_cross(trip.walk) } else { none },
     closing: if notice.after is none {
       "Please call the transportation office to talk about other ways to get to school."
     } else {
@@ -54,5 +63,6 @@ pub fn Letter.text(self) -> Text {
     lines.push("  {it.label}: {it.value}{it.was.map(was => " (was {was})") else ""}")
   }
 
+  if @where_to_cross is some(line) { lines.push(line) }
   (lines + [@closing, "", sender, ""]).join("\n")
 }

@@ -11,3 +11,19 @@ pub fn accept(tab: BrowserTab, title: Str) {
 pub fn open_notices(tab: BrowserTab) { tab.click(css("[role=tab] span", text: "Notices")) }
 
 pub fn notice_count(tab: BrowserTab) -> Int? { tab.texts(css(".notice-count"))[0].to_int() }
+
+// Posts a guard by typing, which unlike the map needs no layout.
+pub fn post_guard(tab: BrowserTab, crossing: Str) {
+  tab.click("Edit proposal")
+  tab.type("Guarded crossings", crossing)
+  tab.press("down")
+  tab.press("enter")
+  tab.press("escape")
+}
+
+// A family's notice, as it's copied.
+pub fn notice_for(tab: BrowserTab, name: Str) -> Text {
+  open_notices(tab)
+  tab.click("Copy the {name} family's notice")
+  tab.copied() else panic("nothing was copied")
+}

@@ -5,7 +5,7 @@ import ./rules/impact { Comparison, Measure, Relief, Warning }
 import ./rules/plan { Bus }
 import ./rules/service { Family }
 import ./rules/timetable { Call }
-import ./rules/walks { WalkRules }
+import ./rules/walks { Walk, WalkRules }
 import ./town/streets { corner_name }
 
 // A lot is a twentieth of a mile.
@@ -57,6 +57,13 @@ pub fn full_names(family: Family) -> Text { "{first_names(family)} {family.name}
 
 pub fn why_unserved(rules: WalkRules) -> Text {
   "No stop is within a safe walk of {miles(rules.limit)}."
+}
+
+// An assigned walk uses no forbidden crossing, so each one that it does use has a guard.
+pub fn where_to_cross(walk: Walk) -> Text? {
+  names = streets.crossings_along(walk.path).map(it => it.name())
+  if names.is_empty() { return none }
+  "Cross only with the guard: {names.join(", then ")}."
 }
 
 fn children_who(count: Int, one_does: Str, many_do: Str) -> Text {

@@ -52,6 +52,11 @@ fn Hazard.crossings(self) -> List<Crossing> {
   found
 }
 
+// The crossings that a path comes to, in the order that it does.
+pub fn crossings_along(path: [Spot]) -> List<Crossing> {
+  path.flat_map(place => crossings.filter(it => it.spot == place))
+}
+
 pub fn Crossing.road(self) -> Text {
   if @spot.y % grid.lots_per_block == 0 {
     "{street_names[@spot.y / grid.lots_per_block]} St"

@@ -72,6 +72,7 @@ view Notice(letter: Letter) {
         </dd>
       }
     </dl>
+    if letter.where_to_cross is some(line) { <p class="where-to-cross">{line}</p> }
     <p>{letter.closing}</p>
     <small>{letters.sender}</small>
     <button

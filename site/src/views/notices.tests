@@ -1,5 +1,5 @@
 import test_tabs { css, open_tab }
-import ../steps { accept, notice_count, open_notices }
+import ../steps { accept, notice_count, notice_for, open_notices, post_guard }
 
 with test_tabs
 
@@ -69,4 +69,29 @@ test "a notice can be copied, and they can all be downloaded" {
   tab.click("Download text")
   file = tab.downloads()[0].text()
   expect file.starts_with("To the Ortiz family") and file.ends_with(expected)
+}
+
+test "a notice names the guarded crossing on its family's walk, if there is one" {
+  set_time_limit(120s)
+  tab = open_tab("/")
+  accept(tab, "Cedar & 10th → Cedar & 8th")
+  post_guard(tab, "Mill Creek at Cedar St")
+  expect notice_count(tab) == 9
+  expect notice_for(tab, "Gallagher") == """
+    To the Gallagher family, 936 Cedar St
+
+    The morning trip for Cal and Paz is changing.
+      Stop: Cedar & 8th (was Cedar & 10th)
+      Bus: Bus 3
+      Pickup: 7:43 a.m. (was 7:38 a.m.)
+      Walk: 0.25 mi (was 0.15 mi)
+    Cross only with the guard: Mill Creek at Cedar St.
+    Please be at the stop five minutes early.
+
+    Millbrook Elementary Transportation
+
+    """
+  expect not notice_for(tab, "Jackson").contains("Cross")
+  expect tab.texts(css(".letter:has(.where-to-cross) h3")) == ["Gallagher family 936 Cedar St"]
+  expect tab.texts(css(".where-to-cross")) == ["Cross only with the guard: Mill Creek at Cedar St."]
 }

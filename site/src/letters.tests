@@ -1,0 +1,19 @@
+import ./rules/plan { Plan, stop }
+import ./rules/service { Service }
+import ./town/millbrook { district }
+
+// With every crossing guarded, a family walks to the town's only stop.
+fn where_to_cross(name: Str, only_stop: plan.Stop) -> Text? {
+  rules = WalkRules { forbidden: Set(), limit: walks.max_limit }
+  served = Service(district, Plan([only_stop]), rules).assignments
+  it = served.first_where(it => it.family.name == name) else panic("there's no such family")
+  Letter(Impact { family: it.family, before: none, after: it.trip }, rules).where_to_cross
+}
+
+test "crossings are named in walking order, whichever way the walk goes" {
+  expect where_to_cross("Patel", stop(9, 6, :one))
+    == "Cross only with the guard: Mill Creek at 10th Ave, then Railway at 10th Ave."
+  expect where_to_cross("Torres", stop(9, 3, :one))
+    == "Cross only with the guard: Railway at 10th Ave, then Mill Creek at 10th Ave."
+  expect where_to_cross("Torres", stop(9, 6, :one)) is none
+}
