@@ -37,6 +37,7 @@ pub fn Comparison.impacts(self) -> List<Impact> {
 
 pub fn Impact.needs_notice(self) -> Bool { @before?.call != @after?.call }
 
+// The notices that this would call for by itself. Record.due allows for those already sent.
 pub fn Comparison.notices(self) -> List<Impact> {
   claim result == @impacts().filter(it => is_changed(it.before, it.after))
 
@@ -44,7 +45,7 @@ pub fn Comparison.notices(self) -> List<Impact> {
 }
 
 // The stop, the bus or the pickup time is different, which includes gaining or losing them.
-spec fn is_changed(before: Trip?, after: Trip?) -> Bool {
+pub spec fn is_changed(before: Trip?, after: Trip?) -> Bool {
   was = before else return after is not none
   now = after else return true
   was.call.corner != now.call.corner

@@ -1,4 +1,5 @@
 // What a plan means at each doorstep: who boards where, who's unserved, and how full each bus is.
+import json { Json }
 import ./grid { Corner, Spot }
 import ./plan { Bus, Plan, bell_time }
 import ./timetable { Call }
@@ -12,6 +13,7 @@ pub data Family { name: Text, address: Text, door: Spot, children: List<Child> }
 pub data District { school: Corner, families: List<Family>, plan: Plan, rules: WalkRules }
 
 pub data Trip { walk: Walk, call: Call }
+pub Trip is Json
 
 // Brothers and sisters travel together. A family that has no trip is unserved.
 pub data Assignment { family: Family, trip: Trip? }

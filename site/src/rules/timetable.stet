@@ -1,4 +1,5 @@
 // Puts each bus's stops in order, and works its pickup times back from when it's due at school.
+import json { Json }
 import ./grid { Corner }
 import ./plan { Bus, Plan }
 
@@ -6,6 +7,7 @@ pub const minutes_per_block = 1
 pub const minutes_per_stop = 1
 
 pub data Call { corner: Corner, bus: Bus, pickup: Int }
+pub Call is Json
 
 pub fn Call.ride_minutes(self) -> Int { @bus.arrival() - @pickup }
 

@@ -23,6 +23,7 @@ pub fn WalkRules.set_guard(edit self, crossing: Spot, is_guarded: Bool) {
 
 // `path` has every spot from the doorstep to the stop, including both.
 pub data Walk { stop: Corner, path: List<Spot> }
+pub Walk is Json
 
 pub fn Walk.lots(self) -> Int { @path.size - 1 }
 
