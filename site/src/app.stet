@@ -1,10 +1,12 @@
 // Compares current and proposed school bus routes from each rider's doorstep.
 import icons { Icon }
+import widgets/dialog
 import widgets/tabs
 import widgets/toasts
 import widgets/tooltips
 import ./desk { Screen }
 import ./saved
+import ./sent
 import ./town/millbrook
 import ./views/commands
 import ./views/doorstep { FamilySearch }
@@ -12,6 +14,8 @@ import ./views/editor { Editor }
 import ./views/notices { Notices }
 import ./views/review_screen { ReviewScreen }
 import ./views/stop_lists { StopLists }
+
+claim before sent.mark_sent(_) { dialog.confirm returned true }
 
 view Page() {
   <div on.keydown={commands.press(event)}>
@@ -23,6 +27,11 @@ view Page() {
             "Your saved review couldn't be read, so this may not be your latest work."
           </p>
         }
+        if sent.is_unreadable {
+          <p class="alert warning screen-only" role="alert">
+            "The record of sent notices couldn't be read, so some families may need a correction that isn't listed."
+          </p>
+        }
         match desk.screen {
           :review => <ReviewScreen/>
           :editor => <Editor/>
@@ -31,6 +40,7 @@ view Page() {
         }
       </tabs.Panel>
     </main>
+    <dialog.ConfirmDialog/>
     <toasts.ToastList/>
     <tooltips.Tooltips/>
   </div>
@@ -53,7 +63,7 @@ view TopBar() {
       view label(screen) {
         <span>{screen.label}</span>
         if screen == :notices {
-          <span class="badge notice-count">"{desk.outcome.notices().size}"</span>
+          <span class="badge notice-count">"{desk.due_notices.size}"</span>
         }
       }
     </tabs.Tabs>

@@ -14,16 +14,19 @@ pub data Fact { key label: Text, value: Text, was: Text? }
 pub data Letter {
   to: Text,
   address: Text,
+  correction: Text?,
   opening: Text,
   facts: List<Fact>,
   where_to_cross: Text?,
   closing: Text,
 }
 
-pub fn Letter.new(notice: Impact, rules: WalkRules) -> Letter {
+// `notice` starts from what the family was last told.
+pub fn Letter.new(notice: Impact, rules: WalkRules, is_correction: Bool) -> Letter {
   Letter {
     to: "{notice.family.name} family",
     address: notice.family.address,
+    correction: if is_correction { "This replaces our earlier notice." } else { none },
     opening: opening(notice, rules),
     facts: if notice.after is some(trip) { facts(notice.before, trip) } else { [] },
     where_to_cross: if notice.after is some(trip) { words.where_to_cross(trip.walk) } else { none },
@@ -58,7 +61,9 @@ fn fact(label: Str, before: Trip?, after: Trip, describe: fn(Trip) -> Text) -> F
 }
 
 pub fn Letter.text(self) -> Text {
-  var lines: List<Text> = ["To the {@to}, {@address}", "", @opening]
+  var lines: List<Text> = ["To the {@to}, {@address}", ""]
+  if @correction is some(line) { lines.push(line) }
+  lines.push(@opening)
   for it in @facts {
     lines.push("  {it.label}: {it.value}{it.was.map(was => " (was {was})") else ""}")
   }

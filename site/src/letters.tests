@@ -7,7 +7,11 @@ fn where_to_cross(name: Str, only_stop: plan.Stop) -> Text? {
   rules = WalkRules { forbidden: Set(), limit: walks.max_limit }
   served = Service(district, Plan([only_stop]), rules).assignments
   it = served.first_where(it => it.family.name == name) else panic("there's no such family")
-  Letter(Impact { family: it.family, before: none, after: it.trip }, rules).where_to_cross
+  Letter(
+    Impact { family: it.family, before: none, after: it.trip },
+    rules,
+    is_correction: false,
+  ).where_to_cross
 }
 
 test "crossings are named in walking order, whichever way the walk goes" {

@@ -27,3 +27,14 @@ pub fn notice_for(tab: BrowserTab, name: Str) -> Text {
   tab.click("Copy the {name} family's notice")
   tab.copied() else panic("nothing was copied")
 }
+
+pub fn mark_as_sent(tab: BrowserTab) {
+  open_notices(tab)
+  tab.click("Mark as sent")
+  tab.click("Yes, they're sent")
+}
+
+pub fn notified(tab: BrowserTab) -> List<Text> {
+  open_notices(tab)
+  tab.texts(css(".letter h3")).map(it => "{it.cut(' ').0}")
+}

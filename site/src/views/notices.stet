@@ -1,14 +1,18 @@
-// A notice for each family whose stop, bus or pickup time changes.
+// A notice for each family whose stop, bus or pickup time differs from what it was last told.
 import browser
 import icons { Icon }
+import widgets/dialog
 import widgets/toasts
 import ../desk
 import ../letters { Letter }
-import ../rules/impact { Comparison }
+import ../rules/impact { Comparison, Impact }
+import ../sent
 import ./parts { WarningBadge }
 
 pub view Notices(outcome: Comparison) {
-  live written = outcome.notices().map(notice => Letter(notice, outcome.after.rules))
+  live written = desk.due_notices.map(notice => {
+    Letter(notice, outcome.after.rules, is_correction: sent.record.has_written_to(notice.family))
+  })
 
   fn download() {
     Files.download(File([@written.map(letter => letter.text()).join("\n----\n\n")], "notices.txt"))
@@ -31,18 +35,39 @@ pub view Notices(outcome: Comparison) {
       <button class="primary" disabled={@written.is_empty()} on.click={Window.print()}>
         <Icon name={icons.printer}/>"Print"
       </button>
+      <button disabled={@written.is_empty()} on.click={ask_to_mark_sent(desk.due_notices)}>
+        <Icon name={icons.mail_check}/>"Mark as sent"
+      </button>
     </div>
   </header>
   if @written.is_empty() {
     <div class="empty">
       <Icon name={icons.mail}/>
-      <p>"No family needs a notice yet."</p>
+      <p>
+        if sent.record.told.is_empty() {
+          "No family needs a notice yet."
+        } else {
+          "No more notices are due."
+        }
+      </p>
       <button on.click={desk.open(:review)}>"Go to the review"</button>
     </div>
   }
   <div class="notices">
     for letter in @written key letter.to { <Notice letter={letter}/> }
   </div>
+}
+
+// Another tab may change the list while she's being asked, so this keeps the one that she saw.
+action ask_to_mark_sent(take shown: List<Impact>) {
+  skip if running
+
+  count = shown.size.with_noun("notice", "notices")
+  detail = "Later notices will start from what these families were told. This can't be undone."
+  if await dialog.confirm("Mark {count} as sent?", detail, accept: "Yes, they're sent") {
+    sent.mark_sent(shown)
+    toasts.show("Marked {count} as sent.")
+  }
 }
 
 action copy_letter(take letter: Letter) {
@@ -58,6 +83,7 @@ action copy_letter(take letter: Letter) {
 view Notice(letter: Letter) {
   <article class="panel letter" class.ends-service={letter.facts.is_empty()}>
     <h3>"{letter.to} " <small>{letter.address}</small></h3>
+    if letter.correction is some(line) { <p class="correction">{line}</p> }
     <p>{letter.opening}</p>
     <dl>
       for fact in letter.facts {

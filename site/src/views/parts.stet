@@ -51,5 +51,7 @@ pub view WarningBadge(warning: Warning) {
 }
 
 pub view ReliefBadge(relief: Relief) {
-  <span class="badge warning relief"><Icon name={icons.triangle_alert}/>{words.relief(relief)}</span>
+  <span class="badge warning relief">
+    <Icon name={icons.triangle_alert}/>{words.relief(relief)}
+  </span>
 }

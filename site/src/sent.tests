@@ -1,0 +1,171 @@
+import json
+import test_tabs { BrowserTab, css, open_tab }
+import ./rules/review { Review, Verdict }
+import ./steps {
+  accept, mark_as_sent, notice_count, notice_for, notified, open_entry, open_notices, post_guard,
+}
+import ./town/millbrook { district }
+
+with test_tabs
+
+const small_move = "Ivy & 9th → Ivy & 8th"
+
+const ortiz_correction = """
+  To the Ortiz family, 934 Ivy St
+
+  This replaces our earlier notice.
+  The morning trip for Vera and Tess is changing.
+    Stop: Ivy & 9th (was Ivy & 8th)
+    Bus: Bus 4
+    Pickup: 7:34 a.m. (was 7:35 a.m.)
+    Walk: 0.05 mi (was 0.25 mi)
+  Please be at the stop five minutes early.
+
+  Millbrook Elementary Transportation
+
+  """
+
+fn after_sending_small_move() -> BrowserTab {
+  tab = open_tab("/")
+  accept(tab, small_move)
+  mark_as_sent(tab)
+  tab
+}
+
+test "downloading, copying, printing and cancelling record nothing" {
+  tab = open_tab("/")
+  accept(tab, small_move)
+  open_notices(tab)
+  for control in ["Download text", "Copy the Ortiz family's notice", "Print", "Mark as sent"] {
+    tab.click(control)
+  }
+
+  expect tab.is_visible("Mark 2 notices as sent?")
+  tab.click("Cancel")
+  expect notified(tab) == ["Ortiz", "Quinn"] and tab.stored(:unsent, "bus-route-sent") is none
+}
+
+test "sent notices stay sent, and taking their change back brings corrections" {
+  tab = after_sending_small_move()
+  expect notice_count(tab) == 0 and tab.is_visible("No more notices are due.")
+  expect ["Print", "Download text", "Mark as sent"].all(it => tab.is_disabled(it))
+  tab.reload()
+  expect notice_count(tab) == 0
+
+  open_entry(tab, small_move)
+  tab.click("Decline")
+  expect notified(tab) == ["Ortiz", "Quinn"] and notice_count(tab) == 2
+  expect notice_for(tab, "Ortiz") == ortiz_correction
+  expect tab.count(css(".letter p", text: "This replaces our earlier notice.")) == 2
+  tab.click("Download text")
+  expect tab.downloads()[0].text().starts_with(ortiz_correction)
+
+  tab.click("Review")
+  tab.click("Accept")
+  expect notice_count(tab) == 0
+}
+
+test "Undo takes back the acceptance, and not the sending" {
+  tab = after_sending_small_move()
+  tab.click("Undo")
+  expect notified(tab) == ["Ortiz", "Quinn"] and notice_for(tab, "Ortiz") == ortiz_correction
+  expect tab.is_disabled("Undo")
+  tab.click("Redo")
+  expect notice_count(tab) == 0
+}
+
+test "a second notice starts from the first, and a first from today's trip" {
+  tab = after_sending_small_move()
+  tab.click("Review")
+  accept(tab, "Hazel & 4th")
+  expect notice_count(tab) == 12
+  (second, first) = (notice_for(tab, "Ortiz"), notice_for(tab, "Abbott"))
+  expect second.contains("This replaces our earlier notice.\n")
+  expect second.contains("Stop: Ivy & 8th\n") and second.contains("7:30 a.m. (was 7:35 a.m.)")
+  expect first.contains("7:25 a.m. (was 7:30 a.m.)") and not first.contains("This replaces")
+}
+
+test "a family that loses the bus is told which trip it no longer has" {
+  tab = open_tab("/")
+  accept(tab, "Cedar & 10th → Cedar & 8th")
+  post_guard(tab, "Mill Creek at Cedar St")
+  mark_as_sent(tab)
+  tab.click("Edit proposal")
+  tab.click("Remove: Mill Creek at Cedar St")
+  expect notified(tab) == ["Gallagher"]
+  expect notice_for(tab, "Gallagher").contains(
+    "This replaces our earlier notice.\nCal and Paz will no longer have Bus 3 from Cedar & 8th at 7:43."
+  )
+}
+
+test "the review and the stop lists ignore the record" {
+  tab = open_tab("/")
+  accept(tab, small_move)
+  open_entry(tab, "Accepted so far")
+  review = tab.texts(css("main"))
+  tab.click("Stop lists")
+  lists = tab.texts(css("main"))
+  mark_as_sent(tab)
+  tab.click("Stop lists")
+  expect tab.texts(css("main")) == lists
+  tab.click("Review")
+  expect tab.texts(css("main")) == review
+}
+
+test "what's recorded is what she saw, though another tab changes the list while she's asked" {
+  (first, second) = (open_tab("/"), open_tab("/"))
+  accept(first, small_move)
+  open_notices(first)
+  first.click("Mark as sent")
+  accept(second, "Hazel & 4th")
+  first.click("Yes, they're sent")
+  expect notice_count(first) == 12 and notice_count(second) == 12
+  expect notice_for(second, "Ortiz").contains("7:30 a.m. (was 7:35 a.m.)")
+}
+
+test "a tab that missed another's marking doesn't erase it" {
+  tab = open_tab("/")
+  accept(tab, small_move)
+  var review = Review { proposal: millbrook.proposal, rules: district.rules }
+  review.verdicts[review.changes(district)[1]] = :accepted
+  others = Record().with_sent(review.outcome(district).notices())
+  tab.store(:unsent, "bus-route-sent", json.encode(others), is_heard: false)
+  mark_as_sent(tab)
+
+  // The other tab wrote of a merger that isn't accepted here, so its seven families need
+  // correcting.
+  expect notified(tab) == ["Baptiste", "Bianchi", "Farouk", "Fischer", "Flores", "Haddad", "Yang"]
+}
+
+test "a review that was saved before there was a record opens with nothing sent" {
+  var earlier = Review { proposal: millbrook.proposal, rules: district.rules }
+  earlier.verdicts[earlier.changes(district)[6]] = :accepted
+  tab = open_tab("/")
+  tab.store(:unsent, "bus-route-review", json.encode(earlier))
+  tab.reload()
+  expect notified(tab) == ["Ortiz", "Quinn"] and tab.count(css(".correction, .alert")) == 0
+}
+
+test "she's told if the record can't be read, and keeps her review" {
+  tab = after_sending_small_move()
+  expect tab.count(css(".alert")) == 0
+  tab.store(:unsent, "bus-route-sent", `{"told": 7}`)
+  tab.reload()
+  expect tab.has_text(css(".alert"), "The record of sent notices couldn't be read")
+  expect tab.is_visible("1 of 8 decided") and notice_count(tab) == 2
+}
+
+test "she's told for as long as the record isn't saved" {
+  warning = "Your changes couldn't be saved on this device."
+  tab = open_tab("/")
+  accept(tab, small_move)
+  tab.set_storage_full(true)
+  mark_as_sent(tab)
+  expect notice_count(tab) == 0 and tab.has_text(css("body"), warning)
+
+  // Saving the review mustn't pass for saving the record.
+  tab.set_storage_full(false)
+  tab.click("Review")
+  accept(tab, "Cedar & 4th")
+  expect tab.has_text(css("body"), warning) and tab.stored(:unsent, "bus-route-sent") is none
+}
