@@ -2,7 +2,7 @@ import json
 import test_tabs { BrowserTab, css, open_tab }
 import ./rules/plan { Plan, stop }
 import ./rules/review { Review, Verdict }
-import ./steps { accept, notice_count, open_notices }
+import ./steps { accept, confirm_start_over, notice_count, open_notices }
 import ./town/millbrook { district }
 
 with test_tabs
@@ -85,7 +85,7 @@ test "the notices go to just the families whose lines in the stop lists differ" 
   open_notices(tab)
   notified = tab.texts(css(".letter h3 small"))
   revised = downloaded_trips(tab)
-  tab.click("Start over")
+  confirm_start_over(tab)
   changed = downloaded_trips(tab).filter((address, trip) => revised.get(address) != trip)
   expect notified.sorted() == changed.keys().sorted() and 0 < changed.size < revised.size
 }

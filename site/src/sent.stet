@@ -7,7 +7,10 @@ import ./rules/record { Record }
 live slot = storage.slot("bus-route-sent", Record(), area: :unsent)
 
 pub live record = @slot.value
+pub live is_empty = @record.told.is_empty()
 pub live is_unreadable = @slot.is_unreadable
 
 // They're added to the newest saved record, which this tab may not have heard of yet.
 pub fn mark_sent(notices: [Impact]) { @slot.change(it => it = it.with_sent(notices)) }
+
+pub fn forget() { @slot.set(Record()) }

@@ -2,7 +2,8 @@ import json
 import test_tabs { BrowserTab, css, open_tab }
 import ./rules/review { Review, Verdict }
 import ./steps {
-  accept, mark_as_sent, notice_count, notice_for, notified, open_entry, open_notices, post_guard,
+  accept, confirm_start_over, mark_as_sent, notice_count, notice_for, notified, open_entry,
+  open_notices, post_guard,
 }
 import ./town/millbrook { district }
 
@@ -96,6 +97,33 @@ test "a family that loses the bus is told which trip it no longer has" {
   expect notice_for(tab, "Gallagher").contains(
     "This replaces our earlier notice.\nCal and Paz will no longer have Bus 3 from Cedar & 8th at 7:43."
   )
+}
+
+test "starting over asks first, and keeps the record unless she says to forget it" {
+  forget = "Also forget which notices were sent"
+  tab = after_sending_small_move()
+  tab.click("Review")
+  tab.click("Start over")
+  tab.click(forget)
+  if each(true, false) { tab.click("Cancel") } else { tab.press("escape") }
+  expect tab.is_visible("1 of 8 decided") and tab.texts(css("h2")) == [small_move]
+  expect notice_count(tab) == 0
+
+  tab.click("Start over")
+  expect not tab.is_checked(forget)
+  tab.click("Yes, start over")
+  expect tab.is_visible("0 of 8 decided")
+  expect notified(tab) == ["Ortiz", "Quinn"] and notice_for(tab, "Ortiz") == ortiz_correction
+
+  tab.click("Start over")
+  tab.click(forget)
+  tab.click("Yes, start over")
+  expect notice_count(tab) == 0 and tab.is_disabled("Start over")
+
+  // Undo brings the acceptance back, but its notices are first notices again.
+  tab.click("Undo")
+  tab.reload()
+  expect notified(tab) == ["Ortiz", "Quinn"] and tab.count(css(".correction")) == 0
 }
 
 test "the review and the stop lists ignore the record" {

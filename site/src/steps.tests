@@ -38,3 +38,8 @@ pub fn notified(tab: BrowserTab) -> List<Text> {
   open_notices(tab)
   tab.texts(css(".letter h3")).map(it => "{it.cut(' ').0}")
 }
+
+pub fn confirm_start_over(tab: BrowserTab) {
+  tab.click("Start over")
+  tab.click("Yes, start over")
+}

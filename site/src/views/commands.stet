@@ -5,6 +5,7 @@ import widgets/shortcuts { Command }
 import widgets/toasts
 import ../desk
 import ../saved
+import ../sent
 
 type Action = next | previous | accept | decline | find | undo | redo | help
 
@@ -21,6 +22,7 @@ const commands: List<Command<Action>> = [
 
 var listener = shortcuts.Listener()
 var shows_help = false
+var asks_to_start_over = false
 
 pub fn press(key: KeyEvent) {
   // A key mustn't decide on a change that isn't on the screen.
@@ -37,12 +39,6 @@ pub fn press(key: KeyEvent) {
   }
 }
 
-fn start_over() {
-  saved.start_over()
-  desk.look_at(:proposal)
-  toasts.show("Back to the original proposal. Undo brings your work back.")
-}
-
 pub view Buttons() {
   <Tool label="Undo" disabled={not saved.can_undo} on.click={saved.step_back()}>
     <Icon name={icons.undo_2}/>
@@ -50,11 +46,53 @@ pub view Buttons() {
   <Tool label="Redo" disabled={not saved.can_redo} on.click={saved.step_forward()}>
     <Icon name={icons.redo_2}/>
   </Tool>
-  <Tool label="Start over" disabled={saved.is_untouched} on.click={start_over()}>
+  <Tool
+    label="Start over"
+    disabled={saved.is_untouched and sent.is_empty}
+    on.click={@asks_to_start_over = true}
+  >
     <Icon name={icons.eraser}/>
   </Tool>
   <Tool label="Help" on.click={@shows_help = true}><Icon name={icons.info}/></Tool>
+  if @asks_to_start_over { <StartOver on.close={@asks_to_start_over = false}/> }
   if @shows_help { <Help/> }
+}
+
+view StartOver(on.close) {
+  var forgets_sent = false
+
+  fn start_over() {
+    saved.start_over()
+    desk.look_at(:proposal)
+    if @forgets_sent {
+      sent.forget()
+      toasts.show("Back to the original proposal, with no notices marked as sent.")
+    } else {
+      toasts.show("Back to the original proposal. Undo brings your work back.")
+    }
+
+    on.close()
+  }
+
+  <dialog.AlertDialog aria-label="Start over?" on.close={on.close()}>
+    <form on.submit={start_over()}>
+      <h2>"Start over?"</h2>
+      <p>
+        "This clears your verdicts and edits. Families who were sent a notice may then be due a correction."
+      </p>
+      <label>
+        <input type="checkbox" aria-describedby="forgetting" checked={edit @forgets_sent}/>
+        "Also forget which notices were sent"
+      </label>
+      <small id="forgetting" class="muted">
+        "Forgetting can't be undone, and no corrections will be listed."
+      </small>
+      <footer>
+        <button type="button" autofocus on.click={on.close()}>"Cancel"</button>
+        <button class="danger">"Yes, start over"</button>
+      </footer>
+    </form>
+  </dialog.AlertDialog>
 }
 
 view Tool(label: Str, children: view(), ...button) {

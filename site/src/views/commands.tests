@@ -2,7 +2,7 @@ import json
 import test_tabs { BrowserTab, TabStorageArea, css, open_blank_tab, open_tab }
 import ../rules/grid { corner, spot }
 import ../rules/review { Review, Verdict }
-import ../steps { accept, notice_count, open_entry }
+import ../steps { accept, confirm_start_over, mark_as_sent, notice_count, open_entry }
 import ../town/millbrook { district }
 
 with test_tabs
@@ -23,7 +23,7 @@ test "verdicts can be undone and redone, and outlast a reload" {
 test "starting over can be undone" {
   tab = open_tab("/")
   accept(tab, small_move)
-  tab.click("Start over")
+  confirm_start_over(tab)
   expect notice_count(tab) == 0 and tab.is_disabled("Start over")
   tab.click("Undo")
   expect notice_count(tab) == 2
@@ -76,7 +76,7 @@ fn use_control(tab: BrowserTab, control: Control) {
     :undo => tab.click("Undo")
     :redo => tab.click("Redo")
     :start_over => {
-      tab.click("Start over")
+      confirm_start_over(tab)
       tab.click("Undo")
     }
   }
@@ -110,6 +110,22 @@ test "no control erases a verdict, a stop or a guard that its tab hadn't heard o
   if control is :undo | :redo { expect tab.is_disabled("Undo") and tab.is_disabled("Redo") }
 }
 
+test "no control that edits the review alters the record of what was sent" {
+  set_time_limit(120s)
+  tab = open_tab("/")
+  accept(tab, small_move)
+  mark_as_sent(tab)
+  record = tab.stored(:unsent, "bus-route-sent")
+  expect record is not none
+  for control in Control.all {
+    tab.click(if control == :verdict { "Review" } else { "Edit proposal" })
+    review = stored_review(tab)
+    use_control(tab, control)
+    expect (stored_review(tab) == review) == (control == :start_over)
+    expect tab.stored(:unsent, "bus-route-sent") == record
+  }
+}
+
 test "when the browser's storage is full, she's told, and can go on and undo" {
   tab = open_tab("/")
   accept(tab, small_move)
@@ -132,7 +148,7 @@ test "a review that an earlier version of the page saved is carried on, until sh
   accept(tab, small_move)
   tab.reload()
   expect tab.is_visible("4 of 8 decided")
-  tab.click("Start over")
+  confirm_start_over(tab)
   tab.reload()
   expect tab.is_visible("0 of 8 decided")
 }

@@ -44,7 +44,7 @@ pub view Notices(outcome: Comparison) {
     <div class="empty">
       <Icon name={icons.mail}/>
       <p>
-        if sent.record.told.is_empty() {
+        if sent.is_empty {
           "No family needs a notice yet."
         } else {
           "No more notices are due."
