@@ -1,7 +1,9 @@
 // What each family has been told, and so who has yet to be told what.
 import json { Json }
+import ./grid { Spot }
 import ./impact { Comparison, Impact, is_changed }
 import ./service { Family, Trip }
+import ./walks { WalkRules }
 
 // A family with no trip was told that it has no bus.
 pub data Told { trip: Trip? }
@@ -45,6 +47,43 @@ pub fn Record.with_sent(take self, notices: [Impact]) -> Record {
   }
 
   for notice in notices { @told[notice.family.name] = Told { trip: notice.after } }
+  self
+}
+
+// A family that keeps its stop, bus and time, but was told to walk by way of the `closed`
+// crossings.
+pub data Detour { family: Family, closed: List<Spot>, trip: Trip }
+
+// The families to call, since no notice will tell them of their new walk.
+pub fn Record.detours(self, outcome: Comparison) -> List<Detour> {
+  outcome.impacts().filter_map(it => @detour(it, outcome.after.rules))
+}
+
+fn Record.detour(self, impact: Impact, rules: WalkRules) -> Detour? {
+  told = try @told.get(impact.family.name)?.trip
+  trip = try impact.after
+  closed = told.walk.path.filter(place => rules.forbidden.has(place))
+  if trip.call != told.call or closed.is_empty() { return none }
+  Detour { family: impact.family, closed, trip }
+}
+
+// A call only tells of a walk. If another tab has since sent a new notice, or forgotten the old
+// one, the walk isn't to the stop that's on record, so it's left out.
+pub fn Record.with_called(take self, detour: Detour) -> Record {
+  claim every name: Text {
+    was = (old @told).get(name)
+    result.told.get(name)
+      == if name == detour.family.name and was?.trip?.call == detour.trip.call {
+        some(Told { trip: detour.trip })
+      } else {
+        was
+      }
+  }
+
+  if @told.get(detour.family.name)?.trip?.call == detour.trip.call {
+    @told[detour.family.name] = Told { trip: detour.trip }
+  }
+
   self
 }
 
@@ -101,4 +140,55 @@ pub proof fn corrections_follow(
   require later.impacts().has(now) and now.family == sent.family
   claim record.with_sent(mailed).due(later).has(Impact { ..now, before: sent.after })
     == is_changed(sent.after, now.after)
+}
+
+// A family that was told to use a crossing that's now forbidden gets a notice or a call.
+pub proof fn nobody_is_left_at_a_closed_crossing(
+  record: Record,
+  outcome: Comparison,
+  impact: Impact,
+  crossing: Spot,
+) {
+  require outcome.impacts().has(impact) and outcome.after.rules.forbidden.has(crossing)
+  require record.told.get(impact.family.name)?.trip is some(told) and told.walk.path.has(crossing)
+  claim record.due(outcome).any(it => it.family == impact.family)
+    or record.detours(outcome).any(it => it.family == impact.family and it.closed.has(crossing))
+}
+
+// Nobody is called for nothing, or as well as being written to, and the call gives the real trip.
+pub proof fn calls_are_needed(record: Record, outcome: Comparison, detour: Detour) {
+  require have_own_names(outcome.impacts()) and record.detours(outcome).has(detour)
+  claim outcome.impacts().any(it => it.family == detour.family and it.after == detour.trip)
+  claim not record.due(outcome).any(it => it.family == detour.family)
+  claim not detour.closed.is_empty()
+  claim record.told.get(detour.family.name)?.trip is some(told) and every place: Spot {
+    detour.closed.has(place)
+      == (told.walk.path.has(place) and outcome.after.rules.forbidden.has(place))
+  }
+}
+
+// Marking a call takes that family off the list.
+pub proof fn one_call_is_enough(record: Record, outcome: Comparison, detour: Detour) {
+  require record.detours(outcome).has(detour)
+  claim not record.with_called(detour).detours(outcome).any(it => it.family == detour.family)
+
+  rules = outcome.after.rules
+  called = record.with_called(detour)
+  prove any it in outcome.impacts() { record.detour(it, rules) == detour }
+  prove every place in detour.trip.walk.path { not rules.forbidden.has(place) }
+  prove called.told.get(detour.family.name) == Told { trip: detour.trip }
+  prove every it in outcome.impacts() {
+    if it.family == detour.family { called.detour(it, rules) is none }
+  }
+}
+
+// Marking a call, however stale, neither brings a notice nor cancels one.
+pub proof fn calls_leave_notices_due(
+  record: Record,
+  detour: Detour,
+  outcome: Comparison,
+  family: Family,
+) {
+  claim record.with_called(detour).due(outcome).any(it => it.family == family)
+    == record.due(outcome).any(it => it.family == family)
 }

@@ -1,4 +1,5 @@
 import json
+import ./grid { spot }
 import ./plan { Stop, stop }
 import ./village { serve, stops_today }
 
@@ -31,4 +32,29 @@ test "being told of no bus is remembered, and isn't taken for having been told n
 test "marking some notices keeps what other families were told" {
   record = Record().with_sent(shifted.notices()).with_sent(moved.notices())
   expect notified(record, moved) == ["Far"]
+}
+
+// West walks to this stop by way of (0, 2), or else round by (4, 2).
+fn one_stop(forbidden: [Spot]) -> Comparison {
+  Comparison(serve(stops_today), serve([stop(0, 1, :one)], forbidden))
+}
+
+const told_of_one_stop = Record().with_sent(one_stop([]).notices())
+
+test "a family is called when its walk closes, unless that brings a notice" {
+  expect told_of_one_stop.detours(one_stop([])) == []
+  closed = one_stop([spot(0, 2)])
+  [detour] = told_of_one_stop.detours(closed) else panic("there's one family to call")
+  expect detour.family.name == "West" and detour.closed == [spot(0, 2)]
+  expect detour.trip.walk.lots() == 11 and notified(told_of_one_stop, closed) == []
+  expect told_of_one_stop.with_called(detour).detours(closed) == []
+
+  cut_off = one_stop([spot(0, 2), spot(4, 2)])
+  expect told_of_one_stop.detours(cut_off) == [] and notified(told_of_one_stop, cut_off) == ["West"]
+}
+
+test "a call doesn't overwrite a newer notice, or bring back a forgotten one" {
+  detour = told_of_one_stop.detours(one_stop([spot(0, 2)]))[0]
+  newer = told_of_one_stop.with_sent(told_of_one_stop.due(moved))
+  expect newer.with_called(detour) == newer and Record().with_called(detour) == Record()
 }
