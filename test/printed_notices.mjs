@@ -21,9 +21,48 @@ async function openAllNotices(find) {
   return [...document.querySelectorAll(".letter")].map((letter) => letter.innerText);
 }
 
-await withTab(process.env.SITE, async (tab) => {
-  const notices = await tab.run(openAllNotices);
-  for (const kind of ["is changing", "will no longer have", "will now be a morning bus"]) {
+// This runs in the page too. It leaves corrections, a notice with a crossing, and a family to call.
+async function openCorrections(find) {
+  const click = async (selector, at) =>
+    (await find(selector, at)).dispatchEvent(new MouseEvent("click", { bubbles: true }));
+  const press = (label) =>
+    [...document.querySelectorAll("button")].find((it) => it.innerText.trim() === label).click();
+  const [review, editor, notices] = [0, 1, 3].map((at) => () => click("[role=tab]", at));
+  async function decide(at, verdict) {
+    await review();
+    await click(".change", at);
+    await find(`.change:nth-of-type(${at + 2})[aria-current=true]`);
+    await click(`.${verdict}[aria-pressed=false]`);
+    await find(`.${verdict}[aria-pressed=true]`);
+  }
+
+  await decide(6, "accept");
+  await editor();
+  for (const crossing of ["Railway at 4th Ave", "Railway at 5th Ave", "Mill Creek at Cedar St"]) {
+    await click(`[data-tip='${crossing}: forbidden']`);
+    await find(`[data-tip='${crossing}: guarded']`);
+  }
+  const limit = await find("label > select");
+  limit.selectedIndex = 9;
+  limit.dispatchEvent(new Event("change", { bubbles: true }));
+  await notices();
+  await find(".where-to-cross");
+  press("Mark as sent");
+  await find("dialog[open]");
+  press("Yes, they're sent");
+  await find(".empty");
+
+  await editor();
+  await click("[data-tip='Railway at 4th Ave: guarded']");
+  await decide(6, "decline");
+  await decide(3, "accept");
+  await notices();
+  await find(".call-list");
+  return [...document.querySelectorAll(".letter")].map((letter) => letter.innerText);
+}
+
+async function checkSheets(tab, notices, kinds) {
+  for (const kind of kinds) {
     assert(notices.some((notice) => notice.includes(kind)), `No notice says "${kind}".`);
   }
 
@@ -33,4 +72,13 @@ await withTab(process.env.SITE, async (tab) => {
     assert.equal(sheets.length, notices.length);
     sheets.forEach((sheet, at) => assert.equal(squeeze(sheet), squeeze(notices[at])));
   }
+}
+
+await withTab(process.env.SITE, async (tab) => {
+  const kinds = ["is changing", "will no longer have", "will now be a morning bus"];
+  await checkSheets(tab, await tab.run(openAllNotices), kinds);
+});
+
+await withTab(process.env.SITE, async (tab) => {
+  await checkSheets(tab, await tab.run(openCorrections), ["This replaces", "Cross only"]);
 });

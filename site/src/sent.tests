@@ -3,7 +3,7 @@ import test_tabs { BrowserTab, css, open_tab }
 import ./rules/review { Review, Verdict }
 import ./steps {
   accept, confirm_start_over, mark_as_sent, notice_count, notice_for, notified, open_entry,
-  open_notices, post_guard,
+  open_notices, post_guard, remove_guard,
 }
 import ./town/millbrook { district }
 
@@ -49,6 +49,7 @@ test "downloading, copying, printing and cancelling record nothing" {
 test "sent notices stay sent, and taking their change back brings corrections" {
   tab = after_sending_small_move()
   expect notice_count(tab) == 0 and tab.is_visible("No more notices are due.")
+  expect tab.has_text(css(".heading"), "A notice is due for 0 of 56 families.")
   expect ["Print", "Download text", "Mark as sent"].all(it => tab.is_disabled(it))
   tab.reload()
   expect notice_count(tab) == 0
@@ -91,9 +92,8 @@ test "a family that loses the bus is told which trip it no longer has" {
   accept(tab, "Cedar & 10th → Cedar & 8th")
   post_guard(tab, "Mill Creek at Cedar St")
   mark_as_sent(tab)
-  tab.click("Edit proposal")
-  tab.click("Remove: Mill Creek at Cedar St")
-  expect notified(tab) == ["Gallagher"]
+  remove_guard(tab, "Mill Creek at Cedar St")
+  expect notified(tab) == ["Gallagher"] and not tab.is_visible("Call these families")
   expect notice_for(tab, "Gallagher").contains(
     "This replaces our earlier notice.\nCal and Paz will no longer have Bus 3 from Cedar & 8th at 7:43."
   )

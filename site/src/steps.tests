@@ -43,3 +43,8 @@ pub fn confirm_start_over(tab: BrowserTab) {
   tab.click("Start over")
   tab.click("Yes, start over")
 }
+
+pub fn remove_guard(tab: BrowserTab, crossing: Str) {
+  tab.click("Edit proposal")
+  tab.click("Remove: {crossing}")
+}

@@ -3,6 +3,7 @@ import ./rules/changes { Change }
 import ./rules/grid { Corner }
 import ./rules/impact { Comparison, Measure, Relief, Warning }
 import ./rules/plan { Bus }
+import ./rules/record { Detour }
 import ./rules/service { Family }
 import ./rules/timetable { Call }
 import ./rules/walks { Walk, WalkRules }
@@ -64,6 +65,16 @@ pub fn where_to_cross(walk: Walk) -> Text? {
   names = streets.crossings_along(walk.path).map(it => it.name())
   if names.is_empty() { return none }
   "Cross only with the guard: {names.join(", then ")}."
+}
+
+pub fn detour(it: Detour) -> Text {
+  names = streets.crossings_along(it.closed).map(crossing => crossing.name())
+  walk = it.trip.walk
+  [
+    "{list(names)} {if names.size == 1 { "is" } else { "are" }} closed.",
+    "The walk to {corner_name(walk.stop)} is now {miles(walk.lots())}.",
+    where_to_cross(walk) else "It needs no guarded crossing.",
+  ].join(" ")
 }
 
 fn children_who(count: Int, one_does: Str, many_do: Str) -> Text {

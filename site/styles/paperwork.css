@@ -25,6 +25,15 @@
   li { margin: 0 }
 }
 
+.panel.call-list {
+  border-color: var(--bad);
+
+  h3 { display: flex; align-items: center; gap: 8px; font-size: 1.1rem }
+  h3, p { margin: 0 }
+  li { flex-wrap: wrap }
+  li > div { flex: 1 1 16rem }
+}
+
 .notices { display: grid; grid-template-columns: repeat(auto-fill, minmax(min(100%, 330px), 1fr)); gap: 14px }
 
 .panel.letter {

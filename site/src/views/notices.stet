@@ -7,12 +7,14 @@ import ../desk
 import ../letters { Letter }
 import ../rules/impact { Comparison, Impact }
 import ../sent
+import ./call_list { CallList }
 import ./parts { WarningBadge }
 
 pub view Notices(outcome: Comparison) {
   live written = desk.due_notices.map(notice => {
     Letter(notice, outcome.after.rules, is_correction: sent.record.has_written_to(notice.family))
   })
+  live detours = sent.record.detours(outcome)
 
   fn download() {
     Files.download(File([@written.map(letter => letter.text()).join("\n----\n\n")], "notices.txt"))
@@ -25,7 +27,7 @@ pub view Notices(outcome: Comparison) {
         for warning in outcome.warnings() key warning { <WarningBadge warning={warning}/> }
       </div>
       <p>
-        "The stop, bus or pickup time changes for {@written.size} of {outcome.after.assignments.size} families. {desk.basis}"
+        "A notice is due for {@written.size} of {outcome.after.assignments.size} families. {desk.basis}"
       </p>
     </hgroup>
     <div class="row">
@@ -40,6 +42,7 @@ pub view Notices(outcome: Comparison) {
       </button>
     </div>
   </header>
+  if not @detours.is_empty() { <CallList detours={@detours}/> }
   if @written.is_empty() {
     <div class="empty">
       <Icon name={icons.mail}/>

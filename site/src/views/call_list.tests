@@ -1,0 +1,105 @@
+import json
+import test_tabs { BrowserTab, css, open_tab }
+import ../rules/plan { Plan, stop }
+import ../rules/review { Review, Verdict }
+import ../rules/walks { WalkRules }
+import ../steps {
+  accept, mark_as_sent, notice_count, notice_for, notified, open_notices, post_guard, remove_guard,
+}
+import ../town/millbrook { district }
+
+with test_tabs
+
+const by_5th = "Railway at 4th Ave is closed. The walk to Fir & 4th is now 0.45 mi. Cross only with the guard: Railway at 5th Ave."
+
+fn calls(tab: BrowserTab) -> List<Text> {
+  open_notices(tab)
+  tab.texts(css(".call-list li p"))
+}
+
+// Rahman is told to cross at 4th Ave, which then loses its guard.
+fn after_closing_rahmans_crossing() -> BrowserTab {
+  tab = open_tab("/")
+  post_guard(tab, "Railway at 4th Ave")
+  post_guard(tab, "Railway at 5th Ave")
+  tab.type("Longest walk", "0.45 mi")
+  expect notified(tab) == ["Rahman"]
+  expect tab.texts(css(".letter dd")) == ["Fir & 4th", "Bus 1", "7:51 a.m.", "0.35 mi"]
+  expect tab.texts(css(".where-to-cross")) == ["Cross only with the guard: Railway at 4th Ave."]
+  mark_as_sent(tab)
+  expect not tab.is_visible("Call these families")
+  remove_guard(tab, "Railway at 4th Ave")
+  tab
+}
+
+test "a family whose crossing closes is listed to be called, until she marks it" {
+  set_time_limit(120s)
+  tab = after_closing_rahmans_crossing()
+  expect calls(tab) == [by_5th] and notice_count(tab) == 0
+  expect tab.is_visible("Call these families") and tab.is_visible("Rahman family")
+  tab.click("Mark as called: Rahman family")
+  expect calls(tab) == []
+  tab.reload()
+  expect calls(tab) == [] and notice_count(tab) == 0
+
+  // It's now the walk by 5th Ave that they were told, so that's the one that can close.
+  post_guard(tab, "Railway at 4th Ave")
+  expect calls(tab) == []
+  remove_guard(tab, "Railway at 5th Ave")
+  expect calls(tab) == [
+    "Railway at 5th Ave is closed. The walk to Fir & 4th is now 0.35 mi. Cross only with the guard: Railway at 4th Ave.",
+  ]
+  remove_guard(tab, "Railway at 4th Ave")
+  tab.click("Review")
+  accept(tab, "Hazel & 4th")
+  expect notice_for(tab, "Rahman").contains("Walk: 0.35 mi (was 0.45 mi)")
+}
+
+test "the call is dropped while the guard is back, or a notice is due" {
+  set_time_limit(120s)
+  tab = after_closing_rahmans_crossing()
+  tab.click("Undo")
+  expect calls(tab) == []
+  tab.click("Redo")
+  expect calls(tab) == [by_5th]
+  remove_guard(tab, "Railway at 5th Ave")
+  expect calls(tab) == [] and notified(tab) == ["Rahman"]
+  tab.click("Undo")
+  expect calls(tab) == [by_5th] and notified(tab) == []
+}
+
+test "a call outlasts other families' notices, and isn't downloaded with them" {
+  set_time_limit(120s)
+  tab = after_closing_rahmans_crossing()
+  tab.click("Review")
+  accept(tab, "Ivy & 9th → Ivy & 8th")
+  expect notified(tab) == ["Ortiz", "Quinn"]
+  tab.click("Download text")
+  expect not tab.downloads()[0].text().contains("Rahman")
+  mark_as_sent(tab)
+  expect calls(tab) == [by_5th]
+  tab.resize(360, 740)
+  expect not tab.overflows_horizontally(css("html"))
+}
+
+test "with every family on record and the longest walks, a double click marks just one call" {
+  set_time_limit(120s)
+  var review = Review {
+    proposal: Plan([stop(3, 5, :two)]),
+    rules: WalkRules { forbidden: Set(), limit: walks.max_limit },
+  }
+
+  review.verdicts = Map.of(review.changes(district), it => (it, Verdict.accepted))
+  tab = open_tab("/")
+  tab.resize(1440, 900)
+  tab.store(:unsent, "bus-route-review", json.encode(review))
+  tab.reload()
+  expect notice_count(tab) == 56
+  mark_as_sent(tab)
+  remove_guard(tab, "Railway at 4th Ave")
+  listed = calls(tab).size
+  expect listed > 1
+  tab.point_at(css(".call-list li:first-child button"), 5.0, 5.0)
+  tab.double_click(css(".call-list li:first-child button"))
+  expect calls(tab).size == listed - 1
+}
