@@ -1,0 +1,92 @@
+// Plays the families' side: each remembers only the words that it has read or heard.
+import ./letters { Letter }
+import ./rules/record { Record }
+import ./rules/review { Review, Verdict }
+import ./rules/service { Trip }
+import ./town/millbrook { district }
+import ./town/streets { corner_name }
+import ./words
+import ./rules/walks
+
+type ChangeNumber = Int where 0 <= it < 8
+type CrossingNumber = Int where 0 <= it < 27
+
+type Step =
+  | decide(ChangeNumber, Verdict)
+  | set_guard(CrossingNumber, Bool)
+  | close_one_in_use
+  | set_limit(walks.Limit)
+  | mark_sent
+  | mark_called
+
+type Steps = List<Step> where it.size <= 12
+
+data Heard { trip: List<Text>, crossings: Text = "", has_letter: Bool = false }
+
+fn in_words(trip: Trip?) -> List<Text> {
+  call = trip?.call else return []
+  [corner_name(call.corner), words.bus_name(call.bus), "{words.clock(call.pickup)} a.m."]
+}
+
+test "no family is left with a wrong trip, or a closed crossing, and nobody to tell it" (
+  steps: Steps,
+) {
+  set_time_limit(120s)
+
+  // With long walks, every crossing guarded and the notices out, there are crossings to close.
+  var review = Review { proposal: millbrook.proposal, rules: district.rules }
+  review.rules = walks.WalkRules { forbidden: Set(), limit: walks.max_limit }
+  var record = Record()
+  today = review.outcome(district).before.assignments
+  var heard = Map.of(today, it => (it.family.name, Heard { trip: in_words(it.trip) }))
+  for step in [Step.decide(3, :accepted), :mark_sent] + steps {
+    shown = review.outcome(district)
+    match step {
+      :decide(at, verdict) => review = review.with_verdict(review.changes(district)[at], verdict)
+      :set_guard(at, is_guarded) => review.rules.set_guard(streets.crossings[at].spot, is_guarded)
+      :close_one_in_use => {
+        used = streets.crossings.first_where(it => {
+          not review.rules.forbidden.has(it.spot)
+            and heard.any((_, last) => last.crossings.contains(it.name()))
+        })
+
+        if used is some(crossing) { review.rules.set_guard(crossing.spot, false) }
+      }
+      :set_limit(limit) => review.rules.limit = limit
+      :mark_sent => {
+        for notice in record.due(shown) {
+          letter = Letter(notice, review.rules, is_correction: record.has_written_to(notice.family))
+          facts = letter.facts.filter(it => it.label != "Walk")
+          last = copy heard[notice.family.name]
+          expect (letter.correction is not none) == last.has_letter
+          if not facts.is_empty() and not last.trip.is_empty() {
+            expect facts.map(it => it.was else it.value) == last.trip
+          }
+
+          heard[notice.family.name] = Heard {
+            trip: facts.map(it => it.value),
+            crossings: letter.where_to_cross else "",
+            has_letter: true,
+          }
+        }
+
+        record = record.with_sent(record.due(shown))
+      }
+      :mark_called => if record.detours(shown).first() is some(detour) {
+        heard[detour.family.name].crossings = words.detour(detour).cut_text(" closed.").1 else ""
+        record = record.with_called(detour)
+      }
+    }
+
+    outcome = review.outcome(district)
+    closed = streets.crossings.filter(it => review.rules.forbidden.has(it.spot))
+    (due, to_call) = (record.due(outcome), record.detours(outcome))
+    for now in outcome.after.assignments {
+      last = heard[now.family.name]
+      is_due = last.trip != in_words(now.trip)
+      is_misled = closed.any(it => last.crossings.contains(it.name()))
+      expect due.any(it => it.family == now.family) == is_due
+      expect to_call.any(it => it.family == now.family) == (is_misled and not is_due)
+    }
+  }
+}
