@@ -11,11 +11,11 @@ It's written in Stet, whose pages are experimental. It has no server, and has on
 ## Using it
 
 - **Review** lists the stops that are moved, merged, transferred, added or removed. Pick one, and twin maps and a table show who walks farther, rides or waits longer, or loses the bus. Then accept or decline it. Each change is judged on top of those already accepted: Hazel & 2nd overloads Bus 4, until you accept Hazel & 11th.
-- **When a parent calls,** search for the family or click its home, to see its trip and its walk on both maps.
+- **When a parent calls,** search for the family, to see its trip and its walk as accepted so far. Click a home to see it in the comparison on show.
 - **Edit proposal** lets you drag, add, transfer and remove stops, post crossing guards, and set the longest walk.
-- **Stop lists** and **Notices** follow what you've accepted, and can be printed or downloaded. The CSV flags an overloaded bus in the Warning column of each of its rows.
+- **Stop lists** and **Notices** follow what you've accepted, and can be printed or downloaded. The CSV flags an overloaded bus in the Warning column of each of its rows. Once the notices are in the mail, press **Mark as sent**, so that a later change brings a correction.
 
-Your work is saved in the browser, where it outlasts a crash and is shared by every tab. It can be undone until you reload or another tab saves. The page says so if it can't be saved or read. Press `?` for the keys.
+Your work is saved in the browser, where it outlasts a crash and is shared by every tab. So is the record of what was sent. Your review can be undone until you reload or another tab saves it. The page says so if either can't be saved or read. Press `?` for the keys.
 
 ## Keeping families informed
 
@@ -50,7 +50,7 @@ The owner has accepted these.
 
 ## The rules, and what's proved
 
-These are proved in site/src/rules, for any families, stops and forbidden crossings on this grid. Working out the trips for a preview, the whole proposal or what's accepted is proved to end without a panic. The proofs about notices, loads, totals and warnings cover the calls that return.
+These are proved in site/src/rules, for any families, stops and forbidden crossings on this grid. Working out the trips for a preview, the whole proposal or what's accepted is proved to end without a panic. The proofs about notices, calls, loads, totals and warnings cover the calls that return.
 
 | Rule | What's proved | Where |
 |-|-|-|
@@ -59,9 +59,11 @@ These are proved in site/src/rules, for any families, stops and forbidden crossi
 | No assigned walk uses a forbidden crossing. | A walk runs along the roads from the door to the stop without a gap, touches no forbidden crossing, and is within the limit. | walks, service |
 | Any overloaded bus is flagged. | A bus is counted as overloaded exactly when it has more children than seats, and its list's flag has the right number. | service, impact |
 | A bus can keep its pickup times. | At a minute for each block and stop, a bus has time to get from each stop to every later one, and to school. It never idles, and arrives just when it's due. Every pickup is before that, and that's before the bell. | timetable, service |
-| A family gets a notice exactly when its stop, bus or pickup time changes. | Just those families are picked for a notice. If a family with a bus isn't picked, that bus still comes to the same stop at the same time. A family's trip is only ever compared with its own. Nobody is picked while nothing is accepted and the walking rules are today's. | impact, review |
+| A notice is due exactly when a family's stop, bus or pickup time differs from what it was last told. | Just those families are picked, and each notice starts from what its family was last told. If a family that was told of a bus isn't picked, that bus still comes to that stop at that time. A family's trip is only ever compared with its own. Nobody is picked while nothing is sent or accepted and the walking rules are today's. | record, impact, review |
+| A sent notice is remembered. | Marking notices records each one's trip, and leaves every other family's alone. None is due just afterward, and any later difference from it brings a correction. The page marks notices only after a yes in a dialog. | record, and site/src/app.stet |
+| Nobody is left to use a closed crossing. | If the walk in a family's latest notice or call touches a forbidden crossing, it has a notice due, or is listed to be called about that crossing. Nobody else is listed, and nobody gets both. An entry has the family's real trip, and just the crossings that have closed. Marking it called records that walk and ends the entry, and never brings or cancels a notice. | record |
 | The router knows who's worse off. | A family is marked as losing or gaining the bus, walking farther or less, or unchanged, exactly when it is. Among families with a bus on both sides, the totals count just the children who walk, ride or wait more or less, and give the largest increase. | impact |
-| She's warned of the worst. | There's a warning, with the right number, exactly when children lose the bus, or a bus gains riders and ends up with more than it seats. | impact |
+| She's warned of the worst. | There's a warning, with the right number, exactly when children lose the bus, or a bus gains riders and ends up with more than it seats. There's one about declining, with the right numbers, exactly when a bus is overloaded without a change and carries fewer children with it. | impact |
 | She gets what she's shown. | A change's preview is exactly what she has on accepting it, and its other side is what she has on declining it, down to each walk and time. The whole proposal is exactly what she has on accepting every change. | review |
 | Only accepted changes alter the stops. | Each corner where the plans differ belongs to exactly one change. It follows the proposal if that change is accepted, and otherwise stays as it is. Redrawing the proposal keeps the verdicts on just the changes whose own corners it leaves alone. A drag moves one stop, and loses none. | changes, review, plan |
 
@@ -70,6 +72,7 @@ These are proved in site/src/rules, for any families, stops and forbidden crossi
 - Pickup times are proved for whatever order the stops are put in. Any order would pass, however long the ride.
 - A preview holds for the verdicts and walking rules of that moment. Deciding another change can alter it.
 - With the guards edited, the rules could move a family between two of today's stops that have become equally near, or close today's walk to a family that gets no notice. Tests show that no set of guards does either in this town.
+- The record goes by a family's name. The proofs about marking notices, and that nobody is called for nothing, suppose that no two families share one, which is tested for this town.
 - The warnings above the notices name every overloaded bus only because none is overloaded today, which is tested.
 - The claims take the town, each bus's seats and arrival, and the grid's directions from the code.
 - No claim says what's drawn, or that a screen is given the right comparison.
@@ -78,21 +81,25 @@ These are proved in site/src/rules, for any families, stops and forbidden crossi
 
 - The order of stops, and that a bus sent to every corner still starts after midnight.
 - Which kind a change is, and which stops it groups; where the roads and crossings are.
-- Saving and undo, with two tabs and with storage that's full or unreadable. test/crash.mjs kills Chromium and looks for her verdicts. The browser has no lock, so if two tabs save within a few milliseconds, one change may be lost.
-- The wording of notices and the CSV, that the CSV has its flags, and that each notice gives the bus, time and stop that the CSV does.
+- That the search answers from what's accepted, and that Start over asks first.
+- That nothing but marking or forgetting alters the record. A test tries each control that edits the review, and printing, copying and downloading.
+- Saving the review and the record, and undo, with two tabs and with storage that's full or unreadable. test/crash.mjs kills Chromium and looks for her verdicts and the record. The browser has no lock, so if two tabs save within a few milliseconds, one change may be lost.
+- Which crossings a notice or a call names, and their order. site/src/told.tests plays families who remember only the words, through generated verdicts, guards, notices and calls.
+- The wording of notices, calls and the CSV, that the CSV has its flags, and that each notice gives the bus, time and stop that the CSV does.
 - Everything that the page draws, including its lists, totals, flags and warnings. Page tests read those back.
-- Printed notices come one family to a page. test/printed_notices.mjs prints the whole proposal's notices to PDF in Chromium, on Letter both ways and on A4, and reads each sheet back.
+- Printed notices come one family to a page. test/printed_notices.mjs prints the whole proposal's notices to PDF in Chromium, on Letter both ways and on A4, and reads each sheet back. It does the same for corrections, while there's a family to call.
 - Printed stop lists have every stop, child and flag. test/printed_stop_lists.mjs checks the PDF's text against the CSV, but not how it looks.
 
 **Checked at run time:** a comparison's two sides are the same size, which is also proved.
 
 ## The code
 
-In site/src, rules/ has no vars or views, town/ is the invented district, saved.stet and desk.stet hold the state, and views/ draws it.
+In site/src, rules/ has no vars or views, town/ is the invented district, saved.stet, sent.stet and desk.stet hold the state, and views/ draws it.
 
 The page uses Stet's look, data_table, zoomable, undo, tabs, combobox and MultiSelect, dialog, toasts, tooltips, shortcuts and icons. It leaves out these:
 
 - **zoomable on the editor's map,** where a drag has to move a stop and not the picture.
 - **panes,** since the twin maps have to stay the same size to be compared.
 - **sortable,** since the order of stops is worked out and not chosen.
+- **data_table for the families to call,** since each entry is a few sentences to read out, and has no columns.
 - **diff_view,** since it compares text, and a notice compares four named facts.
