@@ -103,17 +103,8 @@ pub proof fn none_is_due_after_marking(record: Record, outcome: Comparison) {
 
   due = record.due(outcome)
   marked = record.with_sent(due)
-  prove every notice in due {
-    any it in outcome.impacts() { notice.family == it.family and notice.after == it.after }
-  }
 
-  prove every it in outcome.impacts() { not is_changed(marked.last_told(it), it.after) } by {
-    if due.any(notice => notice.family.name == it.family.name) {
-      prove marked.last_told(it) == it.after
-    } else {
-      prove not due.has(record.since_told(it))
-    }
-  }
+  prove every it in outcome.impacts() { not is_changed(marked.last_told(it), it.after) }
 }
 
 // A family that hears nothing more can go where and when it was last told, and that bus will come.

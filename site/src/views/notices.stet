@@ -14,6 +14,7 @@ pub view Notices(outcome: Comparison) {
   live written = desk.due_notices.map(notice => {
     Letter(notice, outcome.after.rules, is_correction: sent.record.has_written_to(notice.family))
   })
+
   live detours = sent.record.detours(outcome)
 
   fn download() {
@@ -47,11 +48,7 @@ pub view Notices(outcome: Comparison) {
     <div class="empty">
       <Icon name={icons.mail}/>
       <p>
-        if sent.is_empty {
-          "No family needs a notice yet."
-        } else {
-          "No more notices are due."
-        }
+        if sent.is_empty { "No family needs a notice yet." } else { "No more notices are due." }
       </p>
       <button on.click={desk.open(:review)}>"Go to the review"</button>
     </div>
