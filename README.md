@@ -11,9 +11,9 @@ It's written in Stet, whose pages are experimental. It has no server, and has on
 ## Using it
 
 - **Review** lists the stops that are moved, merged, transferred, added or removed. Pick one, and twin maps and a table show who walks farther, rides or waits longer, or loses the bus. Then accept or decline it. Each change is judged on top of those already accepted: Hazel & 2nd overloads Bus 4, until you accept Hazel & 11th.
-- **When a parent calls,** search for the family, to see its trip and its walk as accepted so far. Click a home to see it in the comparison on show.
+- **When a parent calls,** search for the family, to see its trip and its walk as accepted so far. Click a home to see it in the comparison on show. If they ask for another stop, press **Choose a stop**.
 - **Edit proposal** lets you drag, add, transfer and remove stops, post crossing guards, and set the longest walk.
-- **Stop lists** and **Notices** follow what you've accepted, and can be printed or downloaded. The CSV flags an overloaded bus in the Warning column of each of its rows. Once the notices are in the mail, press **Mark as sent**, so that a later change brings a correction.
+- **Stop lists** and **Notices** follow what you've accepted, and can be printed or downloaded. The CSV flags an overloaded bus in the Warning column of each of its rows, and **Find seats** lists the families who could leave it. Once the notices are in the mail, press **Mark as sent**, so that a later change brings a correction.
 
 Your work is saved in the browser, where it outlasts a crash and is shared by every tab. So is the record of what was sent. Your review can be undone until you reload or another tab saves it. The page says so if either can't be saved or read. Press `?` for the keys.
 
@@ -32,15 +32,33 @@ The rules behind them:
 - **Mark as sent** asks first, and then records each notice that was on the list when she pressed it. Printing, copying and downloading record nothing, and Undo and Redo never alter the record. A review that was saved before there was a record opens with nothing sent.
 - **A notice's "was" values** are what the family was last told. If one was sent before, it says "This replaces our earlier notice."
 - **A notice names each guarded crossing** on the walk, in walking order: "Cross only with the guard: Mill Creek at Cedar St." With none, it has no such line.
-- **Call these families,** on Notices, lists a family that was told to use a crossing that's now forbidden, and has no notice due. It gives the closed crossing, and the new walk's length and crossings. The entry stays until the guard is back, a notice is due, or she marks it called, which records the new walk as told. It isn't printed, downloaded or counted on the tab.
+- **Call these families,** on Notices, lists a family that was told to use a crossing that's now forbidden, and has no notice due. It gives the closed crossing, and the new walk's length and crossings. The entry stays until the guard is back, a notice is due, or she marks it called, which records the new walk as told. It isn't printed or downloaded. The Notices tab counts these families apart from the notices, when there are any.
 - **A change's heading warns of declining too,** whatever the verdict, for each bus that's overloaded without the change and carries fewer children with it: "Without this change, Bus 4 is overloaded by 3". If it's overloaded either way, it adds "(by 1 with it)".
 - **Start over** asks first, and cancelling changes nothing. It keeps the record, unless she ticks "Also forget which notices were sent", which starts unticked and can't be undone.
+
+## Choosing a family's stop
+
+These must always hold:
+
+- A family boards at its chosen stop whenever that stop is open within its permitted safe walk. Otherwise it's served as if it had no choice, and the choice is listed as on hold.
+- No walk uses a forbidden crossing, or exceeds both the limit and what that parent agreed to for that stop.
+- One family's choice never alters another family's stop, bus or pickup time.
+
+The rules behind them:
+
+- **Choose a stop** is on every doorstep under "Accepted so far". It lists each revised stop within a safe walk of 1.00 mi, nearest first with the usual ties, and gives its bus, pickup, walk, guarded crossings and load with this family aboard. An overload is flagged, but allowed. Brothers and sisters move together. A family has one choice at most, which may be its nearest stop, and **Use the nearest stop** removes it.
+- **A stop beyond the walking limit needs consent,** by ticking "The parent agrees to walk 0.65 mi". The box starts unticked, and clears if that walk's length changes. The permitted walk to that stop is the greater of the limit in force and any agreed length. Consent goes when the choice is removed or replaced, even by choosing the same stop again.
+- **A choice names a corner,** so it follows a transfer, but not a move or a merger. It's on hold while that corner has no stop ("The stop is closed"), or else while no safe walk is short enough ("No safe walk within 0.40 mi", giving the permitted walk). It returns by itself when it can. The doorstep shows the choice and any hold, as they are on the right-hand map.
+- **Choices apply at once to all revised routes,** as guards do: both sides of a preview, the whole proposal, the editor and what's accepted. Today's routes never have any. Whatever its verdict, a change's heading warns of each choice that's in force without it and on hold with it.
+- **Find seats,** on an overloaded bus's stop list, has each of its families with no choice in force that could walk, within the limit, to another bus with seats for all its children. Each is given its nearest such stop. The least added walk comes first, and then they go by name. One click makes that choice, in place of any that's on hold. It isn't printed.
+- **Chosen stops,** on Stop lists, has every choice by family name, with any agreed walk, and "In force" or the reason for its hold. It's printed unless it's empty. While a choice is in force, the driver's list says "(by arrangement)", the CSV's last column, Arranged, says "Yes", and any notice says "This stop is by arrangement with the transportation office."
+- **Choices are saved and undone as verdicts are,** and Start over clears them. A review that was saved before there were choices opens with none.
 
 ## What the brief left open
 
 The owner has accepted these.
 
-- A family walks to its nearest stop by road, up to 0.40 mi unless you change that. Brothers and sisters go together. In a tie, a stop that exists today beats a new one. After that the more northerly wins, and then the more westerly.
+- Unless it has a choice in force, a family walks to its nearest stop by road, up to 0.40 mi unless you change that. Brothers and sisters go together. In a tie, a stop that exists today beats a new one. After that the more northerly wins, and then the more westerly.
 - The page puts each bus's stops in order, since a half-accepted proposal has no order of its own. The route is sensible, but not always the shortest or in today's order. A block and a stop each take a minute.
 - Each bus reaches school at its own fixed time, and "waits longer" means the wait there for the bell.
 - A closed stop has moved or merged if the proposal has one within two blocks. Otherwise it's removed. Changes are grouped by place, so two stops that move side by side can read as a merger and an added stop.
