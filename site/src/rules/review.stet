@@ -1,6 +1,7 @@
 // The router's work in progress: a proposal, and what she's decided about each of its changes.
 import json { Json }
 import ./changes { Change }
+import ./choices { Choice, Choices }
 import ./grid { Corner }
 import ./impact { Comparison }
 import ./plan { Plan }
@@ -10,8 +11,14 @@ import ./walks { WalkRules }
 pub type Verdict = undecided | accepted | declined
 pub Verdict is Json
 
-// `rules` are the ones that will be in force once the routes have changed.
-pub data Review { proposal: Plan, rules: WalkRules, verdicts: Map<Change, Verdict> = Map() }
+// `rules` and `choices` are the ones that will apply once the routes have changed.
+pub data Review {
+  proposal: Plan,
+  rules: WalkRules,
+  verdicts: Map<Change, Verdict> = Map(),
+  choices: Choices = Map(),
+}
+
 pub Review is Json
 
 pub fn Review.changes(self, district: District) -> List<Change> {
@@ -22,6 +29,7 @@ pub fn Review.verdict(self, change: Change) -> Verdict { @verdicts.get(change) e
 
 pub fn Review.with_verdict(take self, change: Change, verdict: Verdict) -> Review {
   claim identical(result.proposal, old @proposal) and identical(result.rules, old @rules)
+  claim identical(result.choices, old @choices)
   claim every it: Change {
     result.verdict(it) == if it == change { verdict } else { (old self).verdict(it) }
   }
@@ -30,12 +38,23 @@ pub fn Review.with_verdict(take self, change: Change, verdict: Verdict) -> Revie
   self
 }
 
+// A choice takes the place of the family's last one, and of any consent that came with that.
+pub fn Review.with_choice(take self, name: Str, choice: Choice?) -> Review {
+  claim identical(result, Review { ..old self, choices: result.choices })
+  claim every it: Text {
+    result.choices.get(it) == if it == name { choice } else { (old @choices).get(it) }
+  }
+
+  if choice is some(chosen) { @choices[name] = chosen } else { @choices.swap_remove(name) }
+  self
+}
+
 pub fn Review.accepted(self, district: District) -> List<Change> {
   @changes(district).filter(change => @verdict(change) == :accepted)
 }
 
 fn Review.service_with(self, district: District, made: [Change]) -> Service {
-  Service(district, changes.revise(district.plan, @proposal, made), @rules)
+  Service(district, changes.revise(district.plan, @proposal, made), @rules, @choices)
 }
 
 fn today(district: District) -> Service { Service(district, district.plan, district.rules) }
@@ -44,9 +63,9 @@ pub fn Review.whole_proposal(self, district: District) -> Comparison {
   claim never panics
   claim terminates
   claim identical(result.before, Service(district, district.plan, district.rules))
-  claim identical(result.after, Service(district, @proposal, @rules))
+  claim identical(result.after, Service(district, @proposal, @rules, @choices))
 
-  Comparison(today(district), Service(district, @proposal, @rules))
+  Comparison(today(district), Service(district, @proposal, @rules, @choices))
 }
 
 // Today's routes against the revised ones. The stop lists and the notices come from this.
@@ -57,6 +76,11 @@ pub fn Review.outcome(self, district: District) -> Comparison {
   claim identical(result.before.rules, district.rules) and identical(result.after.rules, @rules)
   claim result.before.assignments.map(it => it.family) == district.families
   claim result.after.assignments.map(it => it.family) == district.families
+  claim every it in result.before.assignments { it.arrangement is none }
+  claim every it in result.after.assignments {
+    it.arrangement?.choice == @choices.get(it.family.name)
+  }
+
   claim every corner: Corner {
     result.before.calls.get(corner)?.bus == district.plan.stops.get(corner)
   }
@@ -85,6 +109,7 @@ pub fn Review.preview(self, district: District, change: Change) -> Comparison {
 // An edit nearby may only regroup the stops for a while, so a verdict outlasts being off the list.
 pub fn Review.propose(edit self, proposal: Plan) {
   claim identical(@proposal, proposal) and identical(@rules, old @rules)
+  claim identical(@choices, old @choices)
   claim every change: Change {
     @verdict(change)
       == if leaves_alone(change, old @proposal, proposal) {
@@ -144,6 +169,7 @@ pub proof fn preview_comes_true(
       revised,
       changes.revise(district.plan, review.proposal, others + [change]),
       review.rules,
+      review.choices,
     )
   } else {
     service.same_service(
@@ -151,6 +177,7 @@ pub proof fn preview_comes_true(
       revised,
       changes.revise(district.plan, review.proposal, others),
       review.rules,
+      review.choices,
     )
   }
 }
@@ -160,14 +187,14 @@ pub proof fn accepting_all_gives_the_proposal(review: Review, district: District
   claim identical(review.outcome(district), review.whole_proposal(district))
 
   revised = changes.revise(district.plan, review.proposal, review.accepted(district))
-  service.same_service(district, revised, review.proposal, review.rules)
+  service.same_service(district, revised, review.proposal, review.rules, review.choices)
 }
 
-// Until she accepts a change or edits the walking rules, nobody gets a notice, whatever is
-// proposed.
+// Until she accepts a change, edits the walking rules or chooses a stop, nobody gets a notice,
+// whatever is proposed.
 pub proof fn nothing_accepted_means_no_notice(review: Review, district: District) {
   require every change in review.changes(district) { review.verdict(change) != :accepted }
-  require review.rules == district.rules
+  require review.rules == district.rules and review.choices.is_empty()
   claim review.outcome(district).notices().is_empty()
 
   revised = changes.revise(district.plan, review.proposal, review.accepted(district))
@@ -175,7 +202,7 @@ pub proof fn nothing_accepted_means_no_notice(review: Review, district: District
   prove every at in 0..district.families.size {
     outcome.after.assignments[at].trip?.call == outcome.before.assignments[at].trip?.call
   } by {
-    service.same_call(district, revised, review.rules, at)
+    service.same_call(district, revised, review.rules, review.choices, at)
   }
 
   prove every it in outcome.impacts() { not it.needs_notice() }

@@ -1,3 +1,4 @@
+import ./grid { corner }
 import ./plan { stop }
 import ./village { district }
 import ./walks { Limit }
@@ -38,4 +39,20 @@ test "any proposal can be accepted a change at a time, starting with no notices"
   }
 
   expect review.outcome(district) == review.whole_proposal(district)
+}
+
+test "a choice counts on both sides of a preview and in the proposal, but never today" {
+  review = proposed().with_choice("Middle", Choice { stop: corner(0, 0) })
+  move = review.preview(district, review.changes(district)[0])
+  expect move.before.load(:one) == 3 and move.after.assignments[1].arrangement?.hold == :closed
+  expect review.preview(district, review.changes(district)[1]).after.assignments[1].is_arranged()
+  expect review.whole_proposal(district).after.assignments[1].arrangement?.hold == :closed
+  expect review.outcome(district).before.load(:one) == 1
+  expect review.outcome(district).notices().map(it => it.family.name) == ["Middle"]
+  expect review.with_choice("Middle", none) == proposed()
+}
+
+test "a review that was saved before there were choices has none" {
+  older = `{"proposal":{"stops":[]},"rules":{"forbidden":[],"limit":8},"verdicts":[]}`
+  expect json.decode<Review>(older).choices.is_empty()
 }

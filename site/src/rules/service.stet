@@ -1,9 +1,12 @@
 // What a plan means at each doorstep: who boards where, who's unserved, and how full each bus is.
 import json { Json }
+import ./choices { Arrangement, Choice, Choices, is_in_force }
 import ./grid { Corner, Spot }
 import ./plan { Bus, Plan, bell_time }
 import ./timetable { Call }
-import ./walks { Signposts, Walk, WalkRules, is_allowed, is_first_of_equals, is_shortest, rank }
+import ./walks {
+  Signposts, Walk, WalkRules, is_allowed, is_first_of_equals, is_shortest, is_shortest_to, rank,
+}
 
 // Kindergarten is grade 0.
 pub data Child { name: Text, grade: Int }
@@ -16,7 +19,9 @@ pub data Trip { walk: Walk, call: Call }
 pub Trip is Json
 
 // Brothers and sisters travel together. A family that has no trip is unserved.
-pub data Assignment { family: Family, trip: Trip? }
+pub data Assignment { family: Family, trip: Trip?, arrangement: Arrangement? = none }
+
+pub fn Assignment.is_arranged(self) -> Bool { is_in_force(@arrangement) }
 
 pub type Service {
   pub readonly rules: WalkRules,
@@ -24,12 +29,36 @@ pub type Service {
   pub readonly assignments: List<Assignment>,
 }
   claim every assignment in @assignments { is_sound(assignment, @calls, @rules) }
+  claim every assignment in @assignments { honors_choice(assignment, @calls, @rules) }
 
 // The walk is an allowed one, and ends where that bus really calls at that time.
 spec fn is_sound(assignment: Assignment, calls: Map<Corner, Call>, rules: WalkRules) -> Bool {
   trip = assignment.trip else return true
   calls.get(trip.call.corner) == trip.call
-    and is_allowed(trip.walk.path, assignment.family.door, trip.call.corner, rules)
+    and if assignment.arrangement is some(it) and it.hold is none {
+      trip.call.corner == it.choice.stop
+        and is_allowed(
+          trip.walk.path,
+          assignment.family.door,
+          it.choice.stop,
+          it.choice.walk_rules(rules),
+        )
+    } else {
+      is_allowed(trip.walk.path, assignment.family.door, trip.call.corner, rules)
+    }
+}
+
+// A choice is on hold only for a reason that's true. In force, it gets the shortest walk there is.
+spec fn honors_choice(assignment: Assignment, calls: Map<Corner, Call>, rules: WalkRules) -> Bool {
+  it = assignment.arrangement else return true
+  (door, stop, own_rules) = (assignment.family.door, it.choice.stop, it.choice.walk_rules(rules))
+  match it.hold {
+    none => assignment.trip is some(trip) and is_shortest_to(trip.walk, door, stop, own_rules)
+    some(:closed) => not calls.has(stop)
+    some(:too_far(permitted)) => calls.has(stop)
+      and permitted == own_rules.limit
+      and is_shortest_to(none, door, stop, own_rules)
+  }
 }
 
 // A stop of today beats a new one. After that the more northerly wins, and then the more westerly.
@@ -52,24 +81,41 @@ spec fn wins_every_tie(it: Assignment, stops: [Corner], today: Plan, rules: Walk
   }
 }
 
-pub fn Service.new(district: District, plan: Plan, rules: WalkRules) -> Service {
+pub fn Service.new(
+  district: District,
+  plan: Plan,
+  rules: WalkRules,
+  choices: Choices = Map(),
+) -> Service {
   claim never panics
   claim terminates
   claim identical(result.rules, rules)
   claim identical(result.calls, timetable.calls(plan, district.school))
   claim result.assignments.map(it => it.family) == district.families
+  claim every it in result.assignments { it.arrangement?.choice == choices.get(it.family.name) }
 
-  // Nobody is sent past a nearer stop, or left unserved while there's one that they may walk to.
+  // Nobody is left unserved while there's a stop that they may walk to, or sent past a nearer one
+  // unless that was chosen.
   claim every it in result.assignments {
-    is_shortest(it.trip?.walk, it.family.door, plan.corners(), rules)
+    it.is_arranged() or is_shortest(it.trip?.walk, it.family.door, plan.corners(), rules)
   }
 
-  claim every it in result.assignments { wins_every_tie(it, plan.corners(), district.plan, rules) }
+  claim every it in result.assignments {
+    it.is_arranged() or wins_every_tie(it, plan.corners(), district.plan, rules)
+  }
 
   calls = timetable.calls(plan, district.school)
   stops = in_tie_order(plan, district.plan)
   signs = Signposts(stops, rules)
-  assignments = district.families.map(family => assign(family, signs, calls))
+  assignments = district.families.map(family => {
+    nearest = assign(family, signs, calls)
+    if choices.get(family.name) is some(choice) {
+      arrange(choice, nearest, calls, rules)
+    } else {
+      nearest
+    }
+  })
+
   Service { rules, calls, assignments }
 }
 
@@ -85,7 +131,8 @@ fn in_tie_order(plan: Plan, today: Plan) -> List<Corner> {
 
 fn assign(family: Family, signs: Signposts, calls: Map<Corner, Call>) -> Assignment {
   proved require every corner in signs.stops { calls.get(corner)?.corner == corner }
-  claim result.family == family and is_sound(result, calls, signs.rules)
+  claim result.family == family and result.arrangement is none
+  claim is_sound(result, calls, signs.rules)
   claim is_shortest(result.trip?.walk, family.door, signs.stops, signs.rules)
   claim if result.trip is some(trip) {
     trip.call.corner == trip.walk.stop
@@ -96,6 +143,28 @@ fn assign(family: Family, signs: Signposts, calls: Map<Corner, Call>) -> Assignm
   walk = signs.walk_from(family.door) else return Assignment { family, trip: none }
   call = calls.get(walk.stop) else panic("every stop has a call")
   Assignment { family, trip: Trip { walk, call } }
+}
+
+// While its choice is on hold, a family keeps the trip that it would have had without one.
+fn arrange(
+  choice: Choice,
+  nearest: Assignment,
+  calls: Map<Corner, Call>,
+  rules: WalkRules,
+) -> Assignment {
+  call = calls.get(choice.stop)
+    else return Assignment { ..nearest, arrangement: Arrangement { choice, hold: :closed } }
+  own_rules = choice.walk_rules(rules)
+  walk = walks.walk_to(choice.stop, nearest.family.door, own_rules) else return Assignment {
+    ..nearest,
+    arrangement: Arrangement { choice, hold: :too_far(own_rules.limit) },
+  }
+
+  Assignment {
+    ..nearest,
+    trip: Trip { walk, call },
+    arrangement: Arrangement { choice, hold: none },
+  }
 }
 
 pub fn Service.route(self, bus: Bus) -> List<Call> {
@@ -153,8 +222,13 @@ pub proof fn is_listed_rightly(service: Service, it: Assignment) {
 }
 
 // The harm that matters most, said without the search's own definitions.
-pub proof fn nobody_is_sent_into_danger(district: District, plan: Plan, rules: WalkRules) {
-  claim every it in Service(district, plan, rules).assignments {
+pub proof fn nobody_is_sent_into_danger(
+  district: District,
+  plan: Plan,
+  rules: WalkRules,
+  choices: Choices,
+) {
+  claim every it in Service(district, plan, rules, choices).assignments {
     every crossing in rules.forbidden {
       if it.trip is some(trip) { not trip.walk.path.has(crossing) }
     }
@@ -162,8 +236,8 @@ pub proof fn nobody_is_sent_into_danger(district: District, plan: Plan, rules: W
 }
 
 // Nobody is left waiting for a bus that the plan doesn't send to their corner.
-pub proof fn the_bus_comes(district: District, plan: Plan, rules: WalkRules) {
-  claim every it in Service(district, plan, rules).assignments {
+pub proof fn the_bus_comes(district: District, plan: Plan, rules: WalkRules, choices: Choices) {
+  claim every it in Service(district, plan, rules, choices).assignments {
     if it.trip is some(trip) {
       trip.walk.path.last() == trip.call.corner.spot()
         and plan.stops.get(trip.call.corner) == trip.call.bus
@@ -172,33 +246,46 @@ pub proof fn the_bus_comes(district: District, plan: Plan, rules: WalkRules) {
 }
 
 // No family is told of a pickup that's after its bus has reached school, or after the bell.
-pub proof fn the_bus_is_in_time(district: District, plan: Plan, rules: WalkRules) {
-  claim every it in Service(district, plan, rules).assignments {
+pub proof fn the_bus_is_in_time(
+  district: District,
+  plan: Plan,
+  rules: WalkRules,
+  choices: Choices,
+) {
+  claim every it in Service(district, plan, rules, choices).assignments {
     if it.trip is some(trip) { trip.call.pickup < trip.call.bus.arrival() < bell_time }
   }
 }
 
 // The order in which a plan was put together has no effect on anyone's trip.
-pub proof fn same_service(district: District, a: Plan, b: Plan, rules: WalkRules) {
+pub proof fn same_service(
+  district: District,
+  a: Plan,
+  b: Plan,
+  rules: WalkRules,
+  choices: Choices,
+) {
   require a.agrees_with(b)
-  claim identical(Service(district, a, rules), Service(district, b, rules))
+  claim identical(Service(district, a, rules, choices), Service(district, b, rules, choices))
 
   plan.same_corners(a, b)
   timetable.same_calls(a, b, district.school)
 }
 
-// Under today's walking rules, a family whose stop stays open keeps it, unless it gets a nearer
-// one.
+// Under today's walking rules, a family with no choice whose stop stays open keeps it, unless it
+// gets a nearer one.
 pub proof fn nobody_is_moved_for_nothing(
   district: District,
   plan: Plan,
   rules: WalkRules,
+  choices: Choices,
   at: Int,
 ) {
   require rules == district.rules and 0 <= at < district.families.size
+  require not choices.has(district.families[at].name)
 
   spec was = Service(district, district.plan, district.rules).assignments[at]
-  spec now = Service(district, plan, rules).assignments[at]
+  spec now = Service(district, plan, rules, choices).assignments[at]
   claim if was.trip is some(usual) and plan.stops.has(usual.call.corner) {
     now.trip is some(trip)
       and (trip.call.corner == usual.call.corner or trip.walk.path.size < usual.walk.path.size)
@@ -210,7 +297,7 @@ pub proof fn nobody_is_moved_for_nothing(
     prove is_allowed(usual.walk.path, door, usual.call.corner, rules)
     prove plan.corners().has(usual.call.corner)
     prove district.plan.stops.has(usual.call.corner) by {
-      the_bus_comes(district, district.plan, district.rules)
+      the_bus_comes(district, district.plan, district.rules, Map())
     }
 
     if now.trip is some(trip) {
@@ -229,17 +316,23 @@ pub proof fn nobody_is_moved_for_nothing(
 
 // Today's stops and walking rules give today's stop, bus and time. Rules that were edited and put
 // back count as today's, though their Set is then in another order.
-pub proof fn same_call(district: District, plan: Plan, rules: WalkRules, at: Int) {
+pub proof fn same_call(
+  district: District,
+  plan: Plan,
+  rules: WalkRules,
+  choices: Choices,
+  at: Int,
+) {
   require plan.agrees_with(district.plan) and rules == district.rules
-  require 0 <= at < district.families.size
+  require 0 <= at < district.families.size and not choices.has(district.families[at].name)
 
   spec was = Service(district, district.plan, district.rules).assignments[at]
-  spec now = Service(district, plan, rules).assignments[at]
+  spec now = Service(district, plan, rules, choices).assignments[at]
   claim now.trip?.call == was.trip?.call
 
   timetable.same_calls(plan, district.plan, district.school)
-  nobody_is_moved_for_nothing(district, plan, rules, at)
-  the_bus_comes(district, plan, rules)
+  nobody_is_moved_for_nothing(district, plan, rules, choices, at)
+  the_bus_comes(district, plan, rules, choices)
   door = district.families[at].door
   prove was.family.door == door and now.family.door == door
   if now.trip is some(trip) {

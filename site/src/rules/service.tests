@@ -1,5 +1,6 @@
 import ./grid { corner, spot }
-import ./plan { stop }
+import ./plan { Stop, stop }
+import ./walks { Limit }
 import ./village { serve, stops_today }
 
 fn names(assignments: [Assignment]) -> List<Text> { assignments.map(it => it.family.name) }
@@ -33,4 +34,42 @@ test "of two new stops that are equally near, the northerly wins, and then the w
 test "a bus with every seat taken isn't overloaded, but one more child overloads it" {
   expect serve(stops_today).load(:two) == 24 and serve(stops_today).overloaded() == []
   expect serve([stop(3, 0, :two)]).overloaded() == [:two]
+}
+
+// West lives 1 lot from the first of today's stops, 11 from the second, and 15 from (4, 0).
+fn west(
+  stops: [Stop],
+  avenue: grid.Avenue,
+  agreed: Limit? = none,
+  forbidden: [Spot] = [],
+) -> Assignment {
+  choice = Choice { stop: corner(avenue, 0), agreed }
+  serve(stops, forbidden, choices: Map.of([choice], it => (Text("West"), it))).assignments[0]
+}
+
+test "a family boards at its chosen stop, whichever bus calls there" {
+  expect west(stops_today, 3).trip?.call.bus == :two and west(stops_today, 3).is_arranged()
+  expect west([stop(0, 0, :one), stop(3, 0, :four)], 3).trip?.call.bus == :four
+  expect west(stops_today, 0).is_arranged() and not serve(stops_today).assignments[0].is_arranged()
+}
+
+test "a choice doesn't follow a stop that moves, and the family goes to its nearest" {
+  moved = [stop(0, 0, :one), stop(2, 0, :two)]
+  expect west(moved, 3).arrangement?.hold == :closed
+  expect west(moved, 3).trip == serve(moved).assignments[0].trip
+}
+
+test "the permitted walk is the greater of the limit and what the parent agreed to" {
+  stops = stops_today + [stop(4, 0, :three)]
+  expect west(stops, 4).arrangement?.hold == :too_far(12)
+  expect west(stops, 4, agreed: 14).arrangement?.hold == :too_far(14)
+  expect west(stops, 4, agreed: 15).trip?.walk.lots() == 15
+  expect west(stops, 3, agreed: 2).trip?.walk.lots() == 11
+}
+
+test "consent opens no crossing, and allows no longer walk to any other stop" {
+  closed = [spot(6, 0)]
+  expect west(stops_today, 3, agreed: 18, forbidden: closed).arrangement?.hold == :too_far(18)
+  expect west(stops_today, 3, agreed: 19, forbidden: closed).trip?.walk.lots() == 19
+  expect west([stop(4, 0, :one)], 3, agreed: 20).trip is none
 }

@@ -1,4 +1,5 @@
 // A district that's small enough to work out by hand. Its homes are all on the first street.
+import ./choices { Choices }
 import ./grid { Spot, corner, spot }
 import ./plan { Plan, Stop, stop }
 import ./service { Child, District, Family, Service }
@@ -24,6 +25,11 @@ pub const district = District {
   rules: WalkRules { forbidden: Set(), limit: 12 },
 }
 
-pub fn serve(stops: [Stop], forbidden: [Spot] = []) -> Service {
-  Service(district, Plan(stops), WalkRules { ..district.rules, forbidden: Set.of(forbidden) })
+pub fn serve(stops: [Stop], forbidden: [Spot] = [], choices: Choices = Map()) -> Service {
+  Service(
+    district,
+    Plan(stops),
+    WalkRules { ..district.rules, forbidden: Set.of(forbidden) },
+    choices,
+  )
 }

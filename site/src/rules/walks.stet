@@ -343,6 +343,23 @@ pub fn Signposts.walk_from(self, door: Spot) -> Walk? {
   Walk { stop: post.stop, path }
 }
 
+// The shortest safe walk to one particular stop.
+pub fn walk_to(stop: Corner, door: Spot, rules: WalkRules) -> Walk? {
+  claim if result is some(walk) {
+    walk.stop == stop and is_allowed(walk.path, door, stop, rules)
+  }
+
+  claim is_shortest_to(result, door, stop, rules)
+
+  Signposts([stop], rules).walk_from(door)
+}
+
+pub spec fn is_shortest_to(found: Walk?, door: Spot, stop: Corner, rules: WalkRules) -> Bool {
+  every path: List<Spot> {
+    if is_allowed(path, door, stop, rules) { found is some(walk) and walk.path.size <= path.size }
+  }
+}
+
 // The search reaches each spot of an allowed path, by induction from the stop's end.
 proof fn reaches_along(signs: Signposts, path: [Spot], door: Spot, stop: Corner, at: Int) {
   claim if is_allowed(path, door, stop, signs.rules)
