@@ -1,5 +1,6 @@
 // What follows from the saved review, and the part of it that's on show.
 import ./rules/changes { Change }
+import ./rules/choices { Choice }
 import ./rules/impact { Impact }
 import ./rules/review { Verdict }
 import ./rules/service { Family }
@@ -60,6 +61,10 @@ pub fn step(by: Int) {
 
 pub fn decide(change: Change, verdict: Verdict) {
   saved.change(it => it = it.with_verdict(change, verdict))
+}
+
+pub fn choose(family: Family, choice: Choice?) {
+  saved.change(it => it = it.with_choice(family.name, choice))
 }
 
 // The family whose walk is traced on the maps.

@@ -1,5 +1,5 @@
 // Steps that the page tests share.
-import test_tabs { BrowserTab, css }
+import test_tabs { BrowserTab, css, in_row }
 
 pub fn open_entry(tab: BrowserTab, title: Str) { tab.click(css(".entry b", text: title)) }
 
@@ -47,4 +47,31 @@ pub fn confirm_start_over(tab: BrowserTab) {
 pub fn remove_guard(tab: BrowserTab, crossing: Str) {
   tab.click("Edit proposal")
   tab.click("Remove: {crossing}")
+}
+
+pub fn look_up(tab: BrowserTab, name: Str) {
+  tab.type("Find a family", name)
+  tab.press("enter")
+}
+
+// `agreed` is the length of the walk, if the parent has to agree to it.
+pub fn choose_stop(tab: BrowserTab, name: Str, stop: Str, agreed: Str? = none) {
+  look_up(tab, name)
+  tab.click("Choose a stop")
+  if agreed is some(walk) { tab.click(in_row(stop, "The parent agrees to walk {walk}")) }
+  tab.click("Choose {stop}")
+}
+
+// A family's stop, bus and pickup, as its doorstep gives them.
+pub fn trip_of(tab: BrowserTab, name: Str) -> Text {
+  look_up(tab, name)
+  match tab.texts(css(".doorstep dd")).map(it => "{it.cut_text(" was ").0}") {
+    [corner, bus, _, pickup, ..] => "{corner}, {bus}, {pickup.cut(' ').0}"
+    else => "Unserved"
+  }
+}
+
+pub fn table_rows(tab: BrowserTab, within: Str) -> List<Text> {
+  columns = tab.count(css("{within} thead th"))
+  tab.texts(css("{within} tbody td")).chunks(columns).map(row => row.join(" | "))
 }

@@ -1,5 +1,6 @@
 // How the page says times, distances and names.
 import ./rules/changes { Change }
+import ./rules/choices { Hold }
 import ./rules/grid { Corner }
 import ./rules/impact { Comparison, Measure, Relief, Warning }
 import ./rules/plan { Bus }
@@ -61,10 +62,20 @@ pub fn why_unserved(rules: WalkRules) -> Text {
 }
 
 // An assigned walk uses no forbidden crossing, so each one that it does use has a guard.
-pub fn where_to_cross(walk: Walk) -> Text? {
+pub fn guarded_crossings(walk: Walk) -> Text? {
   names = streets.crossings_along(walk.path).map(it => it.name())
-  if names.is_empty() { return none }
-  "Cross only with the guard: {names.join(", then ")}."
+  if names.is_empty() { none } else { names.join(", then ") }
+}
+
+pub fn where_to_cross(walk: Walk) -> Text? {
+  "Cross only with the guard: {try guarded_crossings(walk)}."
+}
+
+pub fn hold(reason: Hold) -> Text {
+  match reason {
+    :closed => "The stop is closed"
+    :too_far(permitted) => "No safe walk within {miles(permitted)}"
+  }
 }
 
 pub fn detour(it: Detour) -> Text {

@@ -46,8 +46,8 @@
 .accept[aria-pressed="true"] { background: var(--better); color: var(--card) }
 .decline[aria-pressed="true"] { background: var(--muted-foreground); color: var(--card) }
 
-/* This one is too long for a phone's width. */
-.badge.relief { flex: 0 1 auto; width: auto; height: auto; white-space: normal }
+/* These are too long for a phone's width. */
+.badge:is(.relief, .choice-status) { flex: 0 1 auto; width: auto; height: auto; white-space: normal }
 
 .figures {
   display: grid;
@@ -87,6 +87,16 @@
   .facts { flex: 1 1 30rem; display: flex; flex-wrap: wrap; gap: 4px 20px }
   .facts > div { flex: 1 1 auto }
   > button { position: absolute; inset: 6px 6px auto auto }
+  > footer { flex-basis: 100%; display: flex; flex-wrap: wrap; align-items: center; gap: 6px 16px }
+}
+
+dialog.stop-chooser {
+  width: min(68rem, 100% - 24px);
+  max-width: none;
+
+  .offers { max-height: 60dvh }
+  footer { display: flex; justify-content: end }
+  label { margin: 0; font-weight: 400 }
 }
 
 @media (width < 1060px) {

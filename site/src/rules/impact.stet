@@ -1,4 +1,5 @@
 // Compares two services from each doorstep, and decides who gets a notice.
+import ./choices { Arrangement }
 import ./plan { Bus }
 import ./service { Family, Service, Trip }
 
@@ -18,7 +19,8 @@ pub fn Comparison.new(take before: Service, take after: Service) -> Comparison {
   Comparison { before, after }
 }
 
-pub data Impact { family: Family, before: Trip?, after: Trip? }
+// `arrangement` is what has become of the family's choice afterward.
+pub data Impact { family: Family, before: Trip?, after: Trip?, arrangement: Arrangement? = none }
 
 pub fn Comparison.impacts(self) -> List<Impact> {
   claim result.size == @before.assignments.size
@@ -27,11 +29,13 @@ pub fn Comparison.impacts(self) -> List<Impact> {
       and result[i].family == @after.assignments[i].family
       and result[i].before == @before.assignments[i].trip
       and result[i].after == @after.assignments[i].trip
+      and result[i].arrangement == @after.assignments[i].arrangement
   }
 
   List.filled_by(@before.assignments.size, i => {
     was = @before.assignments[i]
-    Impact { family: was.family, before: was.trip, after: @after.assignments[i].trip }
+    now = @after.assignments[i]
+    Impact { family: was.family, before: was.trip, after: now.trip, arrangement: now.arrangement }
   })
 }
 

@@ -20,6 +20,7 @@ pub fn Record.has_written_to(self, family: Family) -> Bool { @told.has(family.na
 // Takes an impact that starts from today's trip, and starts it from what the family was last told.
 fn Record.since_told(self, impact: Impact) -> Impact {
   claim result.family == impact.family and result.after == impact.after
+  claim result.arrangement == impact.arrangement
   claim result.before == @last_told(impact)
 
   Impact { ..impact, before: (@told.get(impact.family.name) else return impact).trip }

@@ -78,7 +78,7 @@ view StartOver(on.close) {
     <form on.submit={start_over()}>
       <h2>"Start over?"</h2>
       <p>
-        "This clears your verdicts and edits. Families who were sent a notice may then be due a correction."
+        "This clears your verdicts, edits and chosen stops. Families who were sent a notice may then be due a correction."
       </p>
       <label>
         <input type="checkbox" aria-describedby="forgetting" checked={edit @forgets_sent}/>
@@ -105,6 +105,9 @@ view Help() {
       <h2>"How trips are worked out"</h2>
       <p>
         "Each family walks to its nearest stop by road, never by a forbidden crossing. If that's over the walking limit, the family is unserved. A block is 0.20 mi."
+      </p>
+      <p>
+        "To choose another stop for a family, find it with the search. A stop beyond the limit needs the parent's consent. While the stop is closed or too far, the choice is on hold."
       </p>
       <p>
         "A bus takes a minute for each block and each stop. Pickups are worked back from when it's due at school, where children then wait for the 8:00 bell. So a change at one stop can move the times of those before it."

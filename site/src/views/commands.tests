@@ -1,8 +1,11 @@
 import json
 import test_tabs { BrowserTab, TabStorageArea, css, open_blank_tab, open_tab }
+import ../rules/choices { Choice }
 import ../rules/grid { corner, spot }
 import ../rules/review { Review, Verdict }
-import ../steps { accept, confirm_start_over, mark_as_sent, notice_count, open_entry }
+import ../steps {
+  accept, choose_stop, confirm_start_over, mark_as_sent, look_up, notice_count, open_entry,
+}
 import ../town/millbrook { district }
 
 with test_tabs
@@ -61,6 +64,8 @@ type Control =
   | limit
   | guard_list
   | guard_map
+  | choice
+  | nearest_stop
   | undo
   | redo
   | start_over
@@ -73,6 +78,11 @@ fn use_control(tab: BrowserTab, control: Control) {
     :limit => tab.type("Longest walk", "0.30 mi")
     :guard_list => tab.click("Remove: Railway at 6th Ave")
     :guard_map => tab.click(css("[data-tip='Mill Creek at Cedar St: forbidden']"))
+    :choice => choose_stop(tab, "Torres", "Ginkgo & 8th")
+    :nearest_stop => {
+      look_up(tab, "Jackson")
+      tab.click("Use the nearest stop")
+    }
     :undo => tab.click("Undo")
     :redo => tab.click("Redo")
     :start_over => {
@@ -86,10 +96,11 @@ fn stored_review(tab: BrowserTab) -> Review {
   json.decode<Review>(tab.stored(:unsent, "bus-route-review") else panic("nothing is saved"))
 }
 
-test "no control erases a verdict, a stop or a guard that its tab hadn't heard of" {
+test "no control erases a verdict, a stop, a guard or a choice that its tab hadn't heard of" {
   set_time_limit(120s)
   control = each(Control.all)
   tab = open_tab("/")
+  choose_stop(tab, "Jackson", "Birch & 8th")
   accept(tab, small_move)
   accept(tab, "Hazel & 4th")
   tab.click("Undo")
@@ -100,12 +111,13 @@ test "no control erases a verdict, a stop or a guard that its tab hadn't heard o
   others.verdicts[declined] = :declined
   others.proposal.stops[added] = :one
   others.rules.set_guard(guarded, true)
+  others.choices["Patel"] = Choice { stop: corner(9, 2) }
   save_unheard(tab, others)
 
   use_control(tab, control)
   kept = stored_review(tab)
   expect kept.verdict(declined) == :declined and kept.proposal.stops.has(added)
-  expect not kept.rules.forbidden.has(guarded)
+  expect not kept.rules.forbidden.has(guarded) and kept.choices.has("Patel")
   expect (kept == others) == (control is :undo | :redo | :start_over)
   if control is :undo | :redo { expect tab.is_disabled("Undo") and tab.is_disabled("Redo") }
 }
@@ -113,6 +125,7 @@ test "no control erases a verdict, a stop or a guard that its tab hadn't heard o
 test "no control that edits the review alters the record of what was sent" {
   set_time_limit(120s)
   tab = open_tab("/")
+  choose_stop(tab, "Jackson", "Birch & 8th")
   accept(tab, small_move)
   mark_as_sent(tab)
   record = tab.stored(:unsent, "bus-route-sent")

@@ -9,6 +9,7 @@ import ../saved
 import ../town/millbrook { district }
 import ../words
 import ./parts { BusChange, EffectLabel, Growth, StopChange }
+import ./stop_choice { ChoiceButtons, ChosenStop }
 
 pub view Doorstep(it: Impact) {
   <section class="doorstep" aria-label="From the doorstep">
@@ -32,6 +33,14 @@ pub view Doorstep(it: Impact) {
           </div>
         }
       </dl>
+    }
+    if it.arrangement is not none or desk.focus == :accepted {
+      <footer>
+        if desk.focus == :accepted {
+          <ChoiceButtons family={it.family} has_choice={it.arrangement is not none}/>
+        }
+        if it.arrangement is some(arrangement) { <ChosenStop arrangement={arrangement}/> }
+      </footer>
     }
     <button class="icon ghost" aria-label="Back to the totals" on.click={desk.leave_doorstep()}>
       <Icon name={icons.x}/>

@@ -1,10 +1,16 @@
 // Small pieces that show one fact about a trip, and how it changes.
 import icons { Icon }
+import extra/data_table
+import ../rules/choices { Hold }
 import ../rules/impact { Effect, Impact, Measure, Relief, Warning }
 import ../rules/plan { Bus }
 import ../town/streets { corner_name }
 import ../words
 import ./layers
+
+// There are fewer corners and families than this, so a table of either has them all on one page.
+// Unlike an unpaged table, it draws every row, and fits each column to its cells.
+pub const one_page = data_table.Query { page_size: 100 }
 
 pub view BusBadge(bus: Bus) {
   <span class="bus-badge bus-{bus.number}">{words.bus_name(bus)}</span>
@@ -53,5 +59,11 @@ pub view WarningBadge(warning: Warning) {
 pub view ReliefBadge(relief: Relief) {
   <span class="badge warning relief">
     <Icon name={icons.triangle_alert}/>{words.relief(relief)}
+  </span>
+}
+
+pub view ChoiceStatus(hold: Hold?) {
+  <span class="badge choice-status" class.success={hold is none} class.warning={hold is not none}>
+    if hold is some(reason) { "On hold: {words.hold(reason)}" } else { "In force" }
   </span>
 }
