@@ -49,7 +49,7 @@ async function checkPrint(tab, stopCount) {
   const sheet = await tab.run(openStopLists);
   const rows = sheet.replaceAll('"', "").trim().split(/\r?\n/).slice(1).map((it) => it.split(","));
   assert.equal(rows.length, 87);
-  assert(rows.some((row) => row.at(-1)), "No bus is overloaded.");
+  assert(rows.some((row) => row.at(-2)), "No bus is overloaded.");
 
   for (const [name, paper] of Object.entries(papers)) {
     const text = squeeze(pageTexts(await tab.print(paper)).join(""));

@@ -1,4 +1,5 @@
 // The wording of a family's notice. The page and the download both come from one Letter.
+import ./rules/choices { is_in_force }
 import ./rules/impact { Impact }
 import ./rules/service { Trip }
 import ./rules/walks { WalkRules }
@@ -18,6 +19,7 @@ pub data Letter {
   opening: Text,
   facts: List<Fact>,
   where_to_cross: Text?,
+  arrangement: Text?,
   closing: Text,
 }
 
@@ -30,6 +32,11 @@ pub fn Letter.new(notice: Impact, rules: WalkRules, is_correction: Bool) -> Lett
     opening: opening(notice, rules),
     facts: if notice.after is some(trip) { facts(notice.before, trip) } else { [] },
     where_to_cross: if notice.after is some(trip) { words.where_to_cross(trip.walk) } else { none },
+    arrangement: if is_in_force(notice.arrangement) {
+      "This stop is by arrangement with the transportation office."
+    } else {
+      none
+    },
     closing: if notice.after is none {
       "Please call the transportation office to talk about other ways to get to school."
     } else {
@@ -69,5 +76,6 @@ pub fn Letter.text(self) -> Text {
   }
 
   if @where_to_cross is some(line) { lines.push(line) }
+  if @arrangement is some(line) { lines.push(line) }
   (lines + [@closing, "", sender, ""]).join("\n")
 }

@@ -7,15 +7,23 @@ import ./words
 
 pub fn to_csv(service: Service) -> Text {
   var sheet = csv.Writer.for_people(',')
-  sheet.write_row(["Bus", "Pickup", "Stop", "Walk", "Child", "Grade", "Address", "Warning"])
+  sheet.write_row([
+    "Bus", "Pickup", "Stop", "Walk", "Child", "Grade", "Address", "Warning", "Arranged",
+  ])
   boarding = service.calls.keys().flat_map(corner => service.boarding_at(corner))
   for it in boarding + service.unserved() {
     // The flag is on each of the bus's rows, so that it outlasts sorting and filtering them.
     flag = warning_cell(it, service)
+    arranged = if it.is_arranged() { "Yes" } else { "" }
     for child in it.family.children {
       sheet.write_row(
-        trip_cells(it)
-          + ["{child.name} {it.family.name}", words.grade(child.grade), it.family.address, flag]
+        trip_cells(it) + [
+          "{child.name} {it.family.name}",
+          words.grade(child.grade),
+          it.family.address,
+          flag,
+          arranged,
+        ]
       )
     }
   }

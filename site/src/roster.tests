@@ -10,7 +10,7 @@ fn expect_flags(service: Service) {
     excess = own.size - bus.seats
     flag = "Bus {bus.number} is overloaded"
     expect rows.filter(row => row.contains(flag)) == if excess > 0 { own } else { [] }
-    expect excess <= 0 or own.all(row => row.ends_with("{flag} by {excess}"))
+    expect excess <= 0 or own.all(row => row.ends_with("{flag} by {excess},"))
   }
 }
 

@@ -71,10 +71,11 @@ pub fn where_to_cross(walk: Walk) -> Text? {
   "Cross only with the guard: {try guarded_crossings(walk)}."
 }
 
-pub fn hold(reason: Hold) -> Text {
-  match reason {
-    :closed => "The stop is closed"
-    :too_far(permitted) => "No safe walk within {miles(permitted)}"
+pub fn choice_status(hold: Hold?) -> Text {
+  match hold {
+    none => "In force"
+    some(:closed) => "On hold: The stop is closed"
+    some(:too_far(permitted)) => "On hold: No safe walk within {miles(permitted)}"
   }
 }
 

@@ -18,6 +18,8 @@
   td.riders { white-space: normal; flex-basis: 100%; order: 1 }
 }
 
+.chosen-stops h3 { margin: 0 0 8px; font-size: 1.1rem; break-after: avoid }
+
 .panel.unserved {
   border-color: var(--bad);
 

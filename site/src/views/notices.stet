@@ -99,6 +99,7 @@ view Notice(letter: Letter) {
       }
     </dl>
     if letter.where_to_cross is some(line) { <p class="where-to-cross">{line}</p> }
+    if letter.arrangement is some(line) { <p>{line}</p> }
     <p>{letter.closing}</p>
     <small>{letters.sender}</small>
     <button

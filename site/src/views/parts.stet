@@ -64,6 +64,6 @@ pub view ReliefBadge(relief: Relief) {
 
 pub view ChoiceStatus(hold: Hold?) {
   <span class="badge choice-status" class.success={hold is none} class.warning={hold is not none}>
-    if hold is some(reason) { "On hold: {words.hold(reason)}" } else { "In force" }
+    {words.choice_status(hold)}
   </span>
 }

@@ -7,9 +7,10 @@ import ../desk
 import ../roster
 import ../rules/impact
 import ../rules/plan { Bus }
-import ../rules/service { Service, count_children }
+import ../rules/service { Assignment, Service, count_children }
 import ../town/streets { corner_name }
 import ../words
+import ./chosen_stops { ChosenStops }
 import ./parts { BusBadge, WarningBadge }
 
 pub view StopLists(service: Service) {
@@ -42,10 +43,15 @@ pub view StopLists(service: Service) {
   <div class="stop-lists">
     for bus in Bus.all { <StopList service={service} bus={bus}/> }
   </div>
+  <ChosenStops service={service}/>
 }
 
 data StopRow { pickup: Text, stop: Text, riders: Text, count: Int }
 StopRow is fields.Fields
+
+fn riders(it: Assignment) -> Text {
+  "{words.full_names(it.family)}{if it.is_arranged() { " (by arrangement)" } else { "" }}"
+}
 
 fn rows(service: Service, bus: Bus) -> List<StopRow> {
   service.route(bus).map(call => {
@@ -53,11 +59,7 @@ fn rows(service: Service, bus: Bus) -> List<StopRow> {
     StopRow {
       pickup: words.clock(call.pickup),
       stop: corner_name(call.corner),
-      riders: if boarding.is_empty() {
-        "Nobody"
-      } else {
-        boarding.map(it => words.full_names(it.family)).join("; ")
-      },
+      riders: if boarding.is_empty() { "Nobody" } else { boarding.map(riders).join("; ") },
       count: count_children(boarding),
     }
   })
