@@ -270,3 +270,23 @@ pub fn Comparison.reliefs(self) -> List<Relief> {
     }
   })
 }
+
+// The families whose choice is in force before, and on hold afterward.
+pub fn Comparison.put_on_hold(self) -> List<Family> {
+  claim every family: Family {
+    result.has(family) == any at, was in @before.assignments {
+      was.family == family
+        and was.arrangement is some(kept)
+        and kept.hold is none
+        and @after.assignments[at].arrangement?.hold is not none
+    }
+  }
+
+  var families = List<Family>()
+  for at, was in @before.assignments {
+    is_on_hold = @after.assignments[at].arrangement?.hold is not none
+    if was.is_arranged() and is_on_hold { families.push(was.family) }
+  }
+
+  families
+}

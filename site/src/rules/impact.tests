@@ -1,3 +1,4 @@
+import ./choices { Choice }
 import ./grid { Spot, spot }
 import ./plan { Stop, stop }
 import ./village { serve, stops_today }
@@ -63,4 +64,16 @@ test "declining is warned of when a change takes children off an overloaded bus"
 
   packed = serve([stop(3, 0, :two), stop(10, 0, :two)])
   expect Comparison(packed, crowded).reliefs() == [Relief { bus: :two, excess: 4, remaining: 1 }]
+}
+
+test "only a choice that was in force is put on hold" {
+  choices = Map.of(
+    [("West", 3), ("Middle", 0), ("East", 7)],
+    it => (Text(it.0), Choice { stop: grid.corner(it.1, 0) }),
+  )
+  (open, closed) =
+    (serve(stops_today, choices: choices), serve([stop(0, 0, :two)], choices: choices))
+  expect Comparison(open, closed).put_on_hold().map(it => it.name) == ["West"]
+  expect Comparison(closed, open).put_on_hold() == []
+  expect Comparison(serve(stops_today), closed).put_on_hold() == []
 }

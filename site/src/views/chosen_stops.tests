@@ -1,7 +1,7 @@
 import test_tabs { BrowserTab, css, open_tab }
 import ../steps {
   accept, choose_stop, confirm_start_over, mark_as_sent, notice_count, notice_for, notified,
-  remove_guard, table_rows, trip_of,
+  open_entry, remove_guard, table_rows, trip_of,
 }
 
 with test_tabs
@@ -94,4 +94,30 @@ test "a family that chooses its own stop keeps it when a nearer one opens" {
   expect trip_of(tab, "Jackson") == "Birch & 8th, Bus 2, 7:36" and notice_count(tab) == 8
   tab.click("Stop lists")
   expect table_rows(tab, ".stop-list.bus-3").has("7:43 | Cedar & 8th | Nobody | 0")
+}
+
+test "a change warns that it closes a chosen stop, whatever its verdict, but not that it transfers one" {
+  set_time_limit(120s)
+  (move, warning) = ("Ivy & 9th → Ivy & 8th", "Puts the Torres family's chosen stop on hold")
+  tab = open_tab("/")
+  choose_stop(tab, "Torres", "Ivy & 9th", agreed: "0.45 mi")
+  open_entry(tab, move)
+  expect tab.texts(css(".heading .badge")) == [warning]
+  tab.click("Accept")
+  expect tab.texts(css(".heading .badge")) == [warning]
+  tab.resize(360, 740)
+  expect not tab.overflows_horizontally(css("html"))
+  expect chosen(tab) == ["Torres | Ivy & 9th | 0.45 mi | On hold: The stop is closed"]
+  expect marked(tab) == ([], []) and notified(tab) == ["Ortiz", "Quinn"]
+  expect trip_of(tab, "Torres") == "Ginkgo & 8th, Bus 4, 7:38"
+
+  open_entry(tab, move)
+  tab.click("Decline")
+  expect tab.texts(css(".heading .badge")) == [warning]
+  expect trip_of(tab, "Torres") == "Ivy & 9th, Bus 4, 7:34"
+
+  choose_stop(tab, "Torres", "Hazel & 11th", agreed: "0.55 mi")
+  accept(tab, "Hazel & 11th")
+  expect tab.texts(css(".heading .badge")) == []
+  expect trip_of(tab, "Torres") == "Hazel & 11th, Bus 3, 7:38"
 }

@@ -4,6 +4,7 @@ import extra/data_table
 import ../rules/choices { Hold }
 import ../rules/impact { Effect, Impact, Measure, Relief, Warning }
 import ../rules/plan { Bus }
+import ../rules/service { Family }
 import ../town/streets { corner_name }
 import ../words
 import ./layers
@@ -65,5 +66,11 @@ pub view ReliefBadge(relief: Relief) {
 pub view ChoiceStatus(hold: Hold?) {
   <span class="badge choice-status" class.success={hold is none} class.warning={hold is not none}>
     {words.choice_status(hold)}
+  </span>
+}
+
+pub view HoldBadge(family: Family) {
+  <span class="badge warning hold">
+    <Icon name={icons.triangle_alert}/>"Puts the {family.name} family's chosen stop on hold"
   </span>
 }

@@ -8,7 +8,7 @@ import ./doorstep { Doorstep }
 import ./figures { Figures }
 import ./rider_table { RiderTable }
 import ./twin_maps { TwinMaps }
-import ./parts { ReliefBadge, WarningBadge }
+import ./parts { HoldBadge, ReliefBadge, WarningBadge }
 import ../saved
 
 pub view ReviewScreen() {
@@ -79,6 +79,7 @@ view Title(text: Str) {
     }
     if desk.focused_change is not none {
       for relief in desk.comparison.reliefs() { <ReliefBadge relief={relief}/> }
+      for family in desk.comparison.put_on_hold() key family.name { <HoldBadge family={family}/> }
     }
   </div>
 }
