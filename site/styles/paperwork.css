@@ -18,6 +18,16 @@
   td.riders { white-space: normal; flex-basis: 100%; order: 1 }
 }
 
+.seat-finder {
+  display: grid;
+  grid-template-columns: minmax(0, 1fr);
+  gap: 8px;
+  margin-bottom: 12px;
+
+  > button { justify-self: start }
+  &:has([aria-expanded="true"]) { padding: 10px; border: 1px solid var(--yellow); border-radius: 10px }
+}
+
 .chosen-stops h3 { margin: 0 0 8px; font-size: 1.1rem; break-after: avoid }
 
 .panel.unserved {

@@ -105,7 +105,7 @@ pub fn Service.new(
   }
 
   calls = timetable.calls(plan, district.school)
-  stops = in_tie_order(plan, district.plan)
+  stops = in_tie_order(plan.corners(), district.plan)
   signs = Signposts(stops, rules)
   assignments = district.families.map(family => {
     nearest = assign(family, signs, calls)
@@ -120,13 +120,15 @@ pub fn Service.new(
 }
 
 // Today's stops come first, so that nobody is sent to a new stop that's no nearer.
-fn in_tie_order(plan: Plan, today: Plan) -> List<Corner> {
-  claim is_permutation(result, plan.corners())
+pub fn tie_key(corner: Corner, today: Plan) -> (Bool, Corner) { (not today.stops.has(corner), corner) }
+
+pub fn in_tie_order(corners: [Corner], today: Plan) -> List<Corner> {
+  claim is_permutation(result, corners)
   claim every a in result {
     every b in result { rank(a, result) > rank(b, result) or wins_tie(a, b, today) }
   }
 
-  plan.corners().sorted_by(corner => (not today.stops.has(corner), corner))
+  corners.sorted_by(corner => tie_key(corner, today))
 }
 
 fn assign(family: Family, signs: Signposts, calls: Map<Corner, Call>) -> Assignment {

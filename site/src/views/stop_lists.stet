@@ -12,6 +12,7 @@ import ../town/streets { corner_name }
 import ../words
 import ./chosen_stops { ChosenStops }
 import ./parts { BusBadge, WarningBadge }
+import ./seat_finder { SeatFinder }
 
 pub view StopLists(service: Service) {
   live unserved = count_children(service.unserved())
@@ -83,6 +84,7 @@ view StopList(service: Service, bus: Bus) {
       </p>
       if impact.overload(service, bus) is some(warning) { <WarningBadge warning={warning}/> }
     </header>
+    if service.overloaded().has(bus) { <SeatFinder service={service} bus={bus}/> }
     <data_table.Table
       table={@table}
       label="Stops of {words.bus_name(bus)}"
