@@ -110,7 +110,7 @@ html, body { background: var(--paper) }
 
 @media (width < 640px) {
   .top-bar, .screen { padding-inline: 12px }
-  .top-bar [role="tablist"] { width: 100%; margin: 0; gap: 0; justify-content: space-between }
+  .top-bar [role="tablist"] { flex-wrap: wrap; width: 100%; margin: 0; gap: 0; justify-content: space-between }
   .tools { width: 100% }
   #family-search { flex: 1; width: 0 }
   .loads { grid-template-columns: 1fr 1fr; gap: 8px 16px }

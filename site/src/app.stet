@@ -64,6 +64,11 @@ view TopBar() {
         <span>{screen.label}</span>
         if screen == :notices {
           <span class="badge notice-count">"{desk.due_notices.size}"</span>
+          if not desk.due_calls.is_empty() {
+            <span class="badge danger call-count">
+              <Icon name={icons.phone}/>"{desk.due_calls.size} to call"
+            </span>
+          }
         }
       }
     </tabs.Tabs>

@@ -4,7 +4,8 @@ import ../rules/plan { Plan, stop }
 import ../rules/review { Review, Verdict }
 import ../rules/walks { WalkRules }
 import ../steps {
-  accept, mark_as_sent, notice_count, notice_for, notified, open_notices, post_guard, remove_guard,
+  accept, choose_stop, mark_as_sent, notice_count, notice_for, notified, open_notices, post_guard,
+  remove_guard, table_rows, trip_of,
 }
 import ../town/millbrook { district }
 
@@ -80,6 +81,7 @@ test "a call outlasts other families' notices, and isn't downloaded with them" {
   expect calls(tab) == [by_5th]
   tab.resize(360, 740)
   expect not tab.overflows_horizontally(css("html"))
+  expect not tab.overflows_horizontally(css("[role=tablist]"))
 }
 
 test "with every family on record and the longest walks, a double click marks just one call" {
@@ -98,8 +100,32 @@ test "with every family on record and the longest walks, a double click marks ju
   mark_as_sent(tab)
   remove_guard(tab, "Railway at 4th Ave")
   listed = calls(tab).size
-  expect listed > 1
+  expect listed > 1 and tab.texts(css(".call-count")) == ["{listed} to call"]
   tab.point_at(css(".call-list li:first-child button"), 5.0, 5.0)
   tab.double_click(css(".call-list li:first-child button"))
   expect calls(tab).size == listed - 1
+}
+
+test "a family with a chosen stop is called while its walk is within what it agreed to" {
+  set_time_limit(120s)
+  tab = open_tab("/")
+  choose_stop(tab, "Rahman", "Fir & 4th", agreed: "0.85 mi")
+  post_guard(tab, "Railway at 4th Ave")
+  expect notice_for(tab, "Rahman").contains("Walk: 0.35 mi\n") and notice_count(tab) == 1
+  mark_as_sent(tab)
+  expect tab.texts(css(".call-count")) == []
+  remove_guard(tab, "Railway at 4th Ave")
+  expect notice_count(tab) == 0 and tab.texts(css(".call-count")) == ["1 to call"]
+  expect calls(tab) == [
+    "Railway at 4th Ave is closed. The walk to Fir & 4th is now 0.85 mi. Cross only with the guard: Railway at 6th Ave.",
+  ]
+
+  remove_guard(tab, "Railway at 6th Ave")
+  expect calls(tab) == [] and tab.texts(css(".call-count")) == [] and notice_count(tab) == 1
+  expect notice_for(tab, "Rahman")
+    .contains("This replaces our earlier notice.\nSana and Alma will no longer have Bus 1")
+  expect trip_of(tab, "Rahman") == "Unserved"
+  tab.click("Stop lists")
+  expect table_rows(tab, ".chosen-stops")
+    == ["Rahman | Fir & 4th | 0.85 mi | On hold: No safe walk within 0.85 mi"]
 }

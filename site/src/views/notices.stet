@@ -15,8 +15,6 @@ pub view Notices(outcome: Comparison) {
     Letter(notice, outcome.after.rules, is_correction: sent.record.has_written_to(notice.family))
   })
 
-  live detours = sent.record.detours(outcome)
-
   fn download() {
     Files.download(File([@written.map(letter => letter.text()).join("\n----\n\n")], "notices.txt"))
   }
@@ -43,7 +41,7 @@ pub view Notices(outcome: Comparison) {
       </button>
     </div>
   </header>
-  if not @detours.is_empty() { <CallList detours={@detours}/> }
+  if not desk.due_calls.is_empty() { <CallList detours={desk.due_calls}/> }
   if @written.is_empty() {
     <div class="empty">
       <Icon name={icons.mail}/>
