@@ -1,5 +1,6 @@
 // Plays the families' side: each remembers only the words that it has read or heard.
 import ./letters { Letter }
+import ./rules/offers
 import ./rules/record { Record }
 import ./rules/review { Review, Verdict }
 import ./rules/service { Trip }
@@ -10,12 +11,15 @@ import ./rules/walks
 
 type ChangeNumber = Int where 0 <= it < 8
 type CrossingNumber = Int where 0 <= it < 27
+type FamilyNumber = Int where 0 <= it < 56
 
 type Step =
   | decide(ChangeNumber, Verdict)
   | set_guard(CrossingNumber, Bool)
   | close_one_in_use
   | set_limit(walks.Limit)
+  | choose_farthest(FamilyNumber)
+  | use_nearest_stops
   | mark_sent
   | mark_called
 
@@ -53,6 +57,11 @@ test "no family is left with a wrong trip, or a closed crossing, and nobody to t
         if used is some(crossing) { review.rules.set_guard(crossing.spot, false) }
       }
       :set_limit(limit) => review.rules.limit = limit
+      :choose_farthest(at) => {
+        offer = offers.stops_for(shown.after.assignments[at], shown.after, district.plan).last()
+        review = review.with_choice(district.families[at].name, offer?.choice(has_consent: true))
+      }
+      :use_nearest_stops => review.choices = Map()
       :mark_sent => {
         for notice in record.due(shown) {
           letter = Letter(notice, review.rules, is_correction: record.has_written_to(notice.family))
