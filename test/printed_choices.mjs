@@ -1,0 +1,53 @@
+#!/usr/bin/env node
+// Chooses a stop for every family, and prints the stop lists while "Find seats" is open. Every
+// choice has to reach the paper, and nothing of "Find seats".
+import assert from "node:assert/strict";
+import { withTab } from "./support/chromium.mjs";
+import { pageTexts, papers, squeeze } from "./support/pdf.mjs";
+
+// This runs in the page. It gives each family the farthest stop on offer, and returns the rows that
+// "Chosen stops" should have.
+async function chooseForEveryone(find) {
+  (await find(".entry:last-child")).click();
+  const chosen = [];
+  for (let at = 0; at < 56; at++) {
+    const home = await find(".side-after .home", at);
+    home.dispatchEvent(new MouseEvent("click", { bubbles: true }));
+    await find(`.side-after .home[data-family=${home.dataset.family}] .ring`);
+    (await find("#choose-stop")).click();
+    await find(".stop-chooser tbody button");
+    const row = [...document.querySelectorAll(".stop-chooser tbody tr")].at(-1);
+    const consent = row.querySelector("input");
+    const [stop, , , walk] = [...row.cells].map((cell) => cell.textContent);
+    chosen.push(`${home.dataset.family} ${stop} ${consent ? walk : "None"} In force`);
+    consent?.click();
+    await new Promise((resolve) => setTimeout(resolve));
+    row.querySelector("button").click();
+    await find(".chosen-stop");
+  }
+  return chosen;
+}
+
+// This runs in the page too, and returns what "Find seats" says.
+async function findSeats(find) {
+  (await find("[role=tab]", 2)).click();
+  (await find(".seat-finder button")).click();
+  return (await find(".seat-finder p")).innerText;
+}
+
+await withTab(process.env.SITE, async (tab) => {
+  const chosen = await tab.run(chooseForEveryone);
+  const found = await tab.run(findSeats);
+  for (const [name, paper] of Object.entries(papers)) {
+    const text = squeeze(pageTexts(await tab.print(paper)).join(""));
+    const marks = text.split("(byarrangement)").length - 1;
+    console.log(`${name}: ${marks} families by arrangement`);
+    assert.equal(marks, 56);
+    for (const row of ["Chosen stops", ...chosen]) {
+      assert(text.includes(squeeze(row)), `"${row}" isn't printed.`);
+    }
+    for (const line of ["Find seats", found]) {
+      assert(!text.includes(squeeze(line)), `"${line}" is printed.`);
+    }
+  }
+});
