@@ -25,5 +25,7 @@ pub type Hold = closed | too_far(permitted: Limit)
 pub data Arrangement { choice: Choice, hold: Hold? }
 
 pub fn is_in_force(arrangement: Arrangement?) -> Bool {
+  claim result == (arrangement is not none and arrangement?.hold is none)
+
   arrangement is some(it) and it.hold is none
 }

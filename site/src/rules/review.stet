@@ -190,20 +190,25 @@ pub proof fn accepting_all_gives_the_proposal(review: Review, district: District
   service.same_service(district, revised, review.proposal, review.rules, review.choices)
 }
 
-// Until she accepts a change, edits the walking rules or chooses a stop, nobody gets a notice,
-// whatever is proposed.
+// Until she accepts a change or edits the walking rules, only a family with a chosen stop can get a
+// notice, whatever is proposed.
 pub proof fn nothing_accepted_means_no_notice(review: Review, district: District) {
   require every change in review.changes(district) { review.verdict(change) != :accepted }
-  require review.rules == district.rules and review.choices.is_empty()
-  claim review.outcome(district).notices().is_empty()
+  require review.rules == district.rules
+  claim every it in review.outcome(district).notices() { review.choices.has(it.family.name) }
 
   revised = changes.revise(district.plan, review.proposal, review.accepted(district))
   outcome = review.outcome(district)
   prove every at in 0..district.families.size {
-    outcome.after.assignments[at].trip?.call == outcome.before.assignments[at].trip?.call
+    review.choices.has(district.families[at].name)
+      or outcome.after.assignments[at].trip?.call == outcome.before.assignments[at].trip?.call
   } by {
-    service.same_call(district, revised, review.rules, review.choices, at)
+    if not review.choices.has(district.families[at].name) {
+      service.same_call(district, revised, review.rules, review.choices, at)
+    }
   }
 
-  prove every it in outcome.impacts() { not it.needs_notice() }
+  prove every it in outcome.impacts() {
+    review.choices.has(it.family.name) or not it.needs_notice()
+  }
 }

@@ -28,6 +28,7 @@ pub type Service {
   pub readonly calls: Map<Corner, Call>,
   pub readonly assignments: List<Assignment>,
 }
+  claim every corner, call in @calls { call.corner == corner }
   claim every assignment in @assignments { is_sound(assignment, @calls, @rules) }
   claim every assignment in @assignments { honors_choice(assignment, @calls, @rules) }
 
@@ -62,7 +63,7 @@ spec fn honors_choice(assignment: Assignment, calls: Map<Corner, Call>, rules: W
 }
 
 // A stop of today beats a new one. After that the more northerly wins, and then the more westerly.
-spec fn wins_tie(corner: Corner, other: Corner, today: Plan) -> Bool {
+pub spec fn wins_tie(corner: Corner, other: Corner, today: Plan) -> Bool {
   if today.stops.has(corner) == today.stops.has(other) {
     corner <= other
   } else {
@@ -104,23 +105,36 @@ pub fn Service.new(
     it.is_arranged() or wins_every_tie(it, plan.corners(), district.plan, rules)
   }
 
+  // A family's assignment follows from its own door and choice, and from nobody else's.
+  spec posted = Signposts(in_tie_order(plan.corners(), district.plan), rules)
+  claim every at, family in district.families {
+    result.assignments[at] == arrange(
+      choices.get(family.name),
+      assign(family, posted, result.calls),
+      result.calls,
+      rules,
+    )
+  }
+
+  // A choice that's on hold counts for nothing.
+  claim every at, it in result.assignments {
+    it.is_arranged() or it.trip == assign(district.families[at], posted, result.calls).trip
+  }
+
   calls = timetable.calls(plan, district.school)
   stops = in_tie_order(plan.corners(), district.plan)
   signs = Signposts(stops, rules)
   assignments = district.families.map(family => {
-    nearest = assign(family, signs, calls)
-    if choices.get(family.name) is some(choice) {
-      arrange(choice, nearest, calls, rules)
-    } else {
-      nearest
-    }
+    arrange(choices.get(family.name), assign(family, signs, calls), calls, rules)
   })
 
   Service { rules, calls, assignments }
 }
 
 // Today's stops come first, so that nobody is sent to a new stop that's no nearer.
-pub fn tie_key(corner: Corner, today: Plan) -> (Bool, Corner) { (not today.stops.has(corner), corner) }
+pub fn tie_key(corner: Corner, today: Plan) -> (Bool, Corner) {
+  (not today.stops.has(corner), corner)
+}
 
 pub fn in_tie_order(corners: [Corner], today: Plan) -> List<Corner> {
   claim is_permutation(result, corners)
@@ -149,11 +163,14 @@ fn assign(family: Family, signs: Signposts, calls: Map<Corner, Call>) -> Assignm
 
 // While its choice is on hold, a family keeps the trip that it would have had without one.
 fn arrange(
-  choice: Choice,
+  chosen: Choice?,
   nearest: Assignment,
   calls: Map<Corner, Call>,
   rules: WalkRules,
 ) -> Assignment {
+  claim result.is_arranged() or result.trip == nearest.trip
+
+  choice = chosen else return nearest
   call = calls.get(choice.stop)
     else return Assignment { ..nearest, arrangement: Arrangement { choice, hold: :closed } }
   own_rules = choice.walk_rules(rules)
@@ -235,6 +252,78 @@ pub proof fn nobody_is_sent_into_danger(
       if it.trip is some(trip) { not trip.walk.path.has(crossing) }
     }
   }
+}
+
+// A walk is over the limit only if that family's parent agreed to one as long, to that very stop.
+pub proof fn nobody_walks_too_far(
+  district: District,
+  plan: Plan,
+  rules: WalkRules,
+  choices: Choices,
+) {
+  claim every it in Service(district, plan, rules, choices).assignments {
+    if it.trip is some(trip) and trip.walk.path.size - 1 > rules.limit {
+      choices.get(it.family.name) is some(choice)
+        and choice.stop == trip.call.corner
+        and choice.agreed is some(lots)
+        and trip.walk.path.size - 1 <= lots
+    }
+  }
+}
+
+// A family boards at its chosen stop whenever that's open within its permitted safe walk. Otherwise
+// the choice is on hold, and the family has the trip that it would if nobody had a choice.
+pub proof fn a_choice_is_kept_or_held(
+  district: District,
+  plan: Plan,
+  rules: WalkRules,
+  choices: Choices,
+  at: Int,
+  choice: Choice,
+) {
+  require 0 <= at < district.families.size and choices.get(district.families[at].name) == choice
+
+  spec it = Service(district, plan, rules, choices).assignments[at]
+  spec unchosen = Service(district, plan, rules).assignments[at]
+  spec can_be_kept = plan.stops.has(choice.stop) and any path: List<Spot> {
+    is_allowed(path, district.families[at].door, choice.stop, choice.walk_rules(rules))
+  }
+
+  claim if can_be_kept {
+    it.is_arranged() and it.trip?.call.corner == choice.stop
+  } else {
+    it.arrangement?.hold is not none and it.trip == unchosen.trip
+  }
+
+  service = Service(district, plan, rules, choices)
+  own_rules = choice.walk_rules(rules)
+  prove it.family == district.families[at] and it.arrangement?.choice == choice
+  prove service.calls.has(choice.stop) == plan.stops.has(choice.stop)
+  prove is_sound(it, service.calls, rules) and honors_choice(it, service.calls, rules)
+  prove unchosen.arrangement is none
+  prove it.is_arranged() or it.trip == unchosen.trip
+  if it.is_arranged() {
+    prove it.trip is some(trip)
+      and is_allowed(trip.walk.path, district.families[at].door, choice.stop, own_rules)
+    prove can_be_kept
+  } else {
+    prove not can_be_kept
+  }
+}
+
+// Whatever is chosen for the others, a family has the same stop, bus, time and walk.
+pub proof fn a_choice_moves_nobody_else(
+  district: District,
+  plan: Plan,
+  rules: WalkRules,
+  one: Choices,
+  other: Choices,
+  at: Int,
+) {
+  require 0 <= at < district.families.size
+  require one.get(district.families[at].name) == other.get(district.families[at].name)
+  claim Service(district, plan, rules, one).assignments[at]
+    == Service(district, plan, rules, other).assignments[at]
 }
 
 // Nobody is left waiting for a bus that the plan doesn't send to their corner.
