@@ -298,7 +298,6 @@ pub proof fn a_choice_is_kept_or_held(
   service = Service(district, plan, rules, choices)
   own_rules = choice.walk_rules(rules)
   prove it.family == district.families[at] and it.arrangement?.choice == choice
-  prove service.calls.has(choice.stop) == plan.stops.has(choice.stop)
   prove is_sound(it, service.calls, rules) and honors_choice(it, service.calls, rules)
   prove unchosen.arrangement is none
   prove it.is_arranged() or it.trip == unchosen.trip
@@ -345,6 +344,12 @@ pub proof fn the_bus_is_in_time(
 ) {
   claim every it in Service(district, plan, rules, choices).assignments {
     if it.trip is some(trip) { trip.call.pickup < trip.call.bus.arrival() < bell_time }
+  }
+
+  calls = timetable.calls(plan, district.school)
+  prove every call in calls.values() { call.pickup < call.bus.arrival() }
+  prove every it in Service(district, plan, rules, choices).assignments {
+    if it.trip is some(trip) { calls.values().has(trip.call) }
   }
 }
 
