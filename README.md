@@ -40,15 +40,19 @@ The rules behind them:
 
 These must always hold:
 
-- A family boards at its chosen stop whenever that stop is open within its permitted safe walk. Otherwise it's served as if it had no choice, and the choice is listed as on hold.
+- A family boards at its chosen stop whenever that stop is open within its permitted safe walk, or at the corner that its choice has followed the stop to. Otherwise it's served as if it had no choice, and the choice is listed as on hold.
 - No walk uses a forbidden crossing, or exceeds both the limit and what that parent agreed to for that stop.
 - One family's choice never alters another family's stop, bus or pickup time.
+- A choice follows only its own stop's move or merger, and only on routes that have that change.
+- Taking a change back leaves every choice as if that change had never been accepted.
 
 The rules behind them:
 
 - **Choose a stop** is on every doorstep under "Accepted so far". It lists each revised stop within a safe walk of 1.00 mi, nearest first with the usual ties, and gives its bus, pickup, walk, guarded crossings and load with this family aboard. An overload is flagged, but allowed. Brothers and sisters move together. A family has one choice at most, which may be its nearest stop, and **Use the nearest stop** removes it.
 - **A stop beyond the walking limit needs consent,** by ticking "The parent agrees to walk 0.65 mi". The box starts unticked, and clears if that walk's length changes. The permitted walk to that stop is the greater of the limit in force and any agreed length. Consent goes when the choice is removed or replaced, even by choosing the same stop again.
-- **A choice names a corner,** so it follows a transfer, but not a move or a merger. It's on hold while that corner has no stop ("The stop is closed"), or else while no safe walk is short enough ("No safe walk within 0.40 mi", giving the permitted walk). It returns by itself when it can. The doorstep shows the choice and any hold, as they are on the right-hand map.
+- **A choice names a corner,** whichever bus calls there. It's on hold while that corner has no stop and the choice can't follow it ("The stop is closed"), or else while no safe walk is short enough ("No safe walk within 0.40 mi", giving the permitted walk). It returns by itself when it can. The doorstep shows the choice and any hold, as they are on the right-hand map.
+- **A choice of one of today's stops follows it** to the corner that its move or merger names, even if that's on another bus. It's then in force, and the doorstep and "Chosen stops" give it as "Alder & 5th (moved from Birch & 5th)". It can't follow a stop that's removed, or one that a change created, or to a corner with no safe walk within the limit. What's saved is still the corner that she chose.
+- **Consent doesn't follow a stop,** since the parent agreed to the walk to the old corner. It stays listed with the choice, and counts again if the stop comes back. If the new corner is beyond the limit, she can choose it with fresh consent. The owner has yet to confirm this.
 - **Choices apply at once to all revised routes,** as guards do: both sides of a preview, the whole proposal, the editor and what's accepted. Today's routes never have any. Whatever its verdict, a change's heading warns of each choice that's in force without it and on hold with it.
 - **Find seats,** on an overloaded bus's stop list, has each of its families with no choice in force that could walk, within the limit, to another bus with seats for all its children. Each is given its nearest such stop. The least added walk comes first, and then they go by name. One click makes that choice, in place of any that's on hold. It isn't printed.
 - **Chosen stops,** on Stop lists, has every choice by family name, with any agreed walk, and "In force" or the reason for its hold. It's printed unless it's empty. While a choice is in force, the driver's list says "(by arrangement)", the CSV's last column, Arranged, says "Yes", and any notice says "This stop is by arrangement with the transportation office."
@@ -64,6 +68,7 @@ The owner has accepted these.
 - A closed stop has moved or merged if the proposal has one within two blocks. Otherwise it's removed. Changes are grouped by place, so two stops that move side by side can read as a merger and an added stop.
 - Editing one of a change's own corners takes back its verdict. An edit nearby may regroup its stops into another change, which is undecided. If the first comes back as it was, so does its verdict.
 - Guards and the walking limit apply to the revised routes at once, with nothing to accept. The current routes keep today's.
+- A lower limit can put a choice on hold with no further warning, and a hold that alters no stop, bus or time needs no notice.
 - A change isn't warned of for an overload that it makes no worse. The maps, the stop lists and the CSV still flag that bus.
 
 ## The rules, and what's proved
