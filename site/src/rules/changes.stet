@@ -134,6 +134,25 @@ fn change_ending_at(end: Corner, current: Plan, proposed: Plan) -> Change {
   Change { before: replaced.filter_map(it => current.stop_at(it)), after: proposed.stop_at(end) }
 }
 
+// For each current stop that a proposal moves or merges away, the corner that it goes to.
+pub type Destinations = Map<Corner, Corner>
+
+pub fn destinations(current: Plan, proposed: Plan) -> Destinations {
+  claim every from: Corner {
+    every to: Corner {
+      (result.get(from) == to) == recognize(current, proposed).any(it => it.moves(from, to))
+    }
+  }
+
+  successions = Map.of(current.corners(), it => (it, successor(it, current, proposed)))
+  successions.filter((from, to) => from != to)
+}
+
+// The change closes the stop at `from`, and names `to` in its place.
+pub spec fn Change.moves(self, from: Corner, to: Corner) -> Bool {
+  from != to and @before.any(stop => stop.corner == from) and @after?.corner == to
+}
+
 // The current plan with just the `accepted` changes made to it.
 pub fn revise(current: Plan, proposed: Plan, accepted: [Change]) -> Plan {
   claim every corner: Corner {

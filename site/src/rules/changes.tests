@@ -1,3 +1,4 @@
+import ./grid { corner }
 import ./plan { stop }
 
 fn kinds(current: [Stop], proposed: [Stop]) -> List<Kind> {
@@ -30,6 +31,23 @@ test "stops merge into a new one between them, or into one that stays" {
 test "a closed stop is matched with a new one on its own bus before a nearer one" {
   (closed, kept) = (stop(1, 1, :one), stop(0, 1, :one))
   expect kinds([closed, kept], [kept, stop(2, 1, :two), stop(1, 3, :one)]) == [:moved, :added]
+}
+
+fn moved(current: [Stop], proposed: [Stop]) -> List<(Corner, Corner)> {
+  destinations(Plan(current), Plan(proposed)).map((from, to) => (from, to))
+}
+
+test "a stop has a destination if it moves or merges away, to whichever bus" {
+  (west, middle, east) = (corner(1, 1), corner(2, 1), corner(3, 1))
+  both = [stop(1, 1, :one), stop(3, 1, :one)]
+  expect moved([stop(1, 1, :one)], [stop(2, 1, each(Bus.one, Bus.two))]) == [(west, middle)]
+  expect moved(both, [stop(2, 1, :two)]) == [(west, middle), (east, middle)]
+  expect moved(both, [stop(3, 1, :one)]) == [(west, east)]
+}
+
+test "a stop has no destination if it's removed, or only changes its bus" {
+  expect moved([stop(1, 1, :one)], [stop(3, 2, :one)]) == []
+  expect moved([stop(1, 1, :one)], [stop(1, 1, :two), stop(2, 1, :one)]) == []
 }
 
 test "accepting every change gives the proposal" (current: Plan, proposed: Plan) {
