@@ -71,6 +71,20 @@ fn reachable(family: Family, revised: Service) -> List<(Corner, Int)> {
   found.sorted_by(((at, walk)) => (walk, not district.plan.stops.has(at), at.street, at.avenue))
 }
 
+// Where an accepted change says that a stop has gone, if the family may walk there.
+fn plain_follow(choice: Choice, family: Family, review: Review, revised: Service) -> Corner? {
+  for change in review.changes(district) {
+    is_its_change = change.before.any(it => it.corner == choice.stop)
+    if not is_its_change or review.verdict(change) != :accepted { continue }
+    named = try change.after?.corner
+    is_near =
+      reachable(family, revised).any(((at, walk)) => at == named and walk <= review.rules.limit)
+    if named != choice.stop and is_near { return named }
+  }
+
+  none
+}
+
 fn plain_hold(choice: Choice, family: Family, revised: Service) -> Hold? {
   if not revised.calls.has(choice.stop) { return :closed }
   permitted = max(revised.rules.limit, choice.agreed else 0)
@@ -83,7 +97,7 @@ fn with_choices(steps: [Step], first: FamilyNumber, pick: u8) -> Review {
   after(List.filled_by(7, at => Step.take_offer((first + at * 8) % 56, pick)) + steps)
 }
 
-test "a family boards where it chose, or else as if nobody had a choice" (
+test "a family boards where it chose or where that stop went, or else as if nobody had a choice" (
   steps: Steps,
   first: FamilyNumber,
   pick: u8,
@@ -94,15 +108,17 @@ test "a family boards where it chose, or else as if nobody had a choice" (
   unchosen = Review { ..review, choices: Map() }.outcome(district).after
   for at, it in revised.assignments {
     choice = review.choices.get(it.family.name)
-    expect it.arrangement == choice.map(made => Arrangement {
-      choice: made,
-      hold: plain_hold(made, it.family, revised),
+    expect it.arrangement == choice.map(made => {
+      moved_to = plain_follow(made, it.family, review, revised)
+      hold = if moved_to is none { plain_hold(made, it.family, revised) } else { none }
+      Arrangement { choice: made, hold, moved_to }
     })
 
     if it.arrangement is some(kept) and kept.hold is none {
       trip = it.trip else panic("a choice in force has a trip")
-      expect trip.call == unchosen.calls[kept.choice.stop]
-      expect reachable(it.family, revised).has((kept.choice.stop, trip.walk.lots()))
+      corner = kept.moved_to else kept.choice.stop
+      expect trip.call == unchosen.calls[corner]
+      expect reachable(it.family, revised).has((corner, trip.walk.lots()))
     } else {
       expect it.trip == unchosen.assignments[at].trip
     }

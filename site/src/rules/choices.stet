@@ -21,8 +21,9 @@ pub fn Choice.walk_rules(self, rules: WalkRules) -> WalkRules {
 
 pub type Hold = closed | too_far(permitted: Limit)
 
-// What has become of a choice on one set of routes. It's in force unless it has a hold.
-pub data Arrangement { choice: Choice, hold: Hold? }
+// What has become of a choice on one set of routes. It's in force unless it has a hold. If it has
+// followed its stop, `moved_to` is where the family now boards.
+pub data Arrangement { choice: Choice, hold: Hold?, moved_to: Corner? = none }
 
 pub fn is_in_force(arrangement: Arrangement?) -> Bool {
   claim result == (arrangement is not none and arrangement?.hold is none)

@@ -1,4 +1,5 @@
 // The stops that the router can offer a family.
+import ./changes { Destinations }
 import ./choices { Choice, Choices }
 import ./plan { Bus, Plan }
 import ./service { Assignment, District, Family, Service, Trip, in_tie_order, tie_key, wins_tie }
@@ -153,17 +154,18 @@ pub proof fn offers_come_true(
   rules: WalkRules,
   before: Choices,
   after: Choices,
+  destinations: Destinations,
   at: Int,
   offer: Offer,
 ) {
   require 0 <= at < district.families.size
 
-  spec shown = Service(district, plan, rules, before)
+  spec shown = Service(district, plan, rules, before, destinations)
 
   require stops_for(shown.assignments[at], shown, district.plan).has(offer)
   require after.get(district.families[at].name) == offer.choice(has_consent: true)
 
-  spec now = Service(district, plan, rules, after).assignments[at]
+  spec now = Service(district, plan, rules, after, destinations).assignments[at]
   claim now.is_arranged()
     and now.trip is some(trip)
     and trip.call == offer.trip.call

@@ -1,6 +1,6 @@
 // The router's work in progress: a proposal, and what she's decided about each of its changes.
 import json { Json }
-import ./changes { Change }
+import ./changes { Change, Destinations }
 import ./choices { Choice, Choices }
 import ./grid { Corner }
 import ./impact { Comparison }
@@ -53,8 +53,15 @@ pub fn Review.accepted(self, district: District) -> List<Change> {
   @changes(district).filter(change => @verdict(change) == :accepted)
 }
 
+// These don't depend on the verdicts. A choice only follows a stop that has closed, and only that
+// stop's own change closes it.
+fn Review.destinations(self, district: District) -> Destinations {
+  changes.destinations(district.plan, @proposal)
+}
+
 fn Review.service_with(self, district: District, made: [Change]) -> Service {
-  Service(district, changes.revise(district.plan, @proposal, made), @rules, @choices)
+  revised = changes.revise(district.plan, @proposal, made)
+  Service(district, revised, @rules, @choices, @destinations(district))
 }
 
 fn today(district: District) -> Service { Service(district, district.plan, district.rules) }
@@ -63,9 +70,15 @@ pub fn Review.whole_proposal(self, district: District) -> Comparison {
   claim never panics
   claim terminates
   claim identical(result.before, Service(district, district.plan, district.rules))
-  claim identical(result.after, Service(district, @proposal, @rules, @choices))
+  claim identical(
+    result.after,
+    Service(district, @proposal, @rules, @choices, @destinations(district)),
+  )
 
-  Comparison(today(district), Service(district, @proposal, @rules, @choices))
+  Comparison(
+    today(district),
+    Service(district, @proposal, @rules, @choices, @destinations(district)),
+  )
 }
 
 // Today's routes against the revised ones. The stop lists and the notices come from this.
@@ -170,6 +183,7 @@ pub proof fn preview_comes_true(
       changes.revise(district.plan, review.proposal, others + [change]),
       review.rules,
       review.choices,
+      review.destinations(district),
     )
   } else {
     service.same_service(
@@ -178,6 +192,7 @@ pub proof fn preview_comes_true(
       changes.revise(district.plan, review.proposal, others),
       review.rules,
       review.choices,
+      review.destinations(district),
     )
   }
 }
@@ -187,7 +202,14 @@ pub proof fn accepting_all_gives_the_proposal(review: Review, district: District
   claim identical(review.outcome(district), review.whole_proposal(district))
 
   revised = changes.revise(district.plan, review.proposal, review.accepted(district))
-  service.same_service(district, revised, review.proposal, review.rules, review.choices)
+  service.same_service(
+    district,
+    revised,
+    review.proposal,
+    review.rules,
+    review.choices,
+    review.destinations(district),
+  )
 }
 
 // Until she accepts a change or edits the walking rules, only a family with a chosen stop can get a
@@ -204,7 +226,14 @@ pub proof fn nothing_accepted_means_no_notice(review: Review, district: District
       or outcome.after.assignments[at].trip?.call == outcome.before.assignments[at].trip?.call
   } by {
     if not review.choices.has(district.families[at].name) {
-      service.same_call(district, revised, review.rules, review.choices, at)
+      service.same_call(
+        district,
+        revised,
+        review.rules,
+        review.choices,
+        review.destinations(district),
+        at,
+      )
     }
   }
 

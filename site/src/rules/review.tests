@@ -44,12 +44,25 @@ test "any proposal can be accepted a change at a time, starting with no notices"
 test "a choice counts on both sides of a preview and in the proposal, but never today" {
   review = proposed().with_choice("Middle", Choice { stop: corner(0, 0) })
   move = review.preview(district, review.changes(district)[0])
-  expect move.before.load(:one) == 3 and move.after.assignments[1].arrangement?.hold == :closed
+  expect move.before.load(:one) == 3 and move.before.assignments[1].arrangement?.moved_to is none
+  expect move.after.assignments[1].arrangement?.moved_to == corner(1, 0)
   expect review.preview(district, review.changes(district)[1]).after.assignments[1].is_arranged()
-  expect review.whole_proposal(district).after.assignments[1].arrangement?.hold == :closed
+  expect review.whole_proposal(district).after.assignments[1].arrangement?.moved_to == corner(1, 0)
   expect review.outcome(district).before.load(:one) == 1
   expect review.outcome(district).notices().map(it => it.family.name) == ["Middle"]
   expect review.with_choice("Middle", none) == proposed()
+}
+
+test "a choice follows a merger into a stop that stays, but only where that's made" {
+  town = District { ..district, plan: district.plan.with_stop(corner(2, 0), :two) }
+  review = Review { proposal: district.plan, rules: town.rules }.with_choice("West", Choice {
+    stop: corner(2, 0),
+  })
+
+  shown = review.preview(town, review.changes(town)[0])
+  expect shown.before.assignments[0].trip?.call.corner == corner(2, 0)
+  expect shown.after.assignments[0].trip?.call.corner == corner(3, 0) and shown.put_on_hold() == []
+  expect review.outcome(town).after == shown.before
 }
 
 test "a review that was saved before there were choices has none" {

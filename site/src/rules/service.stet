@@ -1,5 +1,6 @@
 // What a plan means at each doorstep: who boards where, who's unserved, and how full each bus is.
 import json { Json }
+import ./changes { Destinations }
 import ./choices { Arrangement, Choice, Choices, is_in_force }
 import ./grid { Corner, Spot }
 import ./plan { Bus, Plan, bell_time }
@@ -36,7 +37,7 @@ pub type Service {
 spec fn is_sound(assignment: Assignment, calls: Map<Corner, Call>, rules: WalkRules) -> Bool {
   trip = assignment.trip else return true
   calls.get(trip.call.corner) == trip.call
-    and if assignment.arrangement is some(it) and it.hold is none {
+    and if assignment.arrangement is some(it) and it.hold is none and it.moved_to is none {
       trip.call.corner == it.choice.stop
         and is_allowed(
           trip.walk.path,
@@ -53,6 +54,14 @@ spec fn is_sound(assignment: Assignment, calls: Map<Corner, Call>, rules: WalkRu
 spec fn honors_choice(assignment: Assignment, calls: Map<Corner, Call>, rules: WalkRules) -> Bool {
   it = assignment.arrangement else return true
   (door, stop, own_rules) = (assignment.family.door, it.choice.stop, it.choice.walk_rules(rules))
+  if it.moved_to is some(corner) {
+    return it.hold is none
+      and not calls.has(stop)
+      and assignment.trip is some(trip)
+      and trip.call.corner == corner
+      and is_shortest_to(trip.walk, door, corner, rules)
+  }
+
   match it.hold {
     none => assignment.trip is some(trip) and is_shortest_to(trip.walk, door, stop, own_rules)
     some(:closed) => not calls.has(stop)
@@ -82,11 +91,13 @@ spec fn wins_every_tie(it: Assignment, stops: [Corner], today: Plan, rules: Walk
   }
 }
 
+// A choice whose stop isn't in `plan` follows it to its destination, if it has one.
 pub fn Service.new(
   district: District,
   plan: Plan,
   rules: WalkRules,
   choices: Choices = Map(),
+  destinations: Destinations = Map(),
 ) -> Service {
   claim never panics
   claim terminates
@@ -113,6 +124,7 @@ pub fn Service.new(
       assign(family, posted, result.calls),
       result.calls,
       rules,
+      destinations,
     )
   }
 
@@ -125,7 +137,7 @@ pub fn Service.new(
   stops = in_tie_order(plan.corners(), district.plan)
   signs = Signposts(stops, rules)
   assignments = district.families.map(family => {
-    arrange(choices.get(family.name), assign(family, signs, calls), calls, rules)
+    arrange(choices.get(family.name), assign(family, signs, calls), calls, rules, destinations)
   })
 
   Service { rules, calls, assignments }
@@ -167,12 +179,16 @@ fn arrange(
   nearest: Assignment,
   calls: Map<Corner, Call>,
   rules: WalkRules,
+  destinations: Destinations,
 ) -> Assignment {
   claim result.is_arranged() or result.trip == nearest.trip
 
   choice = chosen else return nearest
-  call = calls.get(choice.stop)
-    else return Assignment { ..nearest, arrangement: Arrangement { choice, hold: :closed } }
+  call = calls.get(choice.stop) else {
+    held = Assignment { ..nearest, arrangement: Arrangement { choice, hold: :closed } }
+    return follow(choice, nearest.family, calls, rules, destinations) else held
+  }
+
   own_rules = choice.walk_rules(rules)
   walk = walks.walk_to(choice.stop, nearest.family.door, own_rules) else return Assignment {
     ..nearest,
@@ -184,6 +200,20 @@ fn arrange(
     trip: Trip { walk, call },
     arrangement: Arrangement { choice, hold: none },
   }
+}
+
+// Consent was for the walk to the old corner, so the walk to the new one has to be within the
+// limit.
+fn follow(
+  choice: Choice,
+  family: Family,
+  calls: Map<Corner, Call>,
+  rules: WalkRules,
+  destinations: Destinations,
+) -> Assignment? {
+  corner = try destinations.get(choice.stop)
+  trip = Trip { call: try calls.get(corner), walk: try walks.walk_to(corner, family.door, rules) }
+  Assignment { family, trip, arrangement: Arrangement { choice, hold: none, moved_to: corner } }
 }
 
 pub fn Service.route(self, bus: Bus) -> List<Call> {
@@ -246,8 +276,9 @@ pub proof fn nobody_is_sent_into_danger(
   plan: Plan,
   rules: WalkRules,
   choices: Choices,
+  destinations: Destinations,
 ) {
-  claim every it in Service(district, plan, rules, choices).assignments {
+  claim every it in Service(district, plan, rules, choices, destinations).assignments {
     every crossing in rules.forbidden {
       if it.trip is some(trip) { not trip.walk.path.has(crossing) }
     }
@@ -260,8 +291,9 @@ pub proof fn nobody_walks_too_far(
   plan: Plan,
   rules: WalkRules,
   choices: Choices,
+  destinations: Destinations,
 ) {
-  claim every it in Service(district, plan, rules, choices).assignments {
+  claim every it in Service(district, plan, rules, choices, destinations).assignments {
     if it.trip is some(trip) and trip.walk.path.size - 1 > rules.limit {
       choices.get(it.family.name) is some(choice)
         and choice.stop == trip.call.corner
@@ -271,37 +303,48 @@ pub proof fn nobody_walks_too_far(
   }
 }
 
-// A family boards at its chosen stop whenever that's open within its permitted safe walk. Otherwise
-// the choice is on hold, and the family has the trip that it would if nobody had a choice.
+// A family boards at its chosen stop whenever that's open within its permitted safe walk. If it's
+// closed, the family boards at its destination whenever that's within the limit. Otherwise the
+// choice is on hold, and the family has the trip that it would if nobody had a choice.
 pub proof fn a_choice_is_kept_or_held(
   district: District,
   plan: Plan,
   rules: WalkRules,
   choices: Choices,
+  destinations: Destinations,
   at: Int,
   choice: Choice,
 ) {
   require 0 <= at < district.families.size and choices.get(district.families[at].name) == choice
 
-  spec it = Service(district, plan, rules, choices).assignments[at]
+  spec it = Service(district, plan, rules, choices, destinations).assignments[at]
   spec unchosen = Service(district, plan, rules).assignments[at]
   spec can_be_kept = plan.stops.has(choice.stop) and any path: List<Spot> {
     is_allowed(path, district.families[at].door, choice.stop, choice.walk_rules(rules))
   }
 
+  spec can_follow = not plan.stops.has(choice.stop)
+    and destinations.get(choice.stop) is some(corner)
+    and plan.stops.has(corner)
+    and any path: List<Spot> { is_allowed(path, district.families[at].door, corner, rules) }
+
   claim if can_be_kept {
     it.is_arranged() and it.trip?.call.corner == choice.stop
+  } else if can_follow {
+    it.is_arranged() and it.trip?.call.corner == destinations.get(choice.stop)
   } else {
     it.arrangement?.hold is not none and it.trip == unchosen.trip
   }
 
-  service = Service(district, plan, rules, choices)
+  claim it.arrangement?.moved_to == if can_follow { destinations.get(choice.stop) } else { none }
+
+  service = Service(district, plan, rules, choices, destinations)
   own_rules = choice.walk_rules(rules)
   prove it.family == district.families[at] and it.arrangement?.choice == choice
   prove is_sound(it, service.calls, rules) and honors_choice(it, service.calls, rules)
   prove unchosen.arrangement is none
   prove it.is_arranged() or it.trip == unchosen.trip
-  if it.is_arranged() {
+  if it.is_arranged() and it.arrangement?.moved_to is none {
     prove it.trip is some(trip)
       and is_allowed(trip.walk.path, district.families[at].door, choice.stop, own_rules)
     prove can_be_kept
@@ -317,17 +360,24 @@ pub proof fn a_choice_moves_nobody_else(
   rules: WalkRules,
   one: Choices,
   other: Choices,
+  destinations: Destinations,
   at: Int,
 ) {
   require 0 <= at < district.families.size
   require one.get(district.families[at].name) == other.get(district.families[at].name)
-  claim Service(district, plan, rules, one).assignments[at]
-    == Service(district, plan, rules, other).assignments[at]
+  claim Service(district, plan, rules, one, destinations).assignments[at]
+    == Service(district, plan, rules, other, destinations).assignments[at]
 }
 
 // Nobody is left waiting for a bus that the plan doesn't send to their corner.
-pub proof fn the_bus_comes(district: District, plan: Plan, rules: WalkRules, choices: Choices) {
-  claim every it in Service(district, plan, rules, choices).assignments {
+pub proof fn the_bus_comes(
+  district: District,
+  plan: Plan,
+  rules: WalkRules,
+  choices: Choices,
+  destinations: Destinations,
+) {
+  claim every it in Service(district, plan, rules, choices, destinations).assignments {
     if it.trip is some(trip) {
       trip.walk.path.last() == trip.call.corner.spot()
         and plan.stops.get(trip.call.corner) == trip.call.bus
@@ -341,14 +391,15 @@ pub proof fn the_bus_is_in_time(
   plan: Plan,
   rules: WalkRules,
   choices: Choices,
+  destinations: Destinations,
 ) {
-  claim every it in Service(district, plan, rules, choices).assignments {
+  claim every it in Service(district, plan, rules, choices, destinations).assignments {
     if it.trip is some(trip) { trip.call.pickup < trip.call.bus.arrival() < bell_time }
   }
 
   calls = timetable.calls(plan, district.school)
   prove every call in calls.values() { call.pickup < call.bus.arrival() }
-  prove every it in Service(district, plan, rules, choices).assignments {
+  prove every it in Service(district, plan, rules, choices, destinations).assignments {
     if it.trip is some(trip) { calls.values().has(trip.call) }
   }
 }
@@ -360,9 +411,13 @@ pub proof fn same_service(
   b: Plan,
   rules: WalkRules,
   choices: Choices,
+  destinations: Destinations,
 ) {
   require a.agrees_with(b)
-  claim identical(Service(district, a, rules, choices), Service(district, b, rules, choices))
+  claim identical(
+    Service(district, a, rules, choices, destinations),
+    Service(district, b, rules, choices, destinations),
+  )
 
   plan.same_corners(a, b)
   timetable.same_calls(a, b, district.school)
@@ -375,13 +430,14 @@ pub proof fn nobody_is_moved_for_nothing(
   plan: Plan,
   rules: WalkRules,
   choices: Choices,
+  destinations: Destinations,
   at: Int,
 ) {
   require rules == district.rules and 0 <= at < district.families.size
   require not choices.has(district.families[at].name)
 
   spec was = Service(district, district.plan, district.rules).assignments[at]
-  spec now = Service(district, plan, rules, choices).assignments[at]
+  spec now = Service(district, plan, rules, choices, destinations).assignments[at]
   claim if was.trip is some(usual) and plan.stops.has(usual.call.corner) {
     now.trip is some(trip)
       and (trip.call.corner == usual.call.corner or trip.walk.path.size < usual.walk.path.size)
@@ -393,7 +449,7 @@ pub proof fn nobody_is_moved_for_nothing(
     prove is_allowed(usual.walk.path, door, usual.call.corner, rules)
     prove plan.corners().has(usual.call.corner)
     prove district.plan.stops.has(usual.call.corner) by {
-      the_bus_comes(district, district.plan, district.rules, Map())
+      the_bus_comes(district, district.plan, district.rules, Map(), Map())
     }
 
     if now.trip is some(trip) {
@@ -417,18 +473,19 @@ pub proof fn same_call(
   plan: Plan,
   rules: WalkRules,
   choices: Choices,
+  destinations: Destinations,
   at: Int,
 ) {
   require plan.agrees_with(district.plan) and rules == district.rules
   require 0 <= at < district.families.size and not choices.has(district.families[at].name)
 
   spec was = Service(district, district.plan, district.rules).assignments[at]
-  spec now = Service(district, plan, rules, choices).assignments[at]
+  spec now = Service(district, plan, rules, choices, destinations).assignments[at]
   claim now.trip?.call == was.trip?.call
 
   timetable.same_calls(plan, district.plan, district.school)
-  nobody_is_moved_for_nothing(district, plan, rules, choices, at)
-  the_bus_comes(district, plan, rules, choices)
+  nobody_is_moved_for_nothing(district, plan, rules, choices, destinations, at)
+  the_bus_comes(district, plan, rules, choices, destinations)
   door = district.families[at].door
   prove was.family.door == door and now.family.door == door
   if now.trip is some(trip) {

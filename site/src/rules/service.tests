@@ -1,5 +1,5 @@
 import ./grid { corner, spot }
-import ./plan { Stop, stop }
+import ./plan { Bus, Stop, stop }
 import ./walks { Limit }
 import ./village { serve, stops_today }
 
@@ -53,10 +53,29 @@ test "a family boards at its chosen stop, whichever bus calls there" {
   expect west(stops_today, 0).is_arranged() and not serve(stops_today).assignments[0].is_arranged()
 }
 
-test "a choice doesn't follow a stop that moves, and the family goes to its nearest" {
-  moved = [stop(0, 0, :one), stop(2, 0, :two)]
-  expect west(moved, 3).arrangement?.hold == :closed
-  expect west(moved, 3).trip == serve(moved).assignments[0].trip
+test "a choice follows a stop that moves, past a nearer one and to whichever bus" {
+  bus = each(Bus.two, Bus.four)
+  it = west([stop(0, 0, :one), stop(2, 0, bus)], 3)
+  expect it.arrangement
+    == Arrangement { choice: Choice { stop: corner(3, 0) }, hold: none, moved_to: corner(2, 0) }
+  expect it.trip?.call.corner == corner(2, 0) and it.trip?.call.bus == bus
+}
+
+test "a choice is held as closed if its stop is removed, or moves beyond a safe walk" {
+  // The detour to (2, 0) is 15 lots.
+  (stops, forbidden) = each(
+    ([stop(0, 0, :one), stop(0, 1, :two)], List<Spot>()),
+    ([stop(0, 0, :one), stop(4, 0, :two)], List<Spot>()),
+    ([stop(0, 0, :one), stop(2, 0, :two)], List.filled(1, spot(6, 0))),
+  )
+  it = west(stops, 3, forbidden: forbidden)
+  expect it.arrangement == Arrangement { choice: Choice { stop: corner(3, 0) }, hold: :closed }
+  expect it.trip == serve(stops, forbidden).assignments[0].trip
+}
+
+test "consent to one corner is no consent to the corner that its stop moves to" {
+  expect west([stop(0, 0, :one), stop(4, 0, :two)], 3, agreed: 20).arrangement?.hold == :closed
+  expect west([stop(0, 0, :one), stop(2, 0, :two)], 3, agreed: 20).trip?.walk.lots() == 7
 }
 
 test "the permitted walk is the greater of the limit and what the parent agreed to" {

@@ -1,4 +1,5 @@
 // A district that's small enough to work out by hand. Its homes are all on the first street.
+import ./changes
 import ./choices { Choices }
 import ./grid { Spot, corner, spot }
 import ./plan { Plan, Stop, stop }
@@ -31,5 +32,6 @@ pub fn serve(stops: [Stop], forbidden: [Spot] = [], choices: Choices = Map()) ->
     Plan(stops),
     WalkRules { ..district.rules, forbidden: Set.of(forbidden) },
     choices,
+    changes.destinations(district.plan, Plan(stops)),
   )
 }
