@@ -1,6 +1,6 @@
 // How the page says times, distances and names.
 import ./rules/changes { Change }
-import ./rules/choices { Hold }
+import ./rules/choices { Arrangement, Hold }
 import ./rules/grid { Corner }
 import ./rules/impact { Comparison, Measure, Relief, Warning }
 import ./rules/plan { Bus }
@@ -69,6 +69,11 @@ pub fn guarded_crossings(walk: Walk) -> Text? {
 
 pub fn where_to_cross(walk: Walk) -> Text? {
   "Cross only with the guard: {try guarded_crossings(walk)}."
+}
+
+pub fn chosen_stop(arrangement: Arrangement) -> Text {
+  chosen = corner_name(arrangement.choice.stop)
+  "{corner_name(arrangement.moved_to else return chosen)} (moved from {chosen})"
 }
 
 pub fn choice_status(hold: Hold?) -> Text {

@@ -2,7 +2,6 @@
 import fields
 import extra/data_table { column }
 import ../rules/service { Service }
-import ../town/streets { corner_name }
 import ../words
 import ./parts
 
@@ -14,7 +13,7 @@ fn rows(service: Service) -> List<ChoiceRow> {
     arrangement = try it.arrangement
     ChoiceRow {
       family: it.family.name,
-      stop: corner_name(arrangement.choice.stop),
+      stop: words.chosen_stop(arrangement),
       agreed: arrangement.choice.agreed.map(lots => words.miles(lots)) else "None",
       status: words.choice_status(arrangement.hold),
       is_on_hold: arrangement.hold is not none,

@@ -15,7 +15,7 @@ import ./parts { BusBadge, ChoiceStatus }
 
 pub view ChosenStop(arrangement: Arrangement) {
   <p class="chosen-stop">
-    <span>"Chosen stop: " <b>{corner_name(arrangement.choice.stop)}</b></span>
+    <span>"Chosen stop: " <b>{words.chosen_stop(arrangement)}</b></span>
     if arrangement.choice.agreed is some(lots) {
       <span>", with an agreed walk of {words.miles(lots)}"</span>
     }
