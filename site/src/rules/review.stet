@@ -2,11 +2,11 @@
 import json { Json }
 import ./changes { Change, Destinations }
 import ./choices { Choice, Choices }
-import ./grid { Corner }
+import ./grid { Corner, Spot }
 import ./impact { Comparison }
 import ./plan { Plan }
 import ./service { District, Service }
-import ./walks { WalkRules }
+import ./walks { WalkRules, is_allowed }
 
 pub type Verdict = undecided | accepted | declined
 pub Verdict is Json
@@ -212,6 +212,102 @@ pub proof fn accepting_all_gives_the_proposal(review: Review, district: District
   )
 }
 
+// A choice follows exactly when she has accepted a change that moves that very stop, and the family
+// has a safe walk within the limit to the corner that it names. The family then boards there. By
+// the two proofs above, the same goes for each side of a preview and for the whole proposal.
+pub proof fn a_choice_follows_its_own_change(
+  review: Review,
+  district: District,
+  at: Int,
+  choice: Choice,
+  to: Corner,
+) {
+  require 0 <= at < district.families.size
+  require review.choices.get(district.families[at].name) == choice
+
+  spec it = review.outcome(district).after.assignments[at]
+  spec is_moved = review.changes(district).any(change => {
+    review.verdict(change) == :accepted and change.moves(choice.stop, to)
+  })
+
+  spec may_walk = any path: List<Spot> {
+    is_allowed(path, district.families[at].door, to, review.rules)
+  }
+
+  claim (it.arrangement?.moved_to == to) == (is_moved and may_walk)
+  claim if is_moved and may_walk { it.is_arranged() and it.trip?.call.corner == to }
+  claim if is_moved and not may_walk { it.arrangement?.hold == :closed }
+
+  revised = changes.revise(district.plan, review.proposal, review.accepted(district))
+  destinations = review.destinations(district)
+  only_its_own_change_closes_a_stop(review, district, choice.stop, to)
+  service.a_choice_is_kept_or_held(
+    district, revised, review.rules, review.choices, destinations, at, choice,
+  )
+}
+
+proof fn only_its_own_change_closes_a_stop(
+  review: Review,
+  district: District,
+  from: Corner,
+  to: Corner,
+) {
+  spec revised = changes.revise(district.plan, review.proposal, review.accepted(district))
+  spec is_moved =
+    review.changes(district).any(it => review.verdict(it) == :accepted and it.moves(from, to))
+  claim is_moved == (review.destinations(district).get(from) == to and not revised.stops.has(from))
+  claim not is_moved or revised.stops.has(to)
+
+  listed = review.changes(district)
+  prove every a in listed {
+    every b in listed { a == b or not (a.touches(from) and b.touches(from)) }
+  }
+
+  prove every it in listed {
+    if it.moves(from, to) {
+      it.touches(from)
+        and it.touches(to)
+        and district.plan.stops.has(from)
+        and review.proposal.stops.has(to)
+        and not review.proposal.stops.has(from)
+    }
+  }
+}
+
+// `untried` is the same work, but for a change that she never accepted.
+pub proof fn taking_back_leaves_no_trace(
+  review: Review,
+  untried: Review,
+  district: District,
+  change: Change,
+  verdict: Verdict,
+) {
+  require identical(untried, Review { ..review, verdicts: untried.verdicts })
+  require every other: Change {
+    other == change or untried.verdict(other) == review.verdict(other)
+  }
+
+  require untried.verdict(change) != :accepted and verdict != :accepted
+
+  spec taken_back = review.with_verdict(change, verdict)
+  claim identical(taken_back.choices, untried.choices)
+  claim identical(taken_back.outcome(district), untried.outcome(district))
+
+  prove taken_back.changes(district) == untried.changes(district)
+  prove every it: Change {
+    taken_back.accepted(district).has(it) == untried.accepted(district).has(it)
+  }
+
+  service.same_service(
+    district,
+    changes.revise(district.plan, review.proposal, taken_back.accepted(district)),
+    changes.revise(district.plan, review.proposal, untried.accepted(district)),
+    review.rules,
+    review.choices,
+    review.destinations(district),
+  )
+}
+
 // Until she accepts a change or edits the walking rules, only a family with a chosen stop can get a
 // notice, whatever is proposed.
 pub proof fn nothing_accepted_means_no_notice(review: Review, district: District) {
@@ -221,6 +317,8 @@ pub proof fn nothing_accepted_means_no_notice(review: Review, district: District
 
   revised = changes.revise(district.plan, review.proposal, review.accepted(district))
   outcome = review.outcome(district)
+  prove review.accepted(district).is_empty()
+  prove revised.agrees_with(district.plan)
   prove every at in 0..district.families.size {
     review.choices.has(district.families[at].name)
       or outcome.after.assignments[at].trip?.call == outcome.before.assignments[at].trip?.call

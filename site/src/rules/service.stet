@@ -71,6 +71,22 @@ spec fn honors_choice(assignment: Assignment, calls: Map<Corner, Call>, rules: W
   }
 }
 
+// A choice goes only to its own stop's destination, and is held as closed only if it can't.
+spec fn follows_rightly(
+  assignment: Assignment,
+  calls: Map<Corner, Call>,
+  rules: WalkRules,
+  destinations: Destinations,
+) -> Bool {
+  it = assignment.arrangement else return true
+  corner = destinations.get(it.choice.stop) else return it.moved_to is none
+  if it.hold == :closed and calls.has(corner) {
+    is_shortest_to(none, assignment.family.door, corner, rules)
+  } else {
+    it.moved_to is none or it.moved_to == corner
+  }
+}
+
 // A stop of today beats a new one. After that the more northerly wins, and then the more westerly.
 pub spec fn wins_tie(corner: Corner, other: Corner, today: Plan) -> Bool {
   if today.stops.has(corner) == today.stops.has(other) {
@@ -105,6 +121,7 @@ pub fn Service.new(
   claim identical(result.calls, timetable.calls(plan, district.school))
   claim result.assignments.map(it => it.family) == district.families
   claim every it in result.assignments { it.arrangement?.choice == choices.get(it.family.name) }
+  claim every it in result.assignments { follows_rightly(it, result.calls, rules, destinations) }
 
   // Nobody is left unserved while there's a stop that they may walk to, or sent past a nearer one
   // unless that was chosen.
@@ -319,38 +336,55 @@ pub proof fn a_choice_is_kept_or_held(
 
   spec it = Service(district, plan, rules, choices, destinations).assignments[at]
   spec unchosen = Service(district, plan, rules).assignments[at]
-  spec can_be_kept = plan.stops.has(choice.stop) and any path: List<Spot> {
-    is_allowed(path, district.families[at].door, choice.stop, choice.walk_rules(rules))
-  }
-
-  spec can_follow = not plan.stops.has(choice.stop)
-    and destinations.get(choice.stop) is some(corner)
-    and plan.stops.has(corner)
-    and any path: List<Spot> { is_allowed(path, district.families[at].door, corner, rules) }
-
+  spec (door, destination) = (district.families[at].door, destinations.get(choice.stop))
+  spec can_be_kept = can_reach(choice.stop, door, plan, choice.walk_rules(rules))
+  spec can_follow = not plan.stops.has(choice.stop) and can_reach(destination, door, plan, rules)
   claim if can_be_kept {
-    it.is_arranged() and it.trip?.call.corner == choice.stop
+    it.is_arranged() and it.trip?.call.corner == choice.stop and it.arrangement?.moved_to is none
   } else if can_follow {
-    it.is_arranged() and it.trip?.call.corner == destinations.get(choice.stop)
+    it.is_arranged()
+      and it.trip?.call.corner == destination
+      and it.arrangement?.moved_to == destination
   } else {
-    it.arrangement?.hold is not none and it.trip == unchosen.trip
+    it.arrangement?.hold is not none
+      and it.trip == unchosen.trip
+      and it.arrangement?.moved_to is none
+      and (it.arrangement?.hold == :closed) == (not plan.stops.has(choice.stop))
   }
-
-  claim it.arrangement?.moved_to == if can_follow { destinations.get(choice.stop) } else { none }
 
   service = Service(district, plan, rules, choices, destinations)
-  own_rules = choice.walk_rules(rules)
   prove it.family == district.families[at] and it.arrangement?.choice == choice
-  prove is_sound(it, service.calls, rules) and honors_choice(it, service.calls, rules)
   prove unchosen.arrangement is none
   prove it.is_arranged() or it.trip == unchosen.trip
-  if it.is_arranged() and it.arrangement?.moved_to is none {
-    prove it.trip is some(trip)
-      and is_allowed(trip.walk.path, district.families[at].door, choice.stop, own_rules)
-    prove can_be_kept
-  } else {
-    prove not can_be_kept
-  }
+  fate_of_a_choice(it, choice, service.calls, plan, rules, destinations)
+}
+
+// The same, of any assignment that meets a Service's claims.
+proof fn fate_of_a_choice(
+  it: Assignment,
+  choice: Choice,
+  calls: Map<Corner, Call>,
+  plan: Plan,
+  rules: WalkRules,
+  destinations: Destinations,
+) {
+  require it.arrangement?.choice == choice and follows_rightly(it, calls, rules, destinations)
+  require is_sound(it, calls, rules) and honors_choice(it, calls, rules)
+  require every corner: Corner { calls.has(corner) == plan.stops.has(corner) }
+
+  spec (door, destination) = (it.family.door, destinations.get(choice.stop))
+  spec can_be_kept = can_reach(choice.stop, door, plan, choice.walk_rules(rules))
+  spec can_follow = not plan.stops.has(choice.stop) and can_reach(destination, door, plan, rules)
+  claim it.is_arranged() == (can_be_kept or can_follow)
+  claim if can_be_kept { it.trip?.call.corner == choice.stop }
+  claim if can_follow { it.trip?.call.corner == destination }
+  claim it.arrangement?.moved_to == if can_follow { destination } else { none }
+  claim (it.arrangement?.hold == :closed) == (not plan.stops.has(choice.stop) and not can_follow)
+}
+
+spec fn can_reach(stop: Corner?, door: Spot, plan: Plan, rules: WalkRules) -> Bool {
+  corner = stop else return false
+  plan.stops.has(corner) and any path: List<Spot> { is_allowed(path, door, corner, rules) }
 }
 
 // Whatever is chosen for the others, a family has the same stop, bus, time and walk.
