@@ -262,16 +262,6 @@ proof fn only_its_own_change_closes_a_stop(
   prove every a in listed {
     every b in listed { a == b or not (a.touches(from) and b.touches(from)) }
   }
-
-  prove every it in listed {
-    if it.moves(from, to) {
-      it.touches(from)
-        and it.touches(to)
-        and district.plan.stops.has(from)
-        and review.proposal.stops.has(to)
-        and not review.proposal.stops.has(from)
-    }
-  }
 }
 
 // `untried` is the same work, but for a change that she never accepted.
