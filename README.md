@@ -80,7 +80,9 @@ These are proved in site/src/rules, for any families, stops, choices and forbidd
 | Every child is assigned to one stop or listed as unserved. | Each family boards at exactly one stop or else is unserved. Its bus does call there, and that stop is on that bus's list and no other. Unless it has a choice in force, no other stop is a shorter allowed walk away. It's unserved only if there's no allowed walk to any stop. | service, walks |
 | Nobody is moved for nothing. | Ties are settled as above. While the walking rules are today's, a family with no choice whose stop stays open keeps it, unless it gets a nearer one. | service, walks |
 | No assigned walk uses a forbidden crossing. | A walk runs along the roads from the door to the stop without a gap, touches no forbidden crossing, and is within the limit, or else within what that family's parent agreed to for that very stop. | walks, service |
-| A family boards at its chosen stop whenever it can. | The choice is in force exactly when its corner has a stop within the permitted safe walk, and the family then takes the shortest walk there. Otherwise it's on hold for a reason that's true, and the family has the trip that it would if nobody had a choice. What's accepted and the whole proposal have every choice, and today's routes have none. | service, choices, review |
+| A family boards at its chosen stop whenever it can. | The choice is in force exactly when its corner has a stop within the permitted safe walk or it has followed that stop, and the family then takes the shortest walk there. Otherwise it's on hold for a reason that's true, and the family has the trip that it would if nobody had a choice. What's accepted and the whole proposal have every choice, and today's routes have none. | service, choices, review |
+| A choice follows only its own stop's move or merger. | In what's accepted, a choice follows exactly when an accepted change closes that very stop of today and names another corner, and the family has a safe walk there within the limit. It's then in force at that corner. With no such walk, it's on hold as closed. Previews and the whole proposal do the same, since she gets what she's shown. | review, changes, service |
+| Taking a change back leaves no trace. | Once a change is declined or undecided again, every choice, hold and trip is what it would be with the same choices and other verdicts, had it never been accepted. No verdict alters the choices that are saved. | review |
 | One family's choice never alters another's trip. | Whatever is chosen for the others, a family has the same stop, bus, time and walk. Making or removing a choice leaves the rest of the review alone. | service, review |
 | She's offered the right stops. | Just the stops within a safe walk of 1.00 mi are offered, nearest first with the usual ties, each with its real bus and time, shortest walk and load. One needs consent exactly when it's beyond the limit, and then gives no choice without it. Taking an offer gives that stop, bus, time and length of walk. | offers |
 | Finding seats overloads no other bus. | Each family that's listed rides that bus with no choice in force, and is given a safe walk within the limit to another bus that has seats for all its children. No such family is left out or sent past a nearer such stop, and the least added walk comes first. | offers |
@@ -111,6 +113,7 @@ These are proved in site/src/rules, for any families, stops, choices and forbidd
 - Which kind a change is, and which stops it groups; where the roads and crossings are.
 - That the search answers from what's accepted, and that Start over asks first.
 - That nothing but marking or forgetting alters the record. A test tries each control that edits the review, and printing, copying and downloading.
+- That a followed choice reads "(moved from …)", and follows in the editor, after a reload and through Undo. site/src/choosing.tests also compares following with a plain version.
 - That a stop beyond the limit can't be chosen until its box is ticked, and that the tick goes if the walk changes.
 - That an offer's crossings and load are the ones that the family then gets, and that choosing its own stop leaves its walk alone. In "Find seats", ties between stops, the order by name, that a family is listed once, and that a move comes true. site/src/choosing.tests compares these with a plain version, through generated verdicts, guards, limits and choices.
 - Saving the review with its choices, saving the record, and undo, with two tabs and with storage that's full or unreadable. test/crash.mjs kills Chromium and looks for her verdicts and the record. The browser has no lock, so if two tabs save within a few milliseconds, one change may be lost.
@@ -118,7 +121,7 @@ These are proved in site/src/rules, for any families, stops, choices and forbidd
 - The wording of notices, calls and the CSV, that the CSV has its flags, that the paperwork marks just the choices in force, and that each notice gives the bus, time and stop that the CSV does.
 - Everything that the page draws, including its lists, totals, flags and warnings. Page tests read those back.
 - Printed notices come one family to a page. test/printed_notices.mjs prints the whole proposal's notices to PDF in Chromium, on Letter both ways and on A4, and reads each sheet back. It does the same for corrections, while there's a family to call.
-- Printed stop lists have every stop, child and flag. test/printed_stop_lists.mjs checks the PDF's text against the CSV, but not how it looks. test/printed_choices.mjs chooses a stop for every family, and looks for each choice on paper, and for nothing of "Find seats".
+- Printed stop lists have every stop, child and flag. test/printed_stop_lists.mjs checks the PDF's text against the CSV, but not how it looks. test/printed_choices.mjs chooses a stop for every family, and looks for each choice on paper, and for nothing of "Find seats". It looks for the choices again once stops have moved.
 
 **Checked at run time:** a comparison's two sides are the same size, which is also proved.
 
