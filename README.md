@@ -73,7 +73,7 @@ The owner has accepted these.
 
 ## The rules, and what's proved
 
-These are proved in site/src/rules, for any families, stops, choices and forbidden crossings on this grid. Working out the trips for a preview, the whole proposal or what's accepted is proved to end without a panic. The proofs about choices, offers, notices, calls, loads, totals and warnings cover the calls that return.
+These are proved in site/src/rules, for any families, stops, choices and forbidden crossings on this grid. Working out the trips for a preview, the whole proposal or what's accepted is proved to end without a panic. The other proofs say that an answer is right, but not that the page always reaches one.
 
 | Rule | What's proved | Where |
 |-|-|-|
@@ -81,28 +81,31 @@ These are proved in site/src/rules, for any families, stops, choices and forbidd
 | Nobody is moved for nothing. | Ties are settled as above. While the walking rules are today's, a family with no choice whose stop stays open keeps it, unless it gets a nearer one. | service, walks |
 | No assigned walk uses a forbidden crossing. | A walk runs along the roads from the door to the stop without a gap, touches no forbidden crossing, and is within the limit, or else within what that family's parent agreed to for that very stop. | walks, service |
 | A family boards at its chosen stop whenever it can. | The choice is in force exactly when its corner has a stop within the permitted safe walk or it has followed that stop, and the family then takes the shortest walk there. Otherwise it's on hold for a reason that's true, and the family has the trip that it would if nobody had a choice. What's accepted and the whole proposal have every choice, and today's routes have none. | service, choices, review |
-| A choice follows only its own stop's move or merger. | In what's accepted, a choice follows exactly when an accepted change closes that very stop of today and names another corner, and the family has a safe walk there within the limit. It's then in force at that corner. With no such walk, it's on hold as closed. Previews and the whole proposal do the same, since she gets what she's shown. | review, changes, service |
-| Taking a change back leaves no trace. | Once a change is declined or undecided again, every choice, hold and trip is what it would be with the same choices and other verdicts, had it never been accepted. No verdict alters the choices that are saved. | review |
+| A choice follows only its own stop's move or merger. | In what's accepted, a choice follows exactly when an accepted change closes that very stop of today and names another corner, and the family has a safe walk there within the limit. It's then in force at that corner. With no such walk, it's on hold as closed. The same goes for previews and the whole proposal. | review, changes, service |
+| Taking a change back leaves no trace. | Once a change is declined or undecided again, every choice, hold and trip is as if that change had never been accepted, with the rest of her work the same. No verdict alters the choices that are saved. | review |
 | One family's choice never alters another's trip. | Whatever is chosen for the others, a family has the same stop, bus, time and walk. Making or removing a choice leaves the rest of the review alone. | service, review |
 | She's offered the right stops. | Just the stops within a safe walk of 1.00 mi are offered, nearest first with the usual ties, each with its real bus and time, shortest walk and load. One needs consent exactly when it's beyond the limit, and then gives no choice without it. Taking an offer gives that stop, bus, time and length of walk. | offers |
 | Finding seats overloads no other bus. | Each family that's listed rides that bus with no choice in force, and is given a safe walk within the limit to another bus that has seats for all its children. No such family is left out or sent past a nearer such stop, and the least added walk comes first. | offers |
 | Any overloaded bus is flagged. | A bus is counted as overloaded exactly when it has more children than seats, and its list's flag has the right number. | service, impact |
 | A bus can keep its pickup times. | At a minute for each block and stop, a bus has time to get from each stop to every later one, and to school. It never idles, and arrives just when it's due. Every pickup is before that, and that's before the bell. | timetable, service |
-| A notice is due exactly when a family's stop, bus or pickup time differs from what it was last told. | Just those families are picked, and each notice starts from what its family was last told. If a family that was told of a bus isn't picked, that bus still comes to that stop at that time. A family's trip is only ever compared with its own. While nothing is sent or accepted and the walking rules are today's, only a family with a choice can be picked. | record, impact, review |
+| A notice is due exactly when a family's stop, bus or pickup time differs from what it was last told. | Just those families have one due, and it starts from what the family was last told. If a family has none due, the bus that it was told of still comes to that stop at that time. A family's trip is only ever compared with its own. While nothing is sent or accepted and the walking rules are today's, only a family with a choice can have one due. | record, impact, review |
 | A sent notice is remembered. | Marking notices records each one's trip, and leaves every other family's alone. None is due just afterward, and any later difference from it brings a correction. The page marks notices only after a yes in a dialog. | record, and site/src/app.stet |
 | Nobody is left to use a closed crossing. | If the walk in a family's latest notice or call touches a forbidden crossing, it has a notice due, or is listed to be called about that crossing. Nobody else is listed, and nobody gets both. An entry has the family's real trip, and just the crossings that have closed. Marking it called records that walk and ends the entry, and never brings or cancels a notice. | record |
 | The router knows who's worse off. | A family is marked as losing or gaining the bus, walking farther or less, or unchanged, exactly when it is. Among families with a bus on both sides, the totals count just the children who walk, ride or wait more or less, and give the largest increase. | impact |
-| She's warned of the worst. | There's a warning, with the right number, exactly when children lose the bus, or a bus gains riders and ends up with more than it seats. There's one about declining, with the right numbers, exactly when a bus is overloaded without a change and carries fewer children with it. She's warned of a choice exactly when it's in force without a change and on hold with it. | impact |
+| She's warned of the worst. | There's a warning, with the right number, exactly when children lose the bus, or a bus gains riders and ends up with more than it seats. There's one about declining, with the right numbers, exactly when a bus is overloaded without a change and carries fewer children with it. There's one about a choice exactly when it's in force without a change and on hold with it, so there's none for a hold that declining brings. | impact |
 | She gets what she's shown. | A change's preview is exactly what she has on accepting it, and its other side is what she has on declining it, down to each walk and time. The whole proposal is exactly what she has on accepting every change. | review |
-| Only accepted changes alter the stops. | Each corner where the plans differ belongs to exactly one change. It follows the proposal if that change is accepted, and otherwise stays as it is. Redrawing the proposal keeps the verdicts on just the changes whose own corners it leaves alone. A drag moves one stop, and loses none. | changes, review, plan |
+| Only accepted changes alter the stops. | Each corner where the plans differ belongs to exactly one change. It follows the proposal if that change is accepted, and otherwise stays as it is. Editing one of a change's own corners takes back its verdict, and a change that's still listed after an edit keeps its verdict. Moving a stop alters no other, and loses none. | changes, review, plan |
 
 **Where the proofs stop:**
 
+- Which stops make up a change, and so which corner a choice follows to, is only tested. It goes by place, and may not be where she dragged the stop.
+- An accepted change isn't proved to outlast an edit nearby. If the edit regroups it, the new change is undecided, and the stop lists go back to today's stops there.
+- What a family was "told" is what was on the list when she pressed Mark as sent. Nothing checks that against what she printed or said by phone.
 - Pickup times are proved for whatever order the stops are put in. Any order would pass, however long the ride.
 - A preview holds for the verdicts, choices and walking rules of that moment. Deciding another change can alter it.
-- With the guards edited, the rules could move a family between two of today's stops that have become equally near, or close today's walk to a family that gets no notice. Tests show that no set of guards does either in this town.
-- Choices go by a family's name, so two families that shared one would share a choice.
-- The record goes by name too. The proofs about marking notices, and that nobody is called for nothing, suppose that no two families share one, which is tested for this town.
+- A family that has never been sent a notice isn't called if its crossing closes. That's safe in this town, where a test shows that none of today's walks uses a crossing.
+- A new guard could make another of today's stops just as near, and move a family there for nothing. A test shows that none does in this town.
+- Choices and the record go by a family's name, so their rules hold only if no two families share one. That's tested for this town.
 - The warnings above the notices name every overloaded bus only because none is overloaded today, which is tested.
 - The claims take the town, each bus's seats and arrival, and the grid's directions from the code.
 - No claim says what's drawn, or that a screen is given the right comparison.
@@ -110,7 +113,7 @@ These are proved in site/src/rules, for any families, stops, choices and forbidd
 **Only tested:**
 
 - The order of stops, and that a bus sent to every corner still starts after midnight.
-- Which kind a change is, and which stops it groups; where the roads and crossings are.
+- Which kind a change is, and where the roads and crossings are.
 - That the search answers from what's accepted, and that Start over asks first.
 - That nothing but marking or forgetting alters the record. A test tries each control that edits the review, and printing, copying and downloading.
 - That a followed choice reads "(moved from …)", and follows in the editor, after a reload and through Undo. site/src/choosing.tests also compares following with a plain version.
