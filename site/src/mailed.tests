@@ -1,0 +1,118 @@
+// Works the real page through drawn rounds of editing, printing and marking. A family knows only
+// the words of the notices that she mailed, which may not be the ones on screen when she marks.
+import json
+import random { Rng }
+import test_tabs { BrowserTab, css, open_tab }
+import ./rules/review { Review, Verdict }
+import ./rules/service { Trip }
+import ./rules/walks { WalkRules }
+import ./steps { open_notices }
+import ./town/millbrook { district }
+import ./town/streets
+import ./words
+import ./rules/choices
+
+with test_tabs
+
+const no_bus = "no bus"
+
+// The text of each notice, under its family's name.
+type Letters = Map<Text, Text>
+
+fn on_screen(tab: BrowserTab) -> Letters {
+  Map.of(tab.texts(css(".letter")), it => ("{it.cut(' ').0}", it))
+}
+
+fn trip_in(letter: Str) -> Text {
+  facts = letter.cut_text(" Stop ").1 else return no_bus
+  stop = facts.cut_text(" Bus ").0.cut_text(" was ").0
+  bus = (facts.cut_text(" Bus Bus ").1 else panic("there's no bus")).cut(' ').0
+  time = (facts.cut_text(" Pickup ").1 else panic("there's no time")).cut(' ').0
+  "Bus {bus} from {stop} at {time}"
+}
+
+fn in_words(trip: Trip?) -> Text { words.call(trip?.call else return no_bus) }
+
+// Some of these alter trips, and some only a walk or a line of a notice.
+fn altered(take review: Review, letters: Letters, edit rng: Rng) -> Review {
+  match rng.below(5) {
+    0 => review.rules.limit = rng.between(4, walks.max_limit)
+    1 => {
+      named = streets.crossings.filter(it => letters.any((_, text) => text.contains(it.name())))
+      if rng.choice(named) is some(crossing) { review.rules.set_guard(crossing.spot, false) }
+    }
+    2 => {
+      riders = review.outcome(district).after.assignments.filter(it => letters.has(it.family.name))
+      if rng.choice(riders) is some(it) and it.trip is some(trip) {
+        review.choices[it.family.name] = choices.Choice { stop: trip.call.corner }
+      }
+    }
+    else => {
+      change = review.changes(district)[rng.below(8)]
+      is_accepted = review.verdict(change) == :accepted
+      review.verdicts[change] = if is_accepted { Verdict.declined } else { :accepted }
+    }
+  }
+
+  review
+}
+
+fn show(tab: BrowserTab, review: Review) {
+  tab.store(:unsent, "bus-route-review", json.encode(review))
+}
+
+// Presses Mark as sent, gives any of its answers, and returns the notices that she says she sent.
+fn mark(tab: BrowserTab, printed: Letters, edit rng: Rng) -> Letters {
+  shown = on_screen(tab)
+  var answers = List<(Text, Letters)>()
+  if not printed.is_empty() and printed != shown {
+    answers.push(("Mark the {printed.size} printed", printed))
+    if not shown.is_empty() { answers.push(("Mark the {shown.size} on screen", shown)) }
+  } else if not shown.is_empty() {
+    answers.push(("Yes, they're sent", shown))
+  }
+
+  expect tab.is_disabled("Mark as sent") == answers.is_empty()
+  (answer, sent) = rng.choice(answers) else return Map()
+  tab.click("Mark as sent")
+  expect tab.texts(css("dialog button")) == ["Cancel"] + answers.map(it => it.0)
+  tab.click(answer)
+  sent
+}
+
+fn check_notices(tab: BrowserTab, review: Review, held: Letters) {
+  shown = on_screen(tab)
+  for it in review.outcome(district).impacts() {
+    letter = held.get(it.family.name)
+    expected = letter.map(text => trip_in(text)) else in_words(it.before)
+    expect shown.has(it.family.name) == (expected != in_words(it.after))
+    if shown.get(it.family.name) is some(due) {
+      expect due.contains("This replaces our earlier notice.") == (letter is not none)
+    }
+  }
+}
+
+test "the page goes by the notices that each family was really sent" {
+  set_time_limit(120s)
+  var rng = random.new(each(0..4))
+  var review = Review { proposal: millbrook.proposal, rules: district.rules }
+  review.rules = WalkRules { forbidden: Set(), limit: 8 }
+  var held: Letters = Map()
+  tab = open_tab("/")
+  open_notices(tab)
+  for _ in 0..8 {
+    review = altered(review, held, edit rng)
+    show(tab, review)
+    var printed: Letters = Map()
+    if not tab.is_disabled("Print") and rng.chance(0.8) {
+      tab.click(if rng.chance(0.5) { "Print" } else { "Download text" })
+      printed = on_screen(tab)
+    }
+
+    if rng.chance(0.8) { review = altered(review, printed, edit rng) }
+    show(tab, review)
+    check_notices(tab, review, held)
+    for name, letter in mark(tab, printed, edit rng) { held[name] = letter }
+    check_notices(tab, review, held)
+  }
+}
