@@ -15,7 +15,7 @@ It's written in Stet, whose pages are experimental. It has no server, and has on
 - **Edit proposal** lets you drag, add, transfer and remove stops, post crossing guards, and set the longest walk.
 - **Stop lists** and **Notices** follow what you've accepted, and can be printed or downloaded. The CSV flags an overloaded bus in the Warning column of each of its rows, and **Find seats** lists the families who could leave it. Once the notices are in the mail, press **Mark as sent**, so that a later change brings a correction.
 
-Your work is saved in the browser, where it outlasts a crash and is shared by every tab. So is the record of what was sent. Your review can be undone until you reload or another tab saves it. The page says so if either can't be saved or read. Press `?` for the keys.
+Your work is saved in the browser, where it outlasts a crash and is shared by every tab. So are the record of what was sent and your last printout. Your review can be undone until you reload or another tab saves it. The page says so if any of them can't be saved or read. Press `?` for the keys.
 
 ## Keeping families informed
 
@@ -23,6 +23,7 @@ These must always hold:
 
 - A family has a notice due exactly when its stop, bus or pickup time differs from what it was last told. So none is due just after marking them sent.
 - A family whose latest notice or call sends it over a crossing that's now forbidden either has a notice due or is listed to be called.
+- Notices that differ from the last printout are never marked without asking which she sent.
 - Only marking notices sent, marking a call, or choosing to forget alters the record of what was sent.
 
 The rules behind them:
@@ -30,11 +31,14 @@ The rules behind them:
 - **The search** answers from "Accepted so far", on every screen. Clicking a home, or a name in the table, uses the comparison on show.
 - **What a family was last told** is its latest sent notice, or else today's trip. Losing or gaining a bus is a difference, and a different walk alone isn't. The tab's count, printing and the download follow the notices that are due. The Review screen and the stop lists ignore the record.
 - **Mark as sent** asks first, and then records each notice that was on the list when she pressed it. Printing, copying and downloading record nothing, and Undo and Redo never alter the record. A review that was saved before there was a record opens with nothing sent.
+- **The printout** is the notices that **Print** or **Download text** last put out. Undo can't alter it, and it tells nobody until it's marked. Any marking of notices clears it, and so does forgetting the record. Marking a call doesn't.
+- **If the notices now due differ from the printout** by so much as a word, or none is due, Mark as sent says "The notices have changed since you last printed or downloaded them." It offers "Mark the 2 printed", "Mark the 12 on screen" if there are any, and Cancel. The printed ones are recorded as they read, and corrections and calls follow from that. If another tab prints other notices while she's being asked, she's asked again.
+- **Only the latest printout counts,** so mark one batch before you print the next. Copying a notice doesn't count, and nor does the browser's own Print. The page's Print counts even if it's then cancelled, since a page can't tell.
 - **A notice's "was" values** are what the family was last told. If one was sent before, it says "This replaces our earlier notice."
 - **A notice names each guarded crossing** on the walk, in walking order: "Cross only with the guard: Mill Creek at Cedar St." With none, it has no such line.
 - **Call these families,** on Notices, lists a family that was told to use a crossing that's now forbidden, and has no notice due. It gives the closed crossing, and the new walk's length and crossings. The entry stays until the guard is back, a notice is due, or she marks it called, which records the new walk as told. It isn't printed or downloaded. The Notices tab counts these families apart from the notices, when there are any.
 - **A change's heading warns of declining too,** whatever the verdict, for each bus that's overloaded without the change and carries fewer children with it: "Without this change, Bus 4 is overloaded by 3". If it's overloaded either way, it adds "(by 1 with it)".
-- **Start over** asks first, and cancelling changes nothing. It keeps the record, unless she ticks "Also forget which notices were sent", which starts unticked and can't be undone.
+- **Start over** asks first, and cancelling changes nothing. It keeps the record and the printout, unless she ticks "Also forget which notices were sent", which starts unticked and can't be undone.
 
 ## Choosing a family's stop
 
@@ -89,7 +93,8 @@ These are proved in site/src/rules, for any families, stops, choices and forbidd
 | Any overloaded bus is flagged. | A bus is counted as overloaded exactly when it has more children than seats, and its list's flag has the right number. | service, impact |
 | A bus can keep its pickup times. | At a minute for each block and stop, a bus has time to get from each stop to every later one, and to school. It never idles, and arrives just when it's due. Every pickup is before that, and that's before the bell. | timetable, service |
 | A notice is due exactly when a family's stop, bus or pickup time differs from what it was last told. | Just those families have one due, and it starts from what the family was last told. If a family has none due, the bus that it was told of still comes to that stop at that time. A family's trip is only ever compared with its own. While nothing is sent or accepted and the walking rules are today's, only a family with a choice can have one due. | record, impact, review |
-| A sent notice is remembered. | Marking notices records each one's trip, and leaves every other family's alone. None is due just afterward, and any later difference from it brings a correction. The page marks notices only after a yes in a dialog. | record, and site/src/app.stet |
+| A sent notice is remembered. | Marking notices records each one's trip, and leaves every other family's alone. None is due just afterward, and any later difference from it brings a correction. | record |
+| She's asked which notices she sent. | The page marks notices only after a yes in a dialog. If their text differs from the printout that it looked up, she was asked which she sent, and picked just those. | site/src/app.stet |
 | Nobody is left to use a closed crossing. | If the walk in a family's latest notice or call touches a forbidden crossing, it has a notice due, or is listed to be called about that crossing. Nobody else is listed, and nobody gets both. An entry has the family's real trip, and just the crossings that have closed. Marking it called records that walk and ends the entry, and never brings or cancels a notice. | record |
 | The router knows who's worse off. | A family is marked as losing or gaining the bus, walking farther or less, or unchanged, exactly when it is. Among families with a bus on both sides, the totals count just the children who walk, ride or wait more or less, and give the largest increase. | impact |
 | She's warned of the worst. | There's a warning, with the right number, exactly when children lose the bus, or a bus gains riders and ends up with more than it seats. There's one about declining, with the right numbers, exactly when a bus is overloaded without a change and carries fewer children with it. There's one about a choice exactly when it's in force without a change and on hold with it, so there's none for a hold that declining brings. | impact |
@@ -100,7 +105,7 @@ These are proved in site/src/rules, for any families, stops, choices and forbidd
 
 - Which stops make up a change, and so which corner a choice follows to, is only tested. It goes by place, and may not be where she dragged the stop.
 - An accepted change isn't proved to outlast an edit nearby. If the edit regroups it, the new change is undecided, and the stop lists go back to today's stops there.
-- What a family was "told" is what was on the list when she pressed Mark as sent. Nothing checks that against what she printed or said by phone.
+- What a family was "told" is what she marked: the printout, or the list when she pressed Mark as sent. Nothing checks that against what she mailed or said by phone.
 - Pickup times are proved for whatever order the stops are put in. Any order would pass, however long the ride.
 - A preview holds for the verdicts, choices and walking rules of that moment. Deciding another change can alter it.
 - A family that has never been sent a notice isn't called if its crossing closes. That's safe in this town, where a test shows that none of today's walks uses a crossing.
@@ -116,6 +121,7 @@ These are proved in site/src/rules, for any families, stops, choices and forbidd
 - Which kind a change is, and where the roads and crossings are.
 - That the search answers from what's accepted, and that Start over asks first.
 - That nothing but marking or forgetting alters the record. A test tries each control that edits the review, and printing, copying and downloading.
+- That Print and Download text keep the printout, that the one looked up is the latest from any tab, that each answer's button picks its own notices, and when the printout is cleared. site/src/mailed.tests works the page through drawn edits, printouts and markings, for families who know only what was mailed.
 - That a followed choice reads "(moved from …)", and follows in the editor, after a reload and through Undo. site/src/choosing.tests also compares following with a plain version.
 - That a stop beyond the limit can't be chosen until its box is ticked, and that the tick goes if the walk changes.
 - That an offer's crossings and load are the ones that the family then gets, and that choosing its own stop leaves its walk alone. In "Find seats", ties between stops, the order by name, that a family is listed once, and that a move comes true. site/src/choosing.tests compares these with a plain version, through generated verdicts, guards, limits and choices.

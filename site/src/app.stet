@@ -11,11 +11,19 @@ import ./town/millbrook
 import ./views/commands
 import ./views/doorstep { FamilySearch }
 import ./views/editor { Editor }
+import ./views/marking
 import ./views/notices { Notices }
 import ./views/review_screen { ReviewScreen }
 import ./views/stop_lists { StopLists }
 
-claim before sent.mark_sent(_) { dialog.confirm returned true }
+// Notices are marked only after a yes. If they read differently from the printout, she was asked
+// which she sent, and picked these.
+claim before sent.mark_sent(marked, printout) {
+  (dialog.confirm returned true and (printout is none or printout?.text == marked.text))
+    or any marking.ask_which(printed, _) returned picked {
+      printout == printed and picked == marked
+    }
+}
 
 view Page() {
   <div on.keydown={commands.press(event)}>

@@ -75,7 +75,7 @@ fn mark(tab: BrowserTab, printed: Letters, edit rng: Rng) -> Letters {
   expect tab.is_disabled("Mark as sent") == answers.is_empty()
   (answer, sent) = rng.choice(answers) else return Map()
   tab.click("Mark as sent")
-  expect tab.texts(css("dialog button")) == ["Cancel"] + answers.map(it => it.0)
+  expect tab.texts(css("dialog > * > button")) == ["Cancel"] + answers.map(it => it.0)
   tab.click(answer)
   sent
 }

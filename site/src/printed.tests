@@ -1,6 +1,9 @@
 // What Mark as sent does when the notices have changed since they were printed or downloaded.
 import test_tabs { BrowserTab, css, open_tab }
-import ./steps { accept, notice_count, notice_for, notified, open_notices }
+import ./steps {
+  accept, confirm_start_over, notice_count, notice_for, notified, open_notices, post_guard,
+  remove_guard,
+}
 
 with test_tabs
 
@@ -22,10 +25,16 @@ fn ask(tab: BrowserTab) -> List<Text> {
   question(tab)
 }
 
-fn question(tab: BrowserTab) -> List<Text> { tab.texts(css("dialog h2, dialog button")) }
+fn question(tab: BrowserTab) -> List<Text> { tab.texts(css("dialog h2, dialog > * > button")) }
 
 fn plain_question(count: Int) -> List<Text> {
   ["Mark {count} notices as sent?", "Cancel", "Yes, they're sent"]
+}
+
+fn forget_record(tab: BrowserTab) {
+  tab.click("Start over")
+  tab.click("Also forget which notices were sent")
+  tab.click("Yes, start over")
 }
 
 test "she can mark the notices that she printed, and corrections start from those" {
@@ -65,4 +74,98 @@ test "a printout outlasts Undo, and can be marked though no notice is due" {
   expect notified(tab) == ["Ortiz", "Quinn"] and tab.count(css(".correction")) == 2
   ortiz = notice_for(tab, "Ortiz")
   expect ortiz.contains("Ivy & 9th (was Ivy & 8th)") and ortiz.contains("7:34 a.m. (was 7:35 a.m.)")
+}
+
+test "a printout whose walk has closed since is recorded as it read, and brings a call" {
+  set_time_limit(120s)
+  tab = open_tab("/")
+  post_guard(tab, "Railway at 4th Ave")
+  post_guard(tab, "Railway at 5th Ave")
+  tab.type("Longest walk", "0.45 mi")
+  open_notices(tab)
+  tab.click("Print")
+  remove_guard(tab, "Railway at 4th Ave")
+  expect ask(tab) == [warning, "Cancel", "Mark the 1 printed", "Mark the 1 on screen"]
+  tab.click("Mark the 1 printed")
+  expect notice_count(tab) == 0 and tab.has_text(css(".call-list"), "Railway at 4th Ave is closed.")
+}
+
+test "only the latest printout counts, and copying a notice isn't one" {
+  set_time_limit(120s)
+  tab = after_putting_out_small_move("Print")
+  tab.click("Review")
+  accept(tab, "Hazel & 4th")
+  _ = notice_for(tab, "Ortiz")
+  expect ask(tab)[2] == "Mark the 2 printed"
+  tab.click("Cancel")
+  tab.click("Download text")
+  expect ask(tab) == plain_question(12)
+}
+
+test "starting over keeps the printout, unless she forgets the record" {
+  set_time_limit(120s)
+  tab = after_putting_out_small_move("Print")
+  confirm_start_over(tab)
+  expect ask(tab) == [warning, "Cancel", "Mark the 2 printed"]
+  tab.click("Cancel")
+  forget_record(tab)
+  expect tab.is_disabled("Mark as sent") and tab.is_disabled("Start over")
+}
+
+test "she's asked again if another tab prints other notices while she's being asked" {
+  set_time_limit(120s)
+  (first, second) = (open_tab("/"), open_tab("/"))
+  accept(first, small_move)
+  expect ask(first) == plain_question(2)
+  accept(second, "Hazel & 4th")
+  open_notices(second)
+  second.click("Print")
+  first.click("Yes, they're sent")
+  expect question(first) == [warning, "Cancel", "Mark the 12 printed", "Mark the 2 on screen"]
+  expect first.stored(:unsent, "bus-route-sent") is none
+  first.click("Mark the 12 printed")
+  expect notice_count(second) == 0 and second.is_disabled("Mark as sent")
+}
+
+test "a tab goes by a printout, or its clearing, that it hadn't heard of" {
+  set_time_limit(120s)
+  tab = after_putting_out_small_move("Print")
+  printout = tab.stored(:unsent, "bus-route-printout") else panic("nothing is saved")
+  tab.click("Undo")
+  tab.store(:unsent, "bus-route-printout", "null", is_heard: false)
+  expect ask(tab) == [] and tab.is_disabled("Mark as sent")
+
+  tab.click("Review")
+  accept(tab, "Hazel & 4th")
+  open_notices(tab)
+  tab.store(:unsent, "bus-route-printout", printout, is_heard: false)
+  expect ask(tab)[2] == "Mark the 2 printed"
+  tab.click("Mark the 12 on screen")
+
+  tab.store(:unsent, "bus-route-printout", printout, is_heard: false)
+  forget_record(tab)
+  tab.reload()
+  open_notices(tab)
+  expect tab.is_disabled("Mark as sent")
+}
+
+test "she's told if the printout can't be saved, and it still counts in that tab" {
+  tab = open_tab("/")
+  accept(tab, small_move)
+  open_notices(tab)
+  tab.set_storage_full(true)
+  tab.click("Print")
+  expect tab.has_text(css("body"), "Your changes couldn't be saved on this device.")
+  tab.click("Undo")
+  expect ask(tab) == [warning, "Cancel", "Mark the 2 printed"]
+}
+
+test "she's told if the printout can't be read, until she prints again" {
+  tab = after_putting_out_small_move("Print")
+  tab.store(:unsent, "bus-route-printout", `{"told": 7}`)
+  tab.reload()
+  open_notices(tab)
+  expect tab.has_text(css(".alert"), "Your last printout couldn't be read")
+  tab.click("Print")
+  expect tab.count(css(".alert")) == 0
 }

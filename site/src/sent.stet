@@ -1,18 +1,42 @@
-// Keeps the record of what families were told. It's apart from the review, so Undo can't reach it.
+// Keeps the record of what families were told, and her latest printout. They're apart from the
+// review, so Undo can't reach them.
 import storage
-import ./rules/impact { Impact }
-import ./rules/record { Detour, Record }
+import ./rules/record { Batch, Detour, Record }
 
 // The :unsent area outlasts a crash. Its name has nothing to do with notices.
 live slot = storage.slot("bus-route-sent", Record(), area: :unsent)
+live printout_slot = storage.slot<Batch?>("bus-route-printout", none, area: :unsent)
 
 pub live record = @slot.value
 pub live is_empty = @record.told.is_empty()
 pub live is_unreadable = @slot.is_unreadable
+pub live has_printout = @printout_slot.value is not none
+pub live is_printout_unreadable = @printout_slot.is_unreadable
+
+pub fn keep_printout(take batch: Batch) { @printout_slot.set(some(batch)) }
+
+// This tab may not have heard of another's printout yet.
+pub fn newest_printout() -> Batch? {
+  @printout_slot.read_again()
+  @printout_slot.value
+}
 
 // They're added to the newest saved record, which this tab may not have heard of yet.
-pub fn mark_sent(notices: [Impact]) { @slot.change(it => it = it.with_sent(notices)) }
+// `asked_about` is the printout as it was when she was asked. If another tab has since printed
+// other notices, she has to be asked again, so this marks nothing and returns false.
+pub fn mark_sent(batch: Batch, asked_about: Batch?) -> Bool {
+  if newest_printout() is some(newest) and asked_about != newest and newest.text != batch.text {
+    return false
+  }
+
+  @slot.change(it => it = it.with_sent(batch))
+  @printout_slot.set(none)
+  true
+}
 
 pub fn mark_called(detour: Detour) { @slot.change(it => it = it.with_called(detour)) }
 
-pub fn forget() { @slot.set(Record()) }
+pub fn forget() {
+  @slot.set(Record())
+  @printout_slot.set(none)
+}

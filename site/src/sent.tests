@@ -156,7 +156,7 @@ test "a tab that missed another's marking doesn't erase it" {
   accept(tab, small_move)
   var review = Review { proposal: millbrook.proposal, rules: district.rules }
   review.verdicts[review.changes(district)[1]] = :accepted
-  others = Record().with_sent(review.outcome(district).notices())
+  others = Record().with_sent(Batch(review.outcome(district).notices(), text: ""))
   tab.store(:unsent, "bus-route-sent", json.encode(others), is_heard: false)
   mark_as_sent(tab)
 

@@ -1,7 +1,7 @@
 // Plays the families' side: each remembers only the words that it has read or heard.
 import ./letters { Letter }
 import ./rules/offers
-import ./rules/record { Record }
+import ./rules/record { Batch, Record }
 import ./rules/review { Review, Verdict }
 import ./rules/service { Trip }
 import ./town/millbrook { district }
@@ -79,7 +79,7 @@ test "no family is left with a wrong trip, or a closed crossing, and nobody to t
           }
         }
 
-        record = record.with_sent(record.due(shown))
+        record = record.with_sent(Batch(record.due(shown), text: ""))
       }
       :mark_called => if record.detours(shown).first() is some(detour) {
         heard[detour.family.name].crossings = words.detour(detour).cut_text(" closed.").1 else ""

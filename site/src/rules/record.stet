@@ -38,16 +38,30 @@ pub fn Record.due(self, outcome: Comparison) -> List<Impact> {
   outcome.impacts().map(it => @since_told(it)).filter(it => it.needs_notice())
 }
 
-pub fn Record.with_sent(take self, notices: [Impact]) -> Record {
+// Notices that are printed or sent together: what each tells its family, and how they all read.
+pub data Batch { told: Map<Text, Told>, text: Text }
+pub Batch is Json
+
+pub fn Batch.new(notices: [Impact], text: Str) -> Batch {
+  claim result.text == text
   claim every name: Text {
     if notices.any(it => it.family.name == name) {
       notices.any(it => it.family.name == name and result.told.get(name) == Told { trip: it.after })
     } else {
-      result.told.get(name) == (old @told).get(name)
+      not result.told.has(name)
     }
   }
 
-  for notice in notices { @told[notice.family.name] = Told { trip: notice.after } }
+  Batch { told: Map.of(notices, it => (it.family.name, Told { trip: it.after })), text }
+}
+
+pub fn Record.with_sent(take self, batch: Batch) -> Record {
+  claim every name: Text {
+    result.told.get(name)
+      == if batch.told.has(name) { batch.told.get(name) } else { (old @told).get(name) }
+  }
+
+  for name, latest in batch.told { @told[name] = latest }
   self
 }
 
@@ -98,12 +112,12 @@ pub proof fn first_notices_compare_with_today(outcome: Comparison) {
   claim Record().due(outcome) == outcome.notices()
 }
 
-pub proof fn none_is_due_after_marking(record: Record, outcome: Comparison) {
+pub proof fn none_is_due_after_marking(record: Record, outcome: Comparison, text: Str) {
   require have_own_names(outcome.impacts())
-  claim record.with_sent(record.due(outcome)).due(outcome).is_empty()
+  claim record.with_sent(Batch(record.due(outcome), text)).due(outcome).is_empty()
 
   due = record.due(outcome)
-  marked = record.with_sent(due)
+  marked = record.with_sent(Batch(due, text))
 
   prove every it in outcome.impacts() { not is_changed(marked.last_told(it), it.after) }
 }
@@ -124,13 +138,14 @@ pub proof fn what_was_told_holds(record: Record, outcome: Comparison, impact: Im
 pub proof fn corrections_follow(
   record: Record,
   mailed: [Impact],
+  text: Str,
   sent: Impact,
   later: Comparison,
   now: Impact,
 ) {
   require have_own_names(mailed) and mailed.has(sent)
   require later.impacts().has(now) and now.family == sent.family
-  claim record.with_sent(mailed).due(later).has(Impact { ..now, before: sent.after })
+  claim record.with_sent(Batch(mailed, text)).due(later).has(Impact { ..now, before: sent.after })
     == is_changed(sent.after, now.after)
 }
 

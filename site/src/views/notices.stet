@@ -1,13 +1,14 @@
 // A notice for each family whose stop, bus or pickup time differs from what it was last told.
 import browser
 import icons { Icon }
-import widgets/dialog
 import widgets/toasts
 import ../desk
 import ../letters { Letter }
-import ../rules/impact { Comparison, Impact }
+import ../rules/impact { Comparison }
+import ../rules/record { Batch }
 import ../sent
 import ./call_list { CallList }
+import ./marking { WhichWereSent }
 import ./parts { WarningBadge }
 
 pub view Notices(outcome: Comparison) {
@@ -15,8 +16,16 @@ pub view Notices(outcome: Comparison) {
     Letter(notice, outcome.after.rules, is_correction: sent.record.has_written_to(notice.family))
   })
 
+  live batch = Batch(desk.due_notices, @written.map(letter => letter.text()).join("\n----\n\n"))
+
   fn download() {
-    Files.download(File([@written.map(letter => letter.text()).join("\n----\n\n")], "notices.txt"))
+    sent.keep_printout(@batch)
+    Files.download(File([@batch.text], "notices.txt"))
+  }
+
+  fn print() {
+    sent.keep_printout(@batch)
+    Window.print()
   }
 
   <header class="heading screen-only">
@@ -33,14 +42,23 @@ pub view Notices(outcome: Comparison) {
       <button disabled={@written.is_empty()} on.click={download()}>
         <Icon name={icons.download}/>"Download text"
       </button>
-      <button class="primary" disabled={@written.is_empty()} on.click={Window.print()}>
+      <button class="primary" disabled={@written.is_empty()} on.click={print()}>
         <Icon name={icons.printer}/>"Print"
       </button>
-      <button disabled={@written.is_empty()} on.click={ask_to_mark_sent(desk.due_notices)}>
+      <button
+        disabled={@written.is_empty() and not sent.has_printout}
+        on.click={marking.ask_to_mark_sent(@batch)}
+      >
         <Icon name={icons.mail_check}/>"Mark as sent"
       </button>
     </div>
   </header>
+  <WhichWereSent/>
+  if sent.is_printout_unreadable {
+    <p class="alert warning screen-only" role="alert">
+      "Your last printout couldn't be read, so check that these are the notices that you sent before you mark them."
+    </p>
+  }
   if not desk.due_calls.is_empty() { <CallList detours={desk.due_calls}/> }
   if @written.is_empty() {
     <div class="empty">
@@ -54,18 +72,6 @@ pub view Notices(outcome: Comparison) {
   <div class="notices">
     for letter in @written key letter.to { <Notice letter={letter}/> }
   </div>
-}
-
-// Another tab may change the list while she's being asked, so this keeps the one that she saw.
-action ask_to_mark_sent(take shown: List<Impact>) {
-  skip if running
-
-  count = shown.size.with_noun("notice", "notices")
-  detail = "Later notices will start from what these families were told. This can't be undone."
-  if await dialog.confirm("Mark {count} as sent?", detail, accept: "Yes, they're sent") {
-    sent.mark_sent(shown)
-    toasts.show("Marked {count} as sent.")
-  }
 }
 
 action copy_letter(take letter: Letter) {

@@ -1,0 +1,69 @@
+// Asks before notices are marked as sent, and asks which were if they differ from the printout.
+import widgets/dialog
+import widgets/toasts
+import ../rules/record { Batch }
+import ../sent
+
+data Question { printed: Batch, shown: Batch }
+
+var question: Question? = none
+var answer: Batch? = none
+
+// Another tab may change the list while she's being asked, so this keeps the one that she saw.
+pub action ask_to_mark_sent(take shown: Batch) {
+  skip if running
+
+  loop {
+    printout = sent.newest_printout()
+    chosen = if printout is some(printed) and printed.text != shown.text {
+      await ask_which(printed, shown) else return
+    } else if not shown.told.is_empty() and await confirm(shown) {
+      copy shown
+    } else {
+      return
+    }
+
+    if sent.mark_sent(chosen, printout) {
+      toasts.show("Marked {count(chosen)} as sent.")
+      return
+    }
+  }
+}
+
+fn count(batch: Batch) -> Text { batch.told.size.with_noun("notice", "notices") }
+
+const detail = "Later notices will start from what these families were told. This can't be undone."
+
+fn confirm(shown: Batch) -> Bool {
+  await dialog.confirm("Mark {count(shown)} as sent?", detail, accept: "Yes, they're sent")
+}
+
+// This is none if she cancels.
+fn ask_which(printed: Batch, shown: Batch) -> Batch? {
+  @question = Question { printed, shown }
+  await until @question is none
+  @answer.take()
+}
+
+fn reply(take chosen: Batch?) {
+  @answer = chosen
+  @question = none
+}
+
+pub view WhichWereSent() {
+  if @question is some(it) {
+    <dialog.AlertDialog aria-labelledby="which-were-sent" on.close={reply(none)}>
+      <h2 id="which-were-sent">
+        "The notices have changed since you last printed or downloaded them."
+      </h2>
+      <p>"Which did you send? {detail}"</p>
+      <footer>
+        <button autofocus on.click={reply(none)}>"Cancel"</button>
+        <button on.click={reply(it.printed)}>"Mark the {it.printed.told.size} printed"</button>
+        if not it.shown.told.is_empty() {
+          <button on.click={reply(it.shown)}>"Mark the {it.shown.told.size} on screen"</button>
+        }
+      </footer>
+    </dialog.AlertDialog>
+  }
+}
