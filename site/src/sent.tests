@@ -87,7 +87,7 @@ test "a second notice starts from the first, and a first from today's trip" {
   expect first.contains("7:25 a.m. (was 7:30 a.m.)") and not first.contains("This replaces")
 }
 
-test "a family that loses the bus is told which trip it no longer has" {
+test "a family that loses the bus is told which trip it no longer has, and where not to cross" {
   tab = open_tab("/")
   accept(tab, "Cedar & 10th → Cedar & 8th")
   post_guard(tab, "Mill Creek at Cedar St")
@@ -97,6 +97,8 @@ test "a family that loses the bus is told which trip it no longer has" {
   expect notice_for(tab, "Gallagher").contains(
     "This replaces our earlier notice.\nCal and Paz will no longer have Bus 3 from Cedar & 8th at 7:43."
   )
+  expect notice_for(tab, "Gallagher")
+    .contains("\nDo not cross: Mill Creek at Cedar St has no guard now.\n")
 }
 
 test "starting over asks first, and keeps the record unless she says to forget it" {

@@ -129,3 +129,35 @@ test "a family with a chosen stop is called while its walk is within what it agr
   expect table_rows(tab, ".chosen-stops")
     == ["Rahman | Fir & 4th | 0.85 mi | On hold: No safe walk within 0.85 mi"]
 }
+
+const not_at_dogwood = "Do not cross: Mill Creek at Dogwood St has no guard now."
+const not_at_10th = "Do not cross: Mill Creek at 10th Ave has no guard now."
+
+test "a correction that takes the place of a call names each crossing that has closed" {
+  set_time_limit(120s)
+  tab = open_tab("/")
+  post_guard(tab, "Mill Creek at Dogwood St")
+  post_guard(tab, "Mill Creek at 10th Ave")
+  choose_stop(tab, "Olsen", "Fir & 10th", agreed: "0.75 mi")
+  first = notice_for(tab, "Olsen")
+  expect first.contains("guard: Mill Creek at Dogwood St, then Mill Creek at 10th Ave.")
+  expect not first.contains("Do not cross")
+  mark_as_sent(tab)
+  remove_guard(tab, "Mill Creek at Dogwood St")
+  expect calls(tab).size == 1
+
+  tab.click("Review")
+  accept(tab, "Cedar & 10th → Cedar & 8th")
+  expect calls(tab) == []
+  correction = notice_for(tab, "Olsen")
+  expect correction.contains("7:32 a.m. (was 7:42 a.m.)")
+  expect correction.lines().filter(it => it.starts_with("Do not")) == [not_at_dogwood]
+  expect tab.texts(css(".do-not-cross")) == [not_at_dogwood]
+
+  remove_guard(tab, "Mill Creek at 10th Ave")
+  both = "\n{not_at_dogwood}\n{not_at_10th}\n"
+  expect notice_for(tab, "Olsen").contains(both)
+  expect tab.texts(css(".do-not-cross")) == [not_at_dogwood, not_at_10th]
+  tab.click("Download text")
+  expect tab.downloads()[0].text().contains(both)
+}
