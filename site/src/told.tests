@@ -32,6 +32,11 @@ fn in_words(trip: Trip?) -> List<Text> {
   [corner_name(call.corner), words.bus_name(call.bus), "{words.clock(call.pickup)} a.m."]
 }
 
+fn crossings_in(heard: Str) -> List<Text> {
+  names = heard.cut_text("with the guard: ").1 else return []
+  names.cut('.').0.split_text(", then ").map(it => "{it}")
+}
+
 test "no family is left with a wrong trip, or a closed crossing, and nobody to tell it" (
   steps: Steps,
 ) {
@@ -96,6 +101,16 @@ test "no family is left with a wrong trip, or a closed crossing, and nobody to t
       is_misled = closed.any(it => last.crossings.contains(it.name()))
       expect due.any(it => it.family == now.family) == is_due
       expect to_call.any(it => it.family == now.family) == (is_misled and not is_due)
+
+      // Whichever it gets names each closed crossing that it was sent over, and no other.
+      to_avoid = crossings_in(last.crossings).filter(name => closed.any(it => it.name() == name))
+      if due.first_where(it => it.family == now.family) is some(notice) {
+        lines = Letter(notice, review.rules, is_correction: last.has_letter).text().lines()
+        expect lines.filter(it => it.starts_with("Do not cross")).map(it => "{it}")
+          == to_avoid.map(name => "Do not cross: {name} has no guard now.")
+      } else if to_call.first_where(it => it.family == now.family) is some(detour) {
+        expect words.detour(detour).starts_with(words.list(to_avoid))
+      }
     }
   }
 }
