@@ -22,7 +22,7 @@ Your work is saved in the browser, where it outlasts a crash and is shared by ev
 These must always hold:
 
 - A family has a notice due exactly when its stop, bus or pickup time differs from what it was last told. So none is due just after marking them sent.
-- A family whose latest notice or call sends it over a crossing that's now forbidden either has a notice due or is listed to be called.
+- A family whose latest notice or call sends it over a crossing that's now forbidden has that crossing named, in its due notice or its call.
 - Notices that differ from the last printout are never marked without asking which she sent.
 - Only marking notices sent, marking a call, or choosing to forget alters the record of what was sent.
 
@@ -36,6 +36,7 @@ The rules behind them:
 - **Only the latest printout counts,** so mark one batch before you print the next. Copying a notice doesn't count, and nor does the browser's own Print. The page's Print counts even if it's then cancelled, since a page can't tell.
 - **A notice's "was" values** are what the family was last told. If one was sent before, it says "This replaces our earlier notice."
 - **A notice names each guarded crossing** on the walk, in walking order: "Cross only with the guard: Mill Creek at Cedar St." With none, it has no such line.
+- **A notice names each crossing that has closed** since the family's latest notice or call sent it that way, even if it loses the bus: "Do not cross: Mill Creek at Dogwood St has no guard now." There's a line for each, in walking order.
 - **Call these families,** on Notices, lists a family that was told to use a crossing that's now forbidden, and has no notice due. It gives the closed crossing, and the new walk's length and crossings. The entry stays until the guard is back, a notice is due, or she marks it called, which records the new walk as told. It isn't printed or downloaded. The Notices tab counts these families apart from the notices, when there are any.
 - **A change's heading warns of declining too,** whatever the verdict, for each bus that's overloaded without the change and carries fewer children with it: "Without this change, Bus 4 is overloaded by 3". If it's overloaded either way, it adds "(by 1 with it)".
 - **Start over** asks first, and cancelling changes nothing. It keeps the record and the printout, unless she ticks "Also forget which notices were sent", which starts unticked and can't be undone.
@@ -95,7 +96,7 @@ These are proved in site/src/rules, for any families, stops, choices and forbidd
 | A notice is due exactly when a family's stop, bus or pickup time differs from what it was last told. | Just those families have one due, and it starts from what the family was last told. If a family has none due, the bus that it was told of still comes to that stop at that time. A family's trip is only ever compared with its own. While nothing is sent or accepted and the walking rules are today's, only a family with a choice can have one due. | record, impact, review |
 | A sent notice is remembered. | Marking notices records each one's trip, and leaves every other family's alone. None is due just afterward, and any later difference from it brings a correction. | record |
 | She's asked which notices she sent. | The page marks notices only after a yes in a dialog. If their text differs from the printout that it looked up, she was asked which she sent, and picked just those. | site/src/app.stet |
-| Nobody is left to use a closed crossing. | If the walk in a family's latest notice or call touches a forbidden crossing, it has a notice due, or is listed to be called about that crossing. Nobody else is listed, and nobody gets both. An entry has the family's real trip, and just the crossings that have closed. Marking it called records that walk and ends the entry, and never brings or cancels a notice. | record |
+| Nobody is left to use a closed crossing. | If the walk in a family's latest notice or call touches a forbidden crossing, it has a notice due or is listed to be called, and that crossing is among the closed ones that are found for it. Putting those into words is only tested. Nobody else is listed, and nobody gets both. An entry has the family's real trip, and just the crossings that have closed. Marking it called records that walk and ends the entry, and never brings or cancels a notice. | record |
 | The router knows who's worse off. | A family is marked as losing or gaining the bus, walking farther or less, or unchanged, exactly when it is. Among families with a bus on both sides, the totals count just the children who walk, ride or wait more or less, and give the largest increase. | impact |
 | She's warned of the worst. | There's a warning, with the right number, exactly when children lose the bus, or a bus gains riders and ends up with more than it seats. There's one about declining, with the right numbers, exactly when a bus is overloaded without a change and carries fewer children with it. There's one about a choice exactly when it's in force without a change and on hold with it, so there's none for a hold that declining brings. | impact |
 | She gets what she's shown. | A change's preview is exactly what she has on accepting it, and its other side is what she has on declining it, down to each walk and time. The whole proposal is exactly what she has on accepting every change. | review |

@@ -61,6 +61,16 @@ async function openCorrections(find) {
   return [...document.querySelectorAll(".letter")].map((letter) => letter.innerText);
 }
 
+// And so does this. The family that was to be called loses its other way across, and so the bus.
+async function closeLastCrossing(find) {
+  (await find("[role=tab]", 1)).click();
+  const guard = await find("[data-tip='Railway at 5th Ave: guarded']");
+  guard.dispatchEvent(new MouseEvent("click", { bubbles: true }));
+  (await find("[role=tab]", 3)).click();
+  await find(".do-not-cross");
+  return [...document.querySelectorAll(".letter")].map((letter) => letter.innerText);
+}
+
 async function checkSheets(tab, notices, kinds) {
   for (const kind of kinds) {
     assert(notices.some((notice) => notice.includes(kind)), `No notice says "${kind}".`);
@@ -81,4 +91,5 @@ await withTab(process.env.SITE, async (tab) => {
 
 await withTab(process.env.SITE, async (tab) => {
   await checkSheets(tab, await tab.run(openCorrections), ["This replaces", "Cross only"]);
+  await checkSheets(tab, await tab.run(closeLastCrossing), ["Do not cross: Railway at 4th Ave"]);
 });

@@ -1,6 +1,7 @@
 // The wording of a family's notice. The page and the download both come from one Letter.
 import ./rules/choices { is_in_force }
 import ./rules/impact { Impact }
+import ./rules/record { closed_crossings }
 import ./rules/service { Trip }
 import ./rules/walks { WalkRules }
 import ./town/millbrook
@@ -18,6 +19,7 @@ pub data Letter {
   correction: Text?,
   opening: Text,
   facts: List<Fact>,
+  where_not_to_cross: List<Text>,
   where_to_cross: Text?,
   arrangement: Text?,
   closing: Text,
@@ -31,6 +33,7 @@ pub fn Letter.new(notice: Impact, rules: WalkRules, is_correction: Bool) -> Lett
     correction: if is_correction { "This replaces our earlier notice." } else { none },
     opening: opening(notice, rules),
     facts: if notice.after is some(trip) { facts(notice.before, trip) } else { [] },
+    where_not_to_cross: words.where_not_to_cross(closed_crossings(notice.before, rules)),
     where_to_cross: if notice.after is some(trip) { words.where_to_cross(trip.walk) } else { none },
     arrangement: if is_in_force(notice.arrangement) {
       "This stop is by arrangement with the transportation office."
@@ -75,6 +78,7 @@ pub fn Letter.text(self) -> Text {
     lines.push("  {it.label}: {it.value}{it.was.map(was => " (was {was})") else ""}")
   }
 
+  lines += @where_not_to_cross
   if @where_to_cross is some(line) { lines.push(line) }
   if @arrangement is some(line) { lines.push(line) }
   (lines + [@closing, "", sender, ""]).join("\n")

@@ -1,7 +1,7 @@
 // How the page says times, distances and names.
 import ./rules/changes { Change }
 import ./rules/choices { Arrangement, Hold }
-import ./rules/grid { Corner }
+import ./rules/grid { Corner, Spot }
 import ./rules/impact { Comparison, Measure, Relief, Warning }
 import ./rules/plan { Bus }
 import ./rules/record { Detour }
@@ -69,6 +69,10 @@ pub fn guarded_crossings(walk: Walk) -> Text? {
 
 pub fn where_to_cross(walk: Walk) -> Text? {
   "Cross only with the guard: {try guarded_crossings(walk)}."
+}
+
+pub fn where_not_to_cross(closed: [Spot]) -> List<Text> {
+  streets.crossings_along(closed).map(it => "Do not cross: {it.name()} has no guard now.")
 }
 
 pub fn chosen_stop(arrangement: Arrangement) -> Text {

@@ -62,7 +62,7 @@
   h3 small { display: block }
   small, dt { font-weight: 400; color: var(--muted-foreground) }
   dl { flex: 1; display: grid; grid-template-columns: auto 1fr; align-content: start; gap: 3px 14px }
-  .correction, .where-to-cross { font-weight: 600 }
+  .correction, .do-not-cross, .where-to-cross { font-weight: 600 }
   mark { font-weight: 600; color: inherit; background: color-mix(in srgb, var(--yellow) 32%, transparent) }
   > button { position: absolute; inset: 8px 8px auto auto }
 }

@@ -65,6 +65,16 @@ pub fn Record.with_sent(take self, batch: Batch) -> Record {
   self
 }
 
+// The crossings on a walk that a family was told of that are now forbidden, in walking order.
+pub fn closed_crossings(told: Trip?, rules: WalkRules) -> List<Spot> {
+  claim every place: Spot {
+    result.has(place)
+      == (told is some(trip) and trip.walk.path.has(place) and rules.forbidden.has(place))
+  }
+
+  (told else return []).walk.path.filter(place => rules.forbidden.has(place))
+}
+
 // A family that keeps its stop, bus and time, but was told to walk by way of the `closed`
 // crossings.
 pub data Detour { family: Family, closed: List<Spot>, trip: Trip }
@@ -75,10 +85,10 @@ pub fn Record.detours(self, outcome: Comparison) -> List<Detour> {
 }
 
 fn Record.detour(self, impact: Impact, rules: WalkRules) -> Detour? {
-  told = try @told.get(impact.family.name)?.trip
+  told = (try @told.get(impact.family.name)).trip
   trip = try impact.after
-  closed = told.walk.path.filter(place => rules.forbidden.has(place))
-  if trip.call != told.call or closed.is_empty() { return none }
+  closed = closed_crossings(told, rules)
+  if trip.call != told?.call or closed.is_empty() { return none }
   Detour { family: impact.family, closed, trip }
 }
 
@@ -149,7 +159,8 @@ pub proof fn corrections_follow(
     == is_changed(sent.after, now.after)
 }
 
-// A family that was told to use a crossing that's now forbidden gets a notice or a call.
+// A family that was told to use a crossing that's now forbidden gets a notice or a call, and that
+// crossing is among those that it's given to name.
 pub proof fn nobody_is_left_at_a_closed_crossing(
   record: Record,
   outcome: Comparison,
@@ -158,8 +169,13 @@ pub proof fn nobody_is_left_at_a_closed_crossing(
 ) {
   require outcome.impacts().has(impact) and outcome.after.rules.forbidden.has(crossing)
   require record.told.get(impact.family.name)?.trip is some(told) and told.walk.path.has(crossing)
-  claim record.due(outcome).any(it => it.family == impact.family)
-    or record.detours(outcome).any(it => it.family == impact.family and it.closed.has(crossing))
+  claim record.due(outcome).any(it => {
+    it.family == impact.family and closed_crossings(it.before, outcome.after.rules).has(crossing)
+  }) or record.detours(outcome).any(it => it.family == impact.family and it.closed.has(crossing))
+
+  notice = record.since_told(impact)
+  prove closed_crossings(notice.before, outcome.after.rules).has(crossing)
+  prove record.due(outcome).has(notice) or record.detour(impact, outcome.after.rules) is not none
 }
 
 // Nobody is called for nothing, or as well as being written to, and the call gives the real trip.

@@ -102,6 +102,7 @@ view Notice(letter: Letter) {
         </dd>
       }
     </dl>
+    for line in letter.where_not_to_cross { <p class="do-not-cross bad">{line}</p> }
     if letter.where_to_cross is some(line) { <p class="where-to-cross">{line}</p> }
     if letter.arrangement is some(line) { <p>{line}</p> }
     <p>{letter.closing}</p>
