@@ -71,6 +71,12 @@ pub fn trip_of(tab: BrowserTab, name: Str) -> Text {
   }
 }
 
+// A family's doorstep's label, and then anything that it says the family was last told.
+pub fn standing_of(tab: BrowserTab, name: Str) -> List<Text> {
+  look_up(tab, name)
+  tab.texts(css(".doorstep .effect-label, .doorstep .last-told"))
+}
+
 pub fn table_rows(tab: BrowserTab, within: Str) -> List<Text> {
   columns = tab.count(css("{within} thead th"))
   tab.texts(css("{within} tbody td")).chunks(columns).map(row => row.join(" | "))

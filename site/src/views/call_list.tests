@@ -5,7 +5,7 @@ import ../rules/review { Review, Verdict }
 import ../rules/walks { WalkRules }
 import ../steps {
   accept, choose_stop, mark_as_sent, notice_count, notice_for, notified, open_notices, post_guard,
-  remove_guard, table_rows, trip_of,
+  remove_guard, standing_of, table_rows, trip_of,
 }
 import ../town/millbrook { district }
 
@@ -145,6 +145,8 @@ test "a correction that takes the place of a call names each crossing that has c
   mark_as_sent(tab)
   remove_guard(tab, "Mill Creek at Dogwood St")
   expect calls(tab).size == 1
+  expect standing_of(tab, "Olsen")[1..]
+    == ["Last told: Bus 3 from Fir & 10th at 7:42. A call is due."]
 
   tab.click("Review")
   accept(tab, "Cedar & 10th → Cedar & 8th")

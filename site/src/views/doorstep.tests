@@ -1,5 +1,5 @@
 import test_tabs { css, open_tab }
-import ../steps { accept, open_entry }
+import ../steps { accept, mark_as_sent, notice_count, open_entry, standing_of, trip_of }
 
 with test_tabs
 
@@ -62,4 +62,30 @@ test "a parent isn't told of a change that she has declined" {
   tab.click(css(".side-after .home[data-family=Patel]"))
   expect tab.texts(css("h2")) == ["The whole proposal"]
   expect tab.texts(css(".doorstep .effect-label")) == ["Loses the bus"]
+}
+
+test "the doorstep says what a family was last told, and whether that still holds" {
+  set_time_limit(120s)
+  told = "Last told: Bus 4 from Hazel & 4th at 7:39."
+  tab = open_tab("/")
+  accept(tab, "Hazel & 4th")
+  expect standing_of(tab, "Novak") == ["Walks less"]
+  mark_as_sent(tab)
+  expect standing_of(tab, "Novak") == ["Walks less", told]
+
+  // A preview still ignores the record.
+  open_entry(tab, "Hazel & 4th")
+  tab.click("Decline")
+  open_entry(tab, "Cedar & 4th")
+  expect tab.texts(css(".doorstep .effect-label, .last-told")) == ["No change"]
+
+  expect trip_of(tab, "Novak") == "Hazel & 6th, Bus 4, 7:42"
+  expect standing_of(tab, "Novak") == ["Same as today", "{told} A correction is due."]
+  expect standing_of(tab, "Rahman") == ["Unserved", "{told} A correction is due."]
+  expect standing_of(tab, "Becker") == ["No change"]
+
+  expect notice_count(tab) == 12
+  mark_as_sent(tab)
+  expect standing_of(tab, "Rahman") == ["Unserved", "Last told: no bus."]
+  expect standing_of(tab, "Novak") == ["No change", "Last told: Bus 4 from Hazel & 6th at 7:42."]
 }
