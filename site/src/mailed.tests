@@ -3,10 +3,11 @@
 import json
 import random { Rng }
 import test_tabs { BrowserTab, css, open_tab }
+import ./rules/impact { Effect }
 import ./rules/review { Review, Verdict }
 import ./rules/service { Trip }
 import ./rules/walks { WalkRules }
-import ./steps { open_notices }
+import ./steps { open_notices, standing_of }
 import ./town/millbrook { district }
 import ./town/streets
 import ./words
@@ -92,12 +93,46 @@ fn check_notices(tab: BrowserTab, review: Review, held: Letters) {
   }
 }
 
+// What sets one family's doorstep apart from another's.
+data Kind { effect: Effect, has_letter: Bool, had_bus: Bool, is_wrong: Bool, needs_call: Bool }
+
+// A look is slow, so this takes one at each kind of family that hasn't been `seen`.
+fn check_doorsteps(tab: BrowserTab, review: Review, held: Letters, edit seen: Set<Kind>) {
+  closed = streets.crossings.filter(it => review.rules.forbidden.has(it.spot))
+  for it in review.outcome(district).impacts() {
+    letter = held.get(it.family.name) else ""
+    (has_letter, told) = (not letter.is_empty(), trip_in(letter))
+    is_wrong = has_letter and told != in_words(it.after)
+    route = letter.cut_text("Cross only with").1 else ""
+    needs_call = not is_wrong and closed.any(crossing => route.contains(crossing.name()))
+    kind = Kind { effect: it.effect(), has_letter, had_bus: told != no_bus, is_wrong, needs_call }
+    if seen.has(kind) { continue }
+    seen.add(kind)
+
+    standing = standing_of(tab, it.family.address)
+    if is_wrong { expect standing[0] != "No change" }
+    label = if is_wrong and kind.effect == :same { "Same as today" } else { kind.effect.label }
+    due = if is_wrong {
+      " A correction is due."
+    } else if needs_call {
+      " A call is due."
+    } else {
+      ""
+    }
+
+    expect standing[0] == label
+    expect standing[1..].join("") == if has_letter { "Last told: {told}.{due}" } else { "" }
+  }
+
+  open_notices(tab)
+}
+
 test "the page goes by the notices that each family was really sent" {
   set_time_limit(120s)
   var rng = random.new(each(0..4))
   var review = Review { proposal: millbrook.proposal, rules: district.rules }
   review.rules = WalkRules { forbidden: Set(), limit: 8 }
-  var held: Letters = Map()
+  var held: Letters = Map(), seen = Set<Kind>()
   tab = open_tab("/")
   open_notices(tab)
   for _ in 0..8 {
@@ -112,6 +147,7 @@ test "the page goes by the notices that each family was really sent" {
     if rng.chance(0.8) { review = altered(review, printed, edit rng) }
     show(tab, review)
     check_notices(tab, review, held)
+    check_doorsteps(tab, review, held, edit seen)
     for name, letter in mark(tab, printed, edit rng) { held[name] = letter }
     check_notices(tab, review, held)
   }
