@@ -29,7 +29,8 @@ These must always hold:
 The rules behind them:
 
 - **The search** answers from "Accepted so far", on every screen. Clicking a home, or a name in the table, uses the comparison on show.
-- **What a family was last told** is its latest sent notice, or else today's trip. Losing or gaining a bus is a difference, and a different walk alone isn't. The tab's count, printing and the download follow the notices that are due. The Review screen and the stop lists ignore the record.
+- **What a family was last told** is its latest sent notice, or else today's trip. Losing or gaining a bus is a difference, and a different walk alone isn't. The tab's count, printing and the download follow the notices that are due.
+- **Under "Accepted so far", the doorstep** of a family that has been sent a notice adds "Last told: Bus 4 from Hazel & 4th at 7:39." or "Last told: no bus." Then comes "A correction is due." or "A call is due.", if one is. While a correction is due, that doorstep's "No change" reads "Same as today". The rest of Review ignores the record, and so do the stop lists.
 - **Mark as sent** asks first, and then records each notice that was on the list when she pressed it. Printing, copying and downloading record nothing, and Undo and Redo never alter the record. A review that was saved before there was a record opens with nothing sent.
 - **The printout** is the notices that **Print** or **Download text** last put out. Undo can't alter it, and it tells nobody until it's marked. Any marking of notices clears it, and so does forgetting the record. Marking a call doesn't.
 - **If the notices now due differ from the printout** by so much as a word, or none is due, Mark as sent says "The notices have changed since you last printed or downloaded them." It offers "Mark the 2 printed", "Mark the 12 on screen" if there are any, and Cancel. The printed ones are recorded as they read, and corrections and calls follow from that. If another tab prints other notices while she's being asked, she's asked again.
@@ -97,6 +98,7 @@ These are proved in site/src/rules, for any families, stops, choices and forbidd
 | A sent notice is remembered. | Marking notices records each one's trip, and leaves every other family's alone. None is due just afterward, and any later difference from it brings a correction. | record |
 | She's asked which notices she sent. | The page marks notices only after a yes in a dialog. If their text differs from the printout that it looked up, she was asked which she sent, and picked just those. | site/src/app.stet |
 | Nobody is left to use a closed crossing. | If the walk in a family's latest notice or call touches a forbidden crossing, it has a notice due or is listed to be called, and that crossing is among the closed ones that are found for it. Putting those into words is only tested. Nobody else is listed, and nobody gets both. An entry has the family's real trip, and just the crossings that have closed. Marking it called records that walk and ends the entry, and never brings or cancels a notice. | record |
+| She can see what a family was last told. | A family has a "Last told" exactly when it's on record, and that's the trip on record. A correction or a call is then given as due exactly when Notices has one for it. The doorstep's words, including "Same as today", are only tested. | record |
 | The router knows who's worse off. | A family is marked as losing or gaining the bus, walking farther or less, or unchanged, exactly when it is. Among families with a bus on both sides, the totals count just the children who walk, ride or wait more or less, and give the largest increase. | impact |
 | She's warned of the worst. | There's a warning, with the right number, exactly when children lose the bus, or a bus gains riders and ends up with more than it seats. There's one about declining, with the right numbers, exactly when a bus is overloaded without a change and carries fewer children with it. There's one about a choice exactly when it's in force without a change and on hold with it, so there's none for a hold that declining brings. | impact |
 | She gets what she's shown. | A change's preview is exactly what she has on accepting it, and its other side is what she has on declining it, down to each walk and time. The whole proposal is exactly what she has on accepting every change. | review |

@@ -128,7 +128,7 @@ test "starting over asks first, and keeps the record unless she says to forget i
   expect notified(tab) == ["Ortiz", "Quinn"] and tab.count(css(".correction")) == 0
 }
 
-test "the review and the stop lists ignore the record" {
+test "with no doorstep open, the review and the stop lists ignore the record" {
   tab = open_tab("/")
   accept(tab, small_move)
   open_entry(tab, "Accepted so far")

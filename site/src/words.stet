@@ -4,7 +4,7 @@ import ./rules/choices { Arrangement, Hold }
 import ./rules/grid { Corner, Spot }
 import ./rules/impact { Comparison, Measure, Relief, Warning }
 import ./rules/plan { Bus }
-import ./rules/record { Detour }
+import ./rules/record { Detour, Standing }
 import ./rules/service { Family }
 import ./rules/timetable { Call }
 import ./rules/walks { Walk, WalkRules }
@@ -96,6 +96,15 @@ pub fn detour(it: Detour) -> Text {
     "The walk to {corner_name(walk.stop)} is now {miles(walk.lots())}.",
     where_to_cross(walk) else "It needs no guarded crossing.",
   ].join(" ")
+}
+
+pub fn last_told(it: Standing) -> Text {
+  told = "Last told: {it.told.trip.map(trip => call(trip.call)) else "no bus"}."
+  match it.due {
+    none => told
+    some(:correction) => "{told} A correction is due."
+    some(:call) => "{told} A call is due."
+  }
 }
 
 fn children_who(count: Int, one_does: Str, many_do: Str) -> Text {

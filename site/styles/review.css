@@ -86,6 +86,7 @@
   dd { font-weight: 600 }
   .facts { flex: 1 1 30rem; display: flex; flex-wrap: wrap; gap: 4px 20px }
   .facts > div { flex: 1 1 auto }
+  .last-told { flex-basis: 100%; &.bad { font-weight: 600 } }
   > button { position: absolute; inset: 6px 6px auto auto }
   > footer { flex-basis: 100%; display: flex; flex-wrap: wrap; align-items: center; gap: 6px 16px }
 }

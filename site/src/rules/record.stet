@@ -112,6 +112,23 @@ pub fn Record.with_called(take self, detour: Detour) -> Record {
   self
 }
 
+pub type Due = correction | call
+
+// What a family that has been sent a notice was last told, and what it has yet to hear.
+pub data Standing { told: Told, due: Due? }
+
+// `impact` compares today's trip with the revised one, which follows `rules`.
+pub fn Record.standing(self, impact: Impact, rules: WalkRules) -> Standing? {
+  claim result?.told == @told.get(impact.family.name)
+  claim if result is some(it) {
+    (it.due == :correction) == is_changed(it.told.trip, impact.after)
+  }
+
+  told = try @told.get(impact.family.name)
+  if @since_told(impact).needs_notice() { return Standing { told, due: :correction } }
+  Standing { told, due: @detour(impact, rules).map(_ => Due.call) }
+}
+
 spec fn have_own_names(impacts: [Impact]) -> Bool {
   every a in impacts {
     every b in impacts { a.family.name != b.family.name or a == b }
@@ -214,4 +231,14 @@ pub proof fn calls_leave_notices_due(
 ) {
   claim record.with_called(detour).due(outcome).any(it => it.family == family)
     == record.due(outcome).any(it => it.family == family)
+}
+
+// A doorstep says that a correction or a call is due exactly when Notices lists one.
+pub proof fn standing_agrees_with_notices(record: Record, outcome: Comparison, impact: Impact) {
+  require have_own_names(outcome.impacts()) and outcome.impacts().has(impact)
+  require record.has_written_to(impact.family)
+
+  spec due = record.standing(impact, outcome.after.rules)?.due
+  claim (due == :correction) == record.due(outcome).any(it => it.family == impact.family)
+  claim (due == :call) == record.detours(outcome).any(it => it.family == impact.family)
 }

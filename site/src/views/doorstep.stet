@@ -6,17 +6,31 @@ import ../desk
 import ../rules/impact { Impact, Measure }
 import ../rules/service { Family }
 import ../saved
+import ../sent
 import ../town/millbrook { district }
 import ../words
 import ./parts { BusChange, EffectLabel, Growth, StopChange }
 import ./stop_choice { ChoiceButtons, ChosenStop }
 
 pub view Doorstep(it: Impact) {
+  live standing = if desk.focus == :accepted {
+    sent.record.standing(it, saved.draft.rules)
+  } else {
+    none
+  }
+
+  // "No change" would pass for saying that the family's notice still holds.
+  live label: Str? = if it.effect() == :same and @standing?.due == :correction {
+    "Same as today"
+  } else {
+    none
+  }
+
   <section class="doorstep" aria-label="From the doorstep">
     <div>
       <h3>"{it.family.name} family " <small>{it.family.address}</small></h3>
       <p>{words.first_names(it.family)}</p>
-      <EffectLabel effect={it.effect()}/>
+      <EffectLabel effect={it.effect()} label={@label}/>
     </div>
     if it.after is none {
       <p class="facts">
@@ -33,6 +47,9 @@ pub view Doorstep(it: Impact) {
           </div>
         }
       </dl>
+    }
+    if @standing is some(standing) {
+      <p class="last-told" class.bad={standing.due is not none}>{words.last_told(standing)}</p>
     }
     if it.arrangement is not none or desk.focus == :accepted {
       <footer>

@@ -17,12 +17,12 @@ pub view BusBadge(bus: Bus) {
   <span class="bus-badge bus-{bus.number}">{words.bus_name(bus)}</span>
 }
 
-pub view EffectLabel(effect: Effect) {
+pub view EffectLabel(effect: Effect, label: Str? = none) {
   <span class="effect-label">
     <svg class="home effect-{effect.name}" viewBox="-7 -7 14 14" aria-hidden="true">
       <path d={layers.house_outline}/>
     </svg>
-    {effect.label}
+    {label else effect.label}
   </span>
 }
 
