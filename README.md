@@ -24,6 +24,7 @@ These must always hold:
 - A family has a notice due exactly when its stop, bus or pickup time differs from what it was last told. So none is due just after marking them sent.
 - A family whose latest notice or call sends it over a crossing that's now forbidden has that crossing named, in its due notice or its call.
 - Notices that differ from the last printout are never marked without asking which she sent.
+- No edit takes back an accepted change without saying so.
 - Only marking notices sent, marking a call, or choosing to forget alters the record of what was sent.
 
 The rules behind them:
@@ -40,6 +41,7 @@ The rules behind them:
 - **A notice names each crossing that has closed** since the family's latest notice or call sent it that way, even if it loses the bus: "Do not cross: Mill Creek at Dogwood St has no guard now." There's a line for each, in walking order.
 - **Call these families,** on Notices, lists a family that was told to use a crossing that's now forbidden, and has no notice due. It gives the closed crossing, and the new walk's length and crossings. The entry stays until the guard is back, a notice is due, or she marks it called, which records the new walk as told. It isn't printed or downloaded. The Notices tab counts these families apart from the notices, when there are any.
 - **A change's heading warns of declining too,** whatever the verdict, for each bus that's overloaded without the change and carries fewer children with it: "Without this change, Bus 4 is overloaded by 3". If it's overloaded either way, it adds "(by 1 with it)".
+- **An edit that takes back an accepted change names it** at once: "No longer accepted: Hazel & 4th". That stays until she dismisses it, leaves the editor, or the change is accepted again. Undoing or redoing an edit of the stops counts as one, and is named on whichever screen she's on. Undoing a verdict and starting over name nothing, and nor do other tabs.
 - **Start over** asks first, and cancelling changes nothing. It keeps the record and the printout, unless she ticks "Also forget which notices were sent", which starts unticked and can't be undone.
 
 ## Choosing a family's stop
@@ -103,11 +105,12 @@ These are proved in site/src/rules, for any families, stops, choices and forbidd
 | She's warned of the worst. | There's a warning, with the right number, exactly when children lose the bus, or a bus gains riders and ends up with more than it seats. There's one about declining, with the right numbers, exactly when a bus is overloaded without a change and carries fewer children with it. There's one about a choice exactly when it's in force without a change and on hold with it, so there's none for a hold that declining brings. | impact |
 | She gets what she's shown. | A change's preview is exactly what she has on accepting it, and its other side is what she has on declining it, down to each walk and time. The whole proposal is exactly what she has on accepting every change. | review |
 | Only accepted changes alter the stops. | Each corner where the plans differ belongs to exactly one change. It follows the proposal if that change is accepted, and otherwise stays as it is. Editing one of a change's own corners takes back its verdict, and a change that's still listed after an edit keeps its verdict. Moving a stop alters no other, and loses none. | changes, review, plan |
+| No edit silently takes back an accepted change. | After an edit of the stops, the changes to name are exactly those that were accepted or already named, and aren't accepted now. An accepted change that isn't among them still has just the stops that she accepted. That every control asks for these, and how long they show, is only tested. | review |
 
 **Where the proofs stop:**
 
 - Which stops make up a change, and so which corner a choice follows to, is only tested. It goes by place, and may not be where she dragged the stop.
-- An accepted change isn't proved to outlast an edit nearby. If the edit regroups it, the new change is undecided, and the stop lists go back to today's stops there.
+- An accepted change may not outlast an edit nearby. If the edit regroups it, she's told, the new change is undecided, and the stop lists go back to today's stops there.
 - What a family was "told" is what she marked: the printout, or the list when she pressed Mark as sent. Nothing checks that against what she mailed or said by phone.
 - Pickup times are proved for whatever order the stops are put in. Any order would pass, however long the ride.
 - A preview holds for the verdicts, choices and walking rules of that moment. Deciding another change can alter it.
@@ -147,4 +150,5 @@ The page uses Stet's look, data_table, zoomable, undo, tabs, combobox and MultiS
 - **panes,** since the twin maps have to stay the same size to be compared.
 - **sortable,** since the order of stops is worked out and not chosen.
 - **data_table for the families to call,** since each entry is a few sentences to read out, and has no columns.
+- **toasts for "No longer accepted",** since each line has to go by itself when its change is accepted again.
 - **diff_view,** since it compares text, and a notice compares four named facts.

@@ -15,6 +15,7 @@ import ./views/marking
 import ./views/notices { Notices }
 import ./views/review_screen { ReviewScreen }
 import ./views/stop_lists { StopLists }
+import ./views/taken_back { TakenBack }
 
 // Notices are marked only after a yes. If they read differently from the printout, she was asked
 // which she sent, and picked these.
@@ -46,6 +47,8 @@ view Page() {
           :stop_lists => <StopLists service={desk.outcome.after}/>
           :notices => <Notices outcome={desk.outcome}/>
         }
+        // Undo and Redo can make an edit from any screen.
+        if not saved.taken_back.is_empty() { <TakenBack/> }
       </tabs.Panel>
     </main>
     <dialog.ConfirmDialog/>

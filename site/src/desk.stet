@@ -27,7 +27,10 @@ pub table Screen | label: Str {
 
 pub var screen = Screen.review
 
-pub fn open(wanted: Screen) { @screen = wanted }
+pub fn open(wanted: Screen) {
+  if wanted != @screen { saved.dismiss_taken_back() }
+  @screen = wanted
+}
 
 // What the twin maps compare.
 pub type Focus = proposal | accepted | change(Change)

@@ -1,6 +1,7 @@
 // Keeps the review in the browser, with undo and redo.
 import storage
 import extra/undo
+import ./rules/changes { Change }
 import ./rules/plan { Plan }
 import ./rules/review { Review }
 import ./town/millbrook { district }
@@ -8,6 +9,9 @@ import ./town/millbrook { district }
 const untouched = Review { proposal: millbrook.proposal, rules: district.rules }
 
 var history = undo.History<Review>.new()
+
+// The accepted changes that this tab's edits have taken back, and that she has yet to dismiss.
+pub var taken_back = List<Change>()
 
 // Earlier versions of the page saved here. It stands in until she next saves.
 live older_slot = storage.slot("bus-route-review", untouched)
@@ -17,7 +21,7 @@ live slot = storage.slot(
   "bus-route-review",
   @older_slot.value,
   area: :unsent,
-  on.outside_change: @history.clear(),
+  on.outside_change: hear_other_tab(),
 )
 
 pub live draft = @slot.value
@@ -25,6 +29,17 @@ pub live is_unreadable = @slot.is_unreadable or (@slot.found is none and @older_
 pub live is_untouched = @draft == untouched
 pub live can_undo = @history.can_undo()
 pub live can_redo = @history.can_redo()
+
+fn hear_other_tab() {
+  @history.clear()
+  note_taken_back(copy @draft)
+}
+
+fn note_taken_back(before: Review) {
+  @taken_back = @draft.taken_back(district, before, @taken_back)
+}
+
+pub fn dismiss_taken_back() { @taken_back = [] }
 
 // The change is made to the newest saved review, which this tab may not have heard of yet. So it
 // should say only what she did, and carry nothing over from the draft.
@@ -36,6 +51,7 @@ pub fn change(make_change: pure fn(edit Review)) {
     newest
   })
 
+  note_taken_back(before)
   if before != shown { @history.clear() }
   if before != @draft { @history.record(before) }
 }
@@ -61,7 +77,12 @@ fn restore(step: Review) {
     true
   })
 
-  if not is_restored { @history.clear() }
+  if is_restored { note_taken_back(shown) } else { hear_other_tab() }
 }
 
-pub fn start_over() { change(it => it = untouched) }
+// She has just been told that this clears her verdicts, so it names no more of them.
+pub fn start_over() {
+  named = copy @taken_back
+  change(it => it = untouched)
+  @taken_back = named
+}

@@ -151,6 +151,48 @@ pub proof fn listed_changes_are_left_alone(current: Plan, was: Plan, now: Plan, 
   claim leaves_alone(change, was, now)
 }
 
+// The changes that she has to be told are no longer accepted, now that `before` has become this.
+// Those already `named` stay until they're accepted again. Only an edit of the stops adds to them,
+// since she knows of a verdict that she alters herself.
+pub fn Review.taken_back(
+  self,
+  district: District,
+  before: Review,
+  named: [Change],
+) -> List<Change> {
+  claim every it: Change {
+    result.has(it)
+      == (not @accepted(district).has(it)
+        and (named.has(it) or (before.proposal != @proposal and before.accepted(district).has(it))))
+  }
+
+  at_risk = if before.proposal != @proposal { before.accepted(district) } else { [] }
+  accepted = @accepted(district)
+  (named.filter(it => not at_risk.has(it)) + at_risk).filter(it => not accepted.has(it))
+}
+
+// Whatever the edit, an accepted change is named, or its stops are still just as she accepted them.
+pub proof fn no_edit_silently_alters_what_was_accepted(
+  before: Review,
+  after: Review,
+  district: District,
+  named: [Change],
+  change: Change,
+  corner: Corner,
+) {
+  require before.proposal != after.proposal
+  require before.accepted(district).has(change) and change.touches(corner)
+  claim after.taken_back(district, before, named).has(change)
+    or after.outcome(district).after.calls.get(corner)?.bus
+      == before.outcome(district).after.calls.get(corner)?.bus
+
+  if after.accepted(district).has(change) {
+    listed_changes_are_left_alone(district.plan, before.proposal, after.proposal, change)
+    prove before.outcome(district).after.calls.get(corner)?.bus == before.proposal.stops.get(corner)
+    prove after.outcome(district).after.calls.get(corner)?.bus == after.proposal.stops.get(corner)
+  }
+}
+
 // A preview's second side is what she gets on accepting that change, down to every walk and pickup
 // time. Its first side is what she gets on declining it, or leaving it undecided.
 pub proof fn preview_comes_true(

@@ -3,7 +3,7 @@ import random
 import test_tabs { BrowserTab, css, open_tab }
 import ../rules/changes { Change }
 import ../rules/review { Review, Verdict }
-import ../steps { accept, trip_of }
+import ../steps { accept, confirm_start_over, trip_of }
 import ../town/millbrook { district }
 import ../town/streets
 import ../words
@@ -56,6 +56,68 @@ test "an edit of a change's own corner names it, if it was accepted" {
   set_stop(tab, "Ivy", "8th", "Bus 3")
   expect named(tab).join("") == if was_accepted { small_move } else { "" }
   expect trip_of(tab, "Ortiz") == "Ivy & 9th, Bus 4, 7:34"
+}
+
+test "the names stay through other edits, until she dismisses them or leaves the editor" {
+  set_time_limit(120s)
+  tab = open_tab("/")
+  accept(tab, hazel)
+  accept(tab, small_move)
+  set_stop(tab, "Hazel", "6th", "No stop")
+  tab.type("Longest walk", "0.30 mi")
+  set_stop(tab, "Ivy", "8th", "Bus 3")
+  expect named(tab) == [hazel, small_move]
+  tab.click(each("Dismiss", "Stop lists"))
+  expect named(tab) == []
+  set_stop(tab, "Alder", "10th", "No stop")
+  expect named(tab) == []
+}
+
+test "a drag names what it takes back, and the message is in view on a phone" {
+  set_time_limit(120s)
+  tab = open_tab("/")
+  tab.resize(360, 740)
+  accept(tab, "Cedar & 10th → Cedar & 8th")
+  tab.click("Edit proposal")
+  tab.drag(css(".stop[data-tip^='Cedar & 8th']"), css(".home[data-family=Gallagher]"))
+  expect named(tab) == ["Cedar & 10th → Cedar & 8th"]
+  box = tab.bounding_box(css(".taken-back"))
+  expect box.y >= 0.0 and box.y + box.height <= 740.0
+  expect not tab.overflows_horizontally(css("html"))
+}
+
+test "redoing an edit names what it takes back on any screen, but undoing a verdict names nothing" {
+  set_time_limit(120s)
+  tab = after_regrouping_hazel()
+  tab.click("Undo")
+  tab.click("Undo")
+  expect named(tab) == [] and accepted(tab) == []
+  tab.click("Redo")
+  tab.click("Redo")
+  expect named(tab) == [hazel]
+}
+
+test "starting over names no more" {
+  set_time_limit(120s)
+  tab = open_tab("/")
+  accept(tab, hazel)
+  set_stop(tab, "Alder", "10th", "No stop")
+  confirm_start_over(tab)
+  expect named(tab) == []
+}
+
+test "an acceptance from another tab is named though unheard of, and ends the message for good" {
+  set_time_limit(120s)
+  tab = open_tab("/")
+  tab.click("Edit proposal")
+  tab.store(:unsent, "bus-route-review", all_accepted(), is_heard: false)
+  set_stop(tab, "Ivy", "8th", "Bus 3")
+  expect named(tab) == [small_move]
+  tab.store(:unsent, "bus-route-review", all_accepted())
+  expect named(tab) == []
+  undecided = Review { proposal: millbrook.proposal, rules: district.rules }
+  tab.store(:unsent, "bus-route-review", json.encode(undecided))
+  expect named(tab) == []
 }
 
 fn saved_acceptances(tab: BrowserTab) -> List<Change> {
