@@ -88,9 +88,11 @@ test "a second notice starts from the first, and a first from today's trip" {
 }
 
 test "a family that loses the bus is told which trip it no longer has, and where not to cross" {
+  set_time_limit(120s)
   tab = open_tab("/")
   accept(tab, "Cedar & 10th → Cedar & 8th")
   post_guard(tab, "Mill Creek at Cedar St")
+  expect notice_count(tab) == 9
   mark_as_sent(tab)
   remove_guard(tab, "Mill Creek at Cedar St")
   expect notified(tab) == ["Gallagher"] and not tab.is_visible("Call these families")
@@ -99,6 +101,23 @@ test "a family that loses the bus is told which trip it no longer has, and where
   )
   expect notice_for(tab, "Gallagher")
     .contains("\nDo not cross: Mill Creek at Cedar St has no guard now.\n")
+  expect tab.texts(css(".heading .danger"))
+    == ["5 children lose the bus", "2 children lose a bus that they were promised"]
+}
+
+test "she's warned that children lose a promised bus, until they've been told" {
+  set_time_limit(120s)
+  tab = open_tab("/")
+  accept(tab, "Hazel & 4th")
+  mark_as_sent(tab)
+  expect tab.texts(css(".heading .danger")) == []
+  tab.click("Review")
+  tab.click("Decline")
+  expect tab.texts(css(".heading .danger")) == []
+  open_notices(tab)
+  expect tab.texts(css(".heading .danger")) == ["3 children lose a bus that they were promised"]
+  mark_as_sent(tab)
+  expect tab.texts(css(".heading .danger")) == []
 }
 
 test "starting over asks first, and keeps the record unless she says to forget it" {
