@@ -83,6 +83,7 @@ fn mark(tab: BrowserTab, printed: Letters, edit rng: Rng) -> Letters {
 
 fn check_notices(tab: BrowserTab, review: Review, held: Letters) {
   shown = on_screen(tab)
+  var let_down = 0
   for it in review.outcome(district).impacts() {
     letter = held.get(it.family.name)
     expected = letter.map(text => trip_in(text)) else in_words(it.before)
@@ -90,7 +91,15 @@ fn check_notices(tab: BrowserTab, review: Review, held: Letters) {
     if shown.get(it.family.name) is some(due) {
       expect due.contains("This replaces our earlier notice.") == (letter is not none)
     }
+
+    if letter is not none and expected != no_bus and it.after is none {
+      let_down += it.family.children.size
+    }
   }
+
+  warned = tab.texts(css(".heading .danger")).filter(it => it.ends_with("they were promised"))
+  expect warned.map(it => it.cut(' ').0.to_int())
+    == if let_down > 0 { [some(let_down)] } else { [] }
 }
 
 // What sets one family's doorstep apart from another's.
