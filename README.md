@@ -40,6 +40,7 @@ The rules behind them:
 - **A notice names each guarded crossing** on the walk, in walking order: "Cross only with the guard: Mill Creek at Cedar St." With none, it has no such line.
 - **A notice names each crossing that has closed** since the family's latest notice or call sent it that way, even if it loses the bus: "Do not cross: Mill Creek at Dogwood St has no guard now." There's a line for each, in walking order.
 - **Call these families,** on Notices, lists a family that was told to use a crossing that's now forbidden, and has no notice due. It gives the closed crossing, and the new walk's length and crossings. The entry stays until the guard is back, a notice is due, or she marks it called, which records the new walk as told. It isn't printed or downloaded. The Notices tab counts these families apart from the notices, when there are any.
+- **The heading of Notices warns** "3 children lose a bus that they were promised", beside its other warnings. That counts the children of each unserved family whose latest sent notice gave it a bus, so it goes once their corrections are marked.
 - **A change's heading warns of declining too,** whatever the verdict, for each bus that's overloaded without the change and carries fewer children with it: "Without this change, Bus 4 is overloaded by 3". If it's overloaded either way, it adds "(by 1 with it)".
 - **An edit that takes back an accepted change names it** at once: "No longer accepted: Hazel & 4th". That stays until she dismisses it, leaves the editor, or the change is accepted again. Undoing or redoing an edit of the stops counts as one, and is named on whichever screen she's on. Undoing a verdict and starting over name nothing, and nor do other tabs.
 - **Start over** asks first, and cancelling changes nothing. It keeps the record and the printout, unless she ticks "Also forget which notices were sent", which starts unticked and can't be undone.
@@ -102,7 +103,7 @@ These are proved in site/src/rules, for any families, stops, choices and forbidd
 | Nobody is left to use a closed crossing. | If the walk in a family's latest notice or call touches a forbidden crossing, it has a notice due or is listed to be called, and that crossing is among the closed ones that are found for it. Putting those into words is only tested. Nobody else is listed, and nobody gets both. An entry has the family's real trip, and just the crossings that have closed. Marking it called records that walk and ends the entry, and never brings or cancels a notice. | record |
 | She can see what a family was last told. | A family has a "Last told" exactly when it's on record, and that's the trip on record. A correction or a call is then given as due exactly when Notices has one for it. The doorstep's words, including "Same as today", are only tested. | record |
 | The router knows who's worse off. | A family is marked as losing or gaining the bus, walking farther or less, or unchanged, exactly when it is. Among families with a bus on both sides, the totals count just the children who walk, ride or wait more or less, and give the largest increase. | impact |
-| She's warned of the worst. | There's a warning, with the right number, exactly when children lose the bus, or a bus gains riders and ends up with more than it seats. There's one about declining, with the right numbers, exactly when a bus is overloaded without a change and carries fewer children with it. There's one about a choice exactly when it's in force without a change and on hold with it, so there's none for a hold that declining brings. | impact |
+| She's warned of the worst. | There's a warning, with the right number, exactly when children lose the bus, or a bus gains riders and ends up with more than it seats. There's one about declining, with the right numbers, exactly when a bus is overloaded without a change and carries fewer children with it. There's one about a choice exactly when it's in force without a change and on hold with it, so there's none for a hold that declining brings. The children who lose a promised bus are counted exactly. | impact, record |
 | She gets what she's shown. | A change's preview is exactly what she has on accepting it, and its other side is what she has on declining it, down to each walk and time. The whole proposal is exactly what she has on accepting every change. | review |
 | Only accepted changes alter the stops. | Each corner where the plans differ belongs to exactly one change. It follows the proposal if that change is accepted, and otherwise stays as it is. Editing one of a change's own corners takes back its verdict, and a change that's still listed after an edit keeps its verdict. Moving a stop alters no other, and loses none. | changes, review, plan |
 | No edit silently takes back an accepted change. | After an edit of the stops, the changes to name are exactly those that were accepted or already named, and aren't accepted now. An accepted change that isn't among them still has just the stops that she accepted. That every control asks for these, and how long they show, is only tested. | review |
@@ -127,7 +128,7 @@ These are proved in site/src/rules, for any families, stops, choices and forbidd
 - Which kind a change is, and where the roads and crossings are.
 - That the search answers from what's accepted, and that Start over asks first.
 - That nothing but marking or forgetting alters the record. A test tries each control that edits the review, and printing, copying and downloading.
-- That Print and Download text keep the printout, that the one looked up is the latest from any tab, that each answer's button picks its own notices, and when the printout is cleared. site/src/mailed.tests works the page through drawn edits, printouts and markings, for families who know only what was mailed.
+- That Print and Download text keep the printout, that the one looked up is the latest from any tab, that each answer's button picks its own notices, and when the printout is cleared. site/src/mailed.tests works the page through drawn edits, printouts and markings, for families who know only what was mailed. It also reads their doorsteps, and the warning of a promised bus.
 - That a followed choice reads "(moved from …)", and follows in the editor, after a reload and through Undo. site/src/choosing.tests also compares following with a plain version.
 - That a stop beyond the limit can't be chosen until its box is ticked, and that the tick goes if the walk changes.
 - That an offer's crossings and load are the ones that the family then gets, and that choosing its own stop leaves its walk alone. In "Find seats", ties between stops, the order by name, that a family is listed once, and that a move comes true. site/src/choosing.tests compares these with a plain version, through generated verdicts, guards, limits and choices.

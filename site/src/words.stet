@@ -167,6 +167,10 @@ pub fn warning(it: Warning) -> Text {
   }
 }
 
+pub fn broken_promise(count: Int) -> Text {
+  "{children_who(count, "loses", "lose")} a bus that they were promised"
+}
+
 pub fn relief(it: Relief) -> Text {
   with_it = it.remaining.map(remaining => " (by {remaining} with it)") else ""
   "Without this change, {warning(:overloads(it.bus, it.excess))}{with_it}"
@@ -193,4 +197,5 @@ pub fn cost(comparison: Comparison) -> Text {
 
 expect direction(grid.corner(3, 3), grid.corner(1, 4)) == "1 block south and 2 blocks west"
 expect miles(1) == "0.05 mi" and miles(22) == "1.10 mi"
+expect broken_promise(1) == "1 child loses a bus that they were promised"
 expect clock(7 * 60 + 5) == "7:05"

@@ -47,7 +47,7 @@
 .decline[aria-pressed="true"] { background: var(--muted-foreground); color: var(--card) }
 
 /* These are too long for a phone's width. */
-.badge:is(.relief, .hold, .choice-status) { flex: 0 1 auto; width: auto; height: auto; white-space: normal }
+.badge:is(.relief, .hold, .choice-status, .broken-promise) { flex: 0 1 auto; width: auto; height: auto; white-space: normal }
 
 .figures {
   display: grid;

@@ -38,6 +38,18 @@ pub fn Record.due(self, outcome: Comparison) -> List<Impact> {
   outcome.impacts().map(it => @since_told(it)).filter(it => it.needs_notice())
 }
 
+// How many children are unserved, though their family's latest notice gave it a bus.
+pub fn Record.children_let_down(self, outcome: Comparison) -> Int {
+  claim result == outcome.impacts().sum(it => {
+    was_promised = @told.get(it.family.name) is some(latest) and latest.trip is not none
+    if was_promised and it.after is none { it.family.children.size } else { 0 }
+  })
+
+  outcome.impacts()
+    .filter(it => it.after is none and @told.get(it.family.name)?.trip is not none)
+    .sum(it => it.family.children.size)
+}
+
 // Notices that are printed or sent together: what each tells its family, and how they all read.
 pub data Batch { told: Map<Text, Told>, text: Text }
 pub Batch is Json

@@ -7,6 +7,7 @@ import ../letters { Letter }
 import ../rules/impact { Comparison }
 import ../rules/record { Batch }
 import ../sent
+import ../words
 import ./call_list { CallList }
 import ./marking { WhichWereSent }
 import ./parts { WarningBadge }
@@ -16,6 +17,7 @@ pub view Notices(outcome: Comparison) {
     Letter(notice, outcome.after.rules, is_correction: sent.record.has_written_to(notice.family))
   })
 
+  live let_down = sent.record.children_let_down(outcome)
   live batch = Batch(desk.due_notices, @written.map(letter => letter.text()).join("\n----\n\n"))
 
   fn download() {
@@ -33,6 +35,11 @@ pub view Notices(outcome: Comparison) {
       <div class="row">
         <h2>"Notices for families"</h2>
         for warning in outcome.warnings() key warning { <WarningBadge warning={warning}/> }
+        if @let_down > 0 {
+          <span class="badge danger broken-promise">
+            <Icon name={icons.triangle_alert}/>{words.broken_promise(@let_down)}
+          </span>
+        }
       </div>
       <p>
         "A notice is due for {@written.size} of {outcome.after.assignments.size} families. {desk.basis}"
