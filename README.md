@@ -61,7 +61,7 @@ The rules behind them:
 - **A stop beyond the walking limit needs consent,** by ticking "The parent agrees to walk 0.65 mi". The box starts unticked, and clears if that walk's length changes. The permitted walk to that stop is the greater of the limit in force and any agreed length. Consent goes when the choice is removed or replaced, even by choosing the same stop again.
 - **A choice names a corner,** whichever bus calls there. It's on hold while that corner has no stop and the choice can't follow it ("The stop is closed"), or else while no safe walk is short enough ("No safe walk within 0.40 mi", giving the permitted walk). It returns by itself when it can. The doorstep shows the choice and any hold, as they are on the right-hand map.
 - **A choice of one of today's stops follows it** to the corner that its move or merger names, even if that's on another bus. It's then in force, and the doorstep and "Chosen stops" give it as "Alder & 5th (moved from Birch & 5th)". It can't follow a stop that's removed, or one that a change created, or to a corner with no safe walk within the limit. What's saved is still the corner that she chose.
-- **Consent doesn't follow a stop,** since the parent agreed to the walk to the old corner. It stays listed with the choice, and counts again if the stop comes back. If the new corner is beyond the limit, she can choose it with fresh consent. The owner has yet to confirm this.
+- **Consent doesn't follow a stop,** since the parent agreed to the walk to the old corner. It stays listed with the choice, and counts again if the stop comes back. Once the choice has followed, the doorstep and "Chosen stops" name the corner that was agreed to: "0.55 mi to Ivy & 9th". If the new corner is beyond the limit, she can choose it with fresh consent.
 - **Choices apply at once to all revised routes,** as guards do: both sides of a preview, the whole proposal, the editor and what's accepted. Today's routes never have any. Whatever its verdict, a change's heading warns of each choice that's in force without it and on hold with it.
 - **Find seats,** on an overloaded bus's stop list, has each of its families with no choice in force that could walk, within the limit, to another bus with seats for all its children. Each is given its nearest such stop. The least added walk comes first, and then they go by name. One click makes that choice, in place of any that's on hold. It isn't printed.
 - **Chosen stops,** on Stop lists, has every choice by family name, with any agreed walk, and "In force" or the reason for its hold. It's printed unless it's empty. While a choice is in force, the driver's list says "(by arrangement)", the CSV's last column, Arranged, says "Yes", and any notice says "This stop is by arrangement with the transportation office."
@@ -129,7 +129,7 @@ These are proved in site/src/rules, for any families, stops, choices and forbidd
 - That the search answers from what's accepted, and that Start over asks first.
 - That nothing but marking or forgetting alters the record. A test tries each control that edits the review, and printing, copying and downloading.
 - That Print and Download text keep the printout, that the one looked up is the latest from any tab, that each answer's button picks its own notices, and when the printout is cleared. site/src/mailed.tests works the page through drawn edits, printouts and markings, for families who know only what was mailed. It also reads their doorsteps, and the warning of a promised bus.
-- That a followed choice reads "(moved from …)", and follows in the editor, after a reload and through Undo. site/src/choosing.tests also compares following with a plain version.
+- That a followed choice reads "(moved from …)", names the corner that was agreed to, and follows in the editor, after a reload and through Undo. site/src/choosing.tests also compares following with a plain version.
 - That a stop beyond the limit can't be chosen until its box is ticked, and that the tick goes if the walk changes.
 - That an offer's crossings and load are the ones that the family then gets, and that choosing its own stop leaves its walk alone. In "Find seats", ties between stops, the order by name, that a family is listed once, and that a move comes true. site/src/choosing.tests compares these with a plain version, through generated verdicts, guards, limits and choices.
 - Saving the review with its choices, saving the record, and undo, with two tabs and with storage that's full or unreadable. test/crash.mjs kills Chromium and looks for her verdicts and the record. The browser has no lock, so if two tabs save within a few milliseconds, one change may be lost.

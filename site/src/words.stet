@@ -80,6 +80,16 @@ pub fn chosen_stop(arrangement: Arrangement) -> Text {
   "{corner_name(arrangement.moved_to else return chosen)} (moved from {chosen})"
 }
 
+// Consent doesn't follow a stop, so a choice that has followed one says which corner it was for.
+pub fn agreed_walk(arrangement: Arrangement) -> Text? {
+  length = miles(try arrangement.choice.agreed)
+  if arrangement.moved_to is none {
+    length
+  } else {
+    "{length} to {corner_name(arrangement.choice.stop)}"
+  }
+}
+
 pub fn choice_status(hold: Hold?) -> Text {
   match hold {
     none => "In force"

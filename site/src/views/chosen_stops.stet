@@ -14,7 +14,7 @@ fn rows(service: Service) -> List<ChoiceRow> {
     ChoiceRow {
       family: it.family.name,
       stop: words.chosen_stop(arrangement),
-      agreed: arrangement.choice.agreed.map(lots => words.miles(lots)) else "None",
+      agreed: words.agreed_walk(arrangement) else "None",
       status: words.choice_status(arrangement.hold),
       is_on_hold: arrangement.hold is not none,
     }

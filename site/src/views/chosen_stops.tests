@@ -260,7 +260,7 @@ test "consent stays with the corner that it was given for" {
   expect hold_warnings(tab, merger) == ["Puts the Dang family's chosen stop on hold"]
   tab.click("Accept")
   expect chosen(tab) == [
-    "Becker | Alder & 5th (moved from Alder & 6th) | 0.55 mi | In force",
+    "Becker | Alder & 5th (moved from Alder & 6th) | 0.55 mi to Alder & 6th | In force",
     "Dang | Cedar & 3rd | 0.50 mi | On hold: The stop is closed",
   ]
   tab.resize(360, 740)
@@ -272,4 +272,26 @@ test "consent stays with the corner that it was given for" {
   open_entry(tab, alder_merger)
   tab.click("Decline")
   expect chosen(tab)[0] == "Becker | Alder & 6th | 0.55 mi | In force"
+}
+
+test "a followed choice names the corner that its walk was agreed to" {
+  set_time_limit(120s)
+  small_move = "Ivy & 9th → Ivy & 8th"
+  tab = open_tab("/")
+  choose_stop(tab, "Lopez", "Ivy & 9th", agreed: "0.55 mi")
+  accept(tab, small_move)
+  look_up(tab, "Lopez")
+  expect tab.texts(css(".chosen-stop")) == [
+    "Chosen stop: Ivy & 8th (moved from Ivy & 9th), with an agreed walk of 0.55 mi to Ivy & 9th In force",
+  ]
+  expect chosen(tab)
+    == ["Lopez | Ivy & 8th (moved from Ivy & 9th) | 0.55 mi to Ivy & 9th | In force"]
+
+  tab.click("Review")
+  open_entry(tab, small_move)
+  tab.click("Decline")
+  look_up(tab, "Lopez")
+  expect tab.texts(css(".chosen-stop"))
+    == ["Chosen stop: Ivy & 9th, with an agreed walk of 0.55 mi In force"]
+  expect chosen(tab) == ["Lopez | Ivy & 9th | 0.55 mi | In force"]
 }

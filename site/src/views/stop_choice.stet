@@ -16,8 +16,8 @@ import ./parts { BusBadge, ChoiceStatus }
 pub view ChosenStop(arrangement: Arrangement) {
   <p class="chosen-stop">
     <span>"Chosen stop: " <b>{words.chosen_stop(arrangement)}</b></span>
-    if arrangement.choice.agreed is some(lots) {
-      <span>", with an agreed walk of {words.miles(lots)}"</span>
+    if words.agreed_walk(arrangement) is some(walk) {
+      <span>", with an agreed walk of {walk}"</span>
     }
     " "
     <ChoiceStatus hold={arrangement.hold}/>
