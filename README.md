@@ -132,7 +132,7 @@ These are proved in site/src/rules, for any families, stops, choices and forbidd
 - That a followed choice reads "(moved from …)", names the corner that was agreed to, and follows in the editor, after a reload and through Undo. site/src/choosing.tests also compares following with a plain version.
 - That a stop beyond the limit can't be chosen until its box is ticked, and that the tick goes if the walk changes.
 - That an offer's crossings and load are the ones that the family then gets, and that choosing its own stop leaves its walk alone. In "Find seats", ties between stops, the order by name, that a family is listed once, and that a move comes true. site/src/choosing.tests compares these with a plain version, through generated verdicts, guards, limits and choices.
-- Saving the review with its choices, saving the record, and undo, with two tabs and with storage that's full or unreadable. test/crash.mjs kills Chromium and looks for her verdicts and the record. The browser has no lock, so if two tabs save within a few milliseconds, one change may be lost.
+- Saving the review with its choices, saving the record, and undo, with two tabs and with storage that's full or unreadable. test/crash.mjs kills Chromium and looks for her verdicts, the record and the printout. The browser has no lock, so if two tabs save within a few milliseconds, one change may be lost.
 - Which crossings a notice or a call names, and their order. site/src/told.tests plays families who remember only the words, through generated verdicts, guards, choices, notices and calls.
 - The wording of notices, calls and the CSV, that the CSV has its flags, that the paperwork marks just the choices in force, and that each notice gives the bus, time and stop that the CSV does.
 - Everything that the page draws, including its lists, totals, flags and warnings. Page tests read those back.

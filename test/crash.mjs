@@ -1,6 +1,7 @@
 #!/usr/bin/env node
 // Kills the browser just after three changes are accepted and their notices are marked as sent, and
-// checks that they still are. A page test can't, since its browser never crashes.
+// checks that they still are. It does the same for a printout that isn't marked yet. A page test
+// can't, since its browser never crashes.
 import assert from "node:assert/strict";
 import { withTab } from "./support/chromium.mjs";
 
@@ -31,8 +32,34 @@ async function readProgress(find) {
   return { decided, due: (await find(".notice-count")).innerText.trim() };
 }
 
+// So do these.
+async function downloadAndUndo(find) {
+  (await find(".change", 6)).click();
+  (await find(".accept[aria-pressed=false]")).click();
+  await find(".accept[aria-pressed=true]");
+  (await find(".notice-count")).click();
+  await find(".letter");
+  (await find(".heading button")).click();
+  (await find("[aria-label=Undo]")).click();
+  await find(".empty");
+  await new Promise((resolve) => setTimeout(resolve, 2000));
+}
+
+async function readAnswers(find) {
+  (await find(".notice-count")).click();
+  await find(".empty");
+  (await find(".heading button:enabled")).click();
+  return [...(await find("dialog[open] footer")).children].map((it) => it.innerText.trim());
+}
+
 await withTab(process.env.SITE, async (tab) => {
   await tab.run(acceptAndSendThree);
   await tab.crash();
   assert.deepEqual(await tab.run(readProgress), { decided: "3 of 8 decided", due: "0" });
+});
+
+await withTab(process.env.SITE, async (tab) => {
+  await tab.run(downloadAndUndo);
+  await tab.crash();
+  assert.deepEqual(await tab.run(readAnswers), ["Cancel", "Mark the 2 printed"]);
 });

@@ -1,9 +1,15 @@
 // What Mark as sent does when the notices have changed since they were printed or downloaded.
+import json
 import test_tabs { BrowserTab, css, open_tab }
+import ./rules/plan { Plan, stop }
+import ./rules/review { Review, Verdict }
+import ./rules/walks { WalkRules }
 import ./steps {
   accept, confirm_start_over, notice_count, notice_for, notified, open_notices, post_guard,
   remove_guard,
 }
+import ./town/millbrook { district }
+import ./town/streets
 
 with test_tabs
 
@@ -168,4 +174,29 @@ test "she's told if the printout can't be read, until she prints again" {
   expect tab.has_text(css(".alert"), "Your last printout couldn't be read")
   tab.click("Print")
   expect tab.count(css(".alert")) == 0
+}
+
+test "a printout for every family, with the longest walks, is marked on a phone" {
+  set_time_limit(120s)
+  var review = Review {
+    proposal: Plan([stop(2, 2, :two), stop(8, 2, :two), stop(2, 6, :two), stop(8, 6, :two)]),
+    rules: WalkRules { forbidden: Set(), limit: walks.max_limit },
+  }
+
+  review.verdicts = Map.of(review.changes(district), it => (it, Verdict.accepted))
+  tab = open_tab("/")
+  tab.resize(360, 740)
+  open_notices(tab)
+  tab.store(:unsent, "bus-route-review", json.encode(review))
+  tab.click("Download text")
+  crossings = tab.texts(css(".where-to-cross")).sum(it => it.split_text(", then ").size)
+
+  review.rules = WalkRules { forbidden: Set.of(streets.crossings.map(it => it.spot)), limit: 0 }
+  tab.store(:unsent, "bus-route-review", json.encode(review))
+  expect ask(tab) == [warning, "Cancel", "Mark the 56 printed", "Mark the 54 on screen"]
+  expect not tab.overflows_horizontally(css("dialog"))
+  tab.click("Mark the 56 printed")
+  expect tab.is_visible("87 children lose a bus that they were promised")
+  expect tab.count(css(".do-not-cross")) == crossings and crossings > 0
+  expect not tab.overflows_horizontally(css("html"))
 }

@@ -46,6 +46,9 @@
   li > div { flex: 1 1 16rem }
 }
 
+/* Its three answers fit on one line. */
+dialog.which-were-sent { width: min(34rem, 100% - 24px); max-width: none }
+
 .notices { display: grid; grid-template-columns: repeat(auto-fill, minmax(min(100%, 330px), 1fr)); gap: 14px }
 
 .panel.letter {

@@ -52,7 +52,11 @@ fn reply(take chosen: Batch?) {
 
 pub view WhichWereSent() {
   if @question is some(it) {
-    <dialog.AlertDialog aria-labelledby="which-were-sent" on.close={reply(none)}>
+    <dialog.AlertDialog
+      class="which-were-sent"
+      aria-labelledby="which-were-sent"
+      on.close={reply(none)}
+    >
       <h2 id="which-were-sent">
         "The notices have changed since you last printed or downloaded them."
       </h2>
