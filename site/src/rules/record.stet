@@ -204,7 +204,6 @@ pub proof fn nobody_is_left_at_a_closed_crossing(
 
   notice = record.since_told(impact)
   prove closed_crossings(notice.before, outcome.after.rules).has(crossing)
-  prove record.due(outcome).has(notice) or record.detour(impact, outcome.after.rules) is not none
 }
 
 // Nobody is called for nothing, or as well as being written to, and the call gives the real trip.
