@@ -34,7 +34,7 @@ The rules behind them:
 - **Under "Accepted so far", the doorstep** of a family that has been sent a notice adds "Last told: Bus 4 from Hazel & 4th at 7:39." or "Last told: no bus." Then comes "A correction is due." or "A call is due.", if one is. While a correction is due, that doorstep's "No change" reads "Same as today". The rest of Review ignores the record, and so do the stop lists.
 - **Mark as sent** asks first, and then records each notice that was on the list when she pressed it. Printing, copying and downloading record nothing, and Undo and Redo never alter the record. A review that was saved before there was a record opens with nothing sent.
 - **The printout** is the notices that **Print** or **Download text** last put out. Undo can't alter it, and it tells nobody until it's marked. Any marking of notices clears it, and so does forgetting the record. Marking a call doesn't.
-- **If the notices now due differ from the printout** by so much as a word, or none is due, Mark as sent says "The notices have changed since you last printed or downloaded them." It offers "Mark the 2 printed", "Mark the 12 on screen" if there are any, and Cancel. The printed ones are recorded as they read, and corrections and calls follow from that. If another tab prints other notices while she's being asked, she's asked again.
+- **If the notices now due differ from the printout** by so much as a word, even if none is due, Mark as sent says "The notices have changed since you last printed or downloaded them." It offers "Mark the 2 printed", "Mark the 12 on screen" if there are any, and Cancel. With no printout, or one that reads the same, it asks as usual. The printed ones are recorded as they read, and corrections and calls follow from that. If another tab prints other notices while she's being asked, she's asked again.
 - **Only the latest printout counts,** so mark one batch before you print the next. Copying a notice doesn't count, and nor does the browser's own Print. The page's Print counts even if it's then cancelled, since a page can't tell.
 - **A notice's "was" values** are what the family was last told. If one was sent before, it says "This replaces our earlier notice."
 - **A notice names each guarded crossing** on the walk, in walking order: "Cross only with the guard: Mill Creek at Cedar St." With none, it has no such line.
@@ -128,8 +128,9 @@ These are proved in site/src/rules, for any families, stops, choices and forbidd
 - Which kind a change is, and where the roads and crossings are.
 - That the search answers from what's accepted, and that Start over asks first.
 - That nothing but marking or forgetting alters the record. A test tries each control that edits the review, and printing, copying and downloading.
-- That Print and Download text keep the printout, that the one looked up is the latest from any tab, that each answer's button picks its own notices, and when the printout is cleared. site/src/mailed.tests works the page through drawn edits, printouts and markings, for families who know only what was mailed. It also reads their doorsteps, and the warning of a promised bus.
+- That Print and Download text keep the printout, that its text and its trips are those of the same notices, and when it's cleared. That the one looked up is the latest from any tab, and that the question shows and each of its buttons picks the right notices. site/src/mailed.tests works the page through drawn edits, printouts and markings, for families who know only what was mailed. It also reads their doorsteps, and the warning of a promised bus.
 - That a followed choice reads "(moved from …)", names the corner that was agreed to, and follows in the editor, after a reload and through Undo. site/src/choosing.tests also compares following with a plain version.
+- That "No longer accepted" shows and goes when it should. site/src/views/taken_back.tests also reads it after drawn edits, Undo and Redo.
 - That a stop beyond the limit can't be chosen until its box is ticked, and that the tick goes if the walk changes.
 - That an offer's crossings and load are the ones that the family then gets, and that choosing its own stop leaves its walk alone. In "Find seats", ties between stops, the order by name, that a family is listed once, and that a move comes true. site/src/choosing.tests compares these with a plain version, through generated verdicts, guards, limits and choices.
 - Saving the review with its choices, saving the record, and undo, with two tabs and with storage that's full or unreadable. test/crash.mjs kills Chromium and looks for her verdicts, the record and the printout. The browser has no lock, so if two tabs save within a few milliseconds, one change may be lost.
