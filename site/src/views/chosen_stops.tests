@@ -86,6 +86,7 @@ test "a choice that's on hold is listed with its reason, and marked nowhere" {
       Bus: Bus 4 (was Bus 3)
       Pickup: 7:38 a.m. (was 7:42 a.m.)
       Walk: 0.25 mi (was 0.35 mi)
+    Do not cross: Railway at 10th Ave has no guard now.
     Please be at the stop five minutes early.
 
     Millbrook Elementary Transportation
