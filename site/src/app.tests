@@ -1,8 +1,8 @@
-import json
 import test_tabs { BrowserTab, css, open_tab }
+import ./fixtures { all_accepted, stop_at_every_corner, undecided }
 import ./rules/plan { Plan, stop }
 import ./rules/review { Review, Verdict }
-import ./steps { accept, confirm_start_over, notice_count, open_notices }
+import ./steps { accept, confirm_start_over, notice_count, open_notices, open_with }
 import ./town/millbrook { district }
 
 with test_tabs
@@ -53,22 +53,6 @@ test "clicking and typing at random breaks nothing" {
   open_tab("/").run_random_steps(60)
 }
 
-fn open_with(proposal: Plan, is_accepted: Bool) -> BrowserTab {
-  var review = Review { proposal, rules: district.rules }
-  if is_accepted {
-    review.verdicts = Map.of(review.changes(district), it => (it, Verdict.accepted))
-  }
-
-  open_review(review)
-}
-
-fn open_review(review: Review) -> BrowserTab {
-  tab = open_tab("/")
-  tab.store(:unsent, "bus-route-review", json.encode(review))
-  tab.reload()
-  tab
-}
-
 // Each address's bus, pickup and stop, as the downloaded spreadsheet gives them.
 fn downloaded_trips(tab: BrowserTab) -> Map<Text, Text> {
   tab.click("Stop lists")
@@ -81,7 +65,7 @@ fn downloaded_trips(tab: BrowserTab) -> Map<Text, Text> {
 }
 
 test "the notices go to just the families whose lines in the stop lists differ" {
-  tab = open_with(millbrook.proposal, is_accepted: true)
+  tab = open_with(all_accepted())
   open_notices(tab)
   notified = tab.texts(css(".letter h3 small"))
   revised = downloaded_trips(tab)
@@ -91,7 +75,7 @@ test "the notices go to just the families whose lines in the stop lists differ" 
 }
 
 test "every notice gives the bus, time and stop that the driver's list has for that family" {
-  tab = open_with(millbrook.proposal, is_accepted: true)
+  tab = open_with(all_accepted())
   trips = downloaded_trips(tab)
   open_notices(tab)
   addresses = tab.texts(css(".letter:not(.ends-service) h3 small"))
@@ -117,12 +101,12 @@ test "whatever is decided and on show, the search gives the trip that the driver
 
   // Over the three runs, each change has each verdict.
   turn = each(0..3)
-  var review = Review { proposal: millbrook.proposal, rules: district.rules }
+  var review = undecided()
   for at, change in review.changes(district) {
     review.verdicts[change] = Verdict.all[(at + turn) % 3]
   }
 
-  tab = open_review(review)
+  tab = open_with(review)
   trips = downloaded_trips(tab)
   shown = [review.whole_proposal(district)]
     + review.changes(district).map(it => review.preview(district, it))
@@ -142,12 +126,12 @@ test "whatever is decided and on show, the search gives the trip that the driver
 }
 
 test "a proposal that changes nothing has nothing to review" {
-  tab = open_with(district.plan, is_accepted: false)
+  tab = open_with(undecided(district.plan))
   expect tab.is_visible("0 of 0 decided") and not tab.is_visible("Review the changes")
 }
 
 test "closing every stop lists every child as unserved" {
-  tab = open_with(Plan([]), is_accepted: true)
+  tab = open_with(all_accepted(Plan([])))
   tab.click("Stop lists")
   expect tab.is_visible("Unserved: 87 children") and tab.is_visible("This bus has no stops.")
   expect notice_count(tab) == 56 - 2
@@ -155,7 +139,7 @@ test "closing every stop lists every child as unserved" {
 
 test "one bus can be sent to every corner, and is flagged" {
   set_time_limit(120s)
-  tab = open_with(Plan(List.filled_by(99, n => stop(n % 11, n / 11, :one))), is_accepted: true)
+  tab = open_with(all_accepted(stop_at_every_corner))
   tab.click("Stop lists")
   expect tab.texts(css(".stop-list .danger")) == ["Bus 1 is overloaded by 59"]
 }

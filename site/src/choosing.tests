@@ -1,11 +1,12 @@
 // Checks choices, offers and moves against a plain version of their rules, on generated work.
+import ./fixtures { loosest_rules, undecided }
 import ./rules/choices { Arrangement, Choice, Hold }
 import ./rules/grid { Corner, Spot }
 import ./rules/offers
 import ./rules/plan { Bus }
 import ./rules/review { Review, Verdict }
-import ./rules/service { Assignment, Family, Service }
-import ./rules/walks { Limit, WalkRules }
+import ./rules/service { Family, Service }
+import ./rules/walks { Limit }
 import ./town/millbrook { district }
 import ./town/streets
 
@@ -23,7 +24,7 @@ type Step =
 type Steps = List<Step> where it.size <= 16
 
 fn after(steps: [Step]) -> Review {
-  var review = Review { proposal: millbrook.proposal, rules: district.rules }
+  var review = undecided()
   for step in steps {
     match step {
       :decide(at, verdict) => review = review.with_verdict(review.changes(district)[at], verdict)
@@ -164,7 +165,7 @@ test "the moves off a bus are all that there are, and each comes true" (
 
 // There's no notice for a different walk alone, so this mustn't send a family another way.
 test "choosing the stop that a family already has leaves its walk as it is" {
-  rules = each(district.rules, WalkRules { forbidden: Set(), limit: 20 })
+  rules = each(district.rules, loosest_rules)
   nearest = Service(district, millbrook.proposal, rules)
   served = nearest.assignments.filter_map(
     it => (it.family.name, Choice { stop: (try it.trip).call.corner })

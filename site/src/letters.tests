@@ -1,3 +1,4 @@
+import ./fixtures { loosest_rules }
 import ./rules/grid { spot }
 import ./rules/plan { Plan, stop }
 import ./rules/record
@@ -6,12 +7,11 @@ import ./town/millbrook { district }
 
 // With every crossing guarded, a family walks to the town's only stop.
 fn where_to_cross(name: Str, only_stop: plan.Stop) -> Text? {
-  rules = WalkRules { forbidden: Set(), limit: walks.max_limit }
-  served = Service(district, Plan([only_stop]), rules).assignments
+  served = Service(district, Plan([only_stop]), loosest_rules).assignments
   it = served.first_where(it => it.family.name == name) else panic("there's no such family")
   Letter(
     Impact { family: it.family, before: none, after: it.trip },
-    rules,
+    loosest_rules,
     is_correction: false,
   ).where_to_cross
 }

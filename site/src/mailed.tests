@@ -1,13 +1,13 @@
 // Works the real page through drawn rounds of editing, printing and marking. A family knows only
 // the words of the notices that she mailed, which may not be the ones on screen when she marks.
-import json
 import random { Rng }
 import test_tabs { BrowserTab, css, open_tab }
+import ./fixtures { undecided }
 import ./rules/impact { Effect }
 import ./rules/review { Review, Verdict }
 import ./rules/service { Trip }
 import ./rules/walks { WalkRules }
-import ./steps { open_notices, standing_of }
+import ./steps { open_notices, standing_of, store_review }
 import ./town/millbrook { district }
 import ./town/streets
 import ./words
@@ -56,10 +56,6 @@ fn altered(take review: Review, letters: Letters, edit rng: Rng) -> Review {
   }
 
   review
-}
-
-fn show(tab: BrowserTab, review: Review) {
-  tab.store(:unsent, "bus-route-review", json.encode(review))
 }
 
 // Presses Mark as sent, gives any of its answers, and returns the notices that she says she sent.
@@ -139,14 +135,13 @@ fn check_doorsteps(tab: BrowserTab, review: Review, held: Letters, edit seen: Se
 test "the page goes by the notices that each family was really sent" {
   set_time_limit(120s)
   var rng = random.new(each(0..4))
-  var review = Review { proposal: millbrook.proposal, rules: district.rules }
-  review.rules = WalkRules { forbidden: Set(), limit: 8 }
+  var review = undecided(rules: WalkRules { forbidden: Set(), limit: 8 })
   var held: Letters = Map(), seen = Set<Kind>()
   tab = open_tab("/")
   open_notices(tab)
   for _ in 0..8 {
     review = altered(review, held, edit rng)
-    show(tab, review)
+    store_review(tab, review)
     var printed: Letters = Map()
     if not tab.is_disabled("Print") and rng.chance(0.8) {
       tab.click(if rng.chance(0.5) { "Print" } else { "Download text" })
@@ -154,7 +149,7 @@ test "the page goes by the notices that each family was really sent" {
     }
 
     if rng.chance(0.8) { review = altered(review, printed, edit rng) }
-    show(tab, review)
+    store_review(tab, review)
     check_notices(tab, review, held)
     check_doorsteps(tab, review, held, edit seen)
     for name, letter in mark(tab, printed, edit rng) { held[name] = letter }

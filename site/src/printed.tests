@@ -1,19 +1,17 @@
 // What Mark as sent does when the notices have changed since they were printed or downloaded.
-import json
 import test_tabs { BrowserTab, css, open_tab }
+import ./fixtures { all_accepted, loosest_rules, small_move }
 import ./rules/plan { Plan, stop }
-import ./rules/review { Review, Verdict }
+import ./rules/review { Review }
 import ./rules/walks { WalkRules }
 import ./steps {
   accept, confirm_start_over, notice_count, notice_for, notified, open_notices, post_guard,
-  remove_guard,
+  remove_guard, store_review,
 }
-import ./town/millbrook { district }
 import ./town/streets
 
 with test_tabs
 
-const small_move = "Ivy & 9th → Ivy & 8th"
 const warning = "The notices have changed since you last printed or downloaded them."
 
 fn after_putting_out_small_move(control: Str) -> BrowserTab {
@@ -178,21 +176,17 @@ test "she's told if the printout can't be read, until she prints again" {
 
 test "a printout for every family, with the longest walks, is marked on a phone" {
   set_time_limit(120s)
-  var review = Review {
-    proposal: Plan([stop(2, 2, :two), stop(8, 2, :two), stop(2, 6, :two), stop(8, 6, :two)]),
-    rules: WalkRules { forbidden: Set(), limit: walks.max_limit },
-  }
-
-  review.verdicts = Map.of(review.changes(district), it => (it, Verdict.accepted))
+  proposal = Plan([stop(2, 2, :two), stop(8, 2, :two), stop(2, 6, :two), stop(8, 6, :two)])
+  var review = all_accepted(proposal, loosest_rules)
   tab = open_tab("/")
   tab.resize(360, 740)
   open_notices(tab)
-  tab.store(:unsent, "bus-route-review", json.encode(review))
+  store_review(tab, review)
   tab.click("Download text")
   crossings = tab.texts(css(".where-to-cross")).sum(it => it.split_text(", then ").size)
 
   review.rules = WalkRules { forbidden: Set.of(streets.crossings.map(it => it.spot)), limit: 0 }
-  tab.store(:unsent, "bus-route-review", json.encode(review))
+  store_review(tab, review)
   expect ask(tab) == [warning, "Cancel", "Mark the 56 printed", "Mark the 54 on screen"]
   expect not tab.overflows_horizontally(css("dialog"))
   tab.click("Mark the 56 printed")

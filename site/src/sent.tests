@@ -1,15 +1,13 @@
 import json
 import test_tabs { BrowserTab, css, open_tab }
-import ./rules/review { Review, Verdict }
+import ./fixtures { only_accepted, small_move }
 import ./steps {
-  accept, confirm_start_over, mark_as_sent, notice_count, notice_for, notified, open_entry,
-  open_notices, post_guard, remove_guard,
+  accept, mark_as_sent, notice_count, notice_for, notified, open_entry, open_notices, open_with,
+  post_guard, remove_guard,
 }
 import ./town/millbrook { district }
 
 with test_tabs
-
-const small_move = "Ivy & 9th → Ivy & 8th"
 
 const ortiz_correction = """
   To the Ortiz family, 934 Ivy St
@@ -175,8 +173,7 @@ test "what's recorded is what she saw, though another tab changes the list while
 test "a tab that missed another's marking doesn't erase it" {
   tab = open_tab("/")
   accept(tab, small_move)
-  var review = Review { proposal: millbrook.proposal, rules: district.rules }
-  review.verdicts[review.changes(district)[1]] = :accepted
+  review = only_accepted(["Cedar & 1st + Cedar & 3rd"])
   others = Record().with_sent(Batch(review.outcome(district).notices(), text: ""))
   tab.store(:unsent, "bus-route-sent", json.encode(others), is_heard: false)
   mark_as_sent(tab)
@@ -187,11 +184,7 @@ test "a tab that missed another's marking doesn't erase it" {
 }
 
 test "a review that was saved before there was a record opens with nothing sent" {
-  var earlier = Review { proposal: millbrook.proposal, rules: district.rules }
-  earlier.verdicts[earlier.changes(district)[6]] = :accepted
-  tab = open_tab("/")
-  tab.store(:unsent, "bus-route-review", json.encode(earlier))
-  tab.reload()
+  tab = open_with(only_accepted([small_move]))
   expect notified(tab) == ["Ortiz", "Quinn"] and tab.count(css(".correction, .alert")) == 0
 }
 

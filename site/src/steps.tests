@@ -1,5 +1,23 @@
 // Steps that the page tests share.
-import test_tabs { BrowserTab, css, in_row }
+import json
+import test_tabs { BrowserTab, css, in_row, open_tab }
+import ./rules/review { Review }
+
+// Saves as another tab would. This one doesn't hear of that if it's frozen at the time.
+pub fn store_review(tab: BrowserTab, review: Review, is_heard: Bool = true) {
+  tab.store(:unsent, "bus-route-review", json.encode(review), is_heard: is_heard)
+}
+
+pub fn stored_review(tab: BrowserTab) -> Review {
+  json.decode<Review>(tab.stored(:unsent, "bus-route-review") else panic("nothing is saved"))
+}
+
+pub fn open_with(review: Review) -> BrowserTab {
+  tab = open_tab("/")
+  store_review(tab, review)
+  tab.reload()
+  tab
+}
 
 pub fn open_entry(tab: BrowserTab, title: Str) { tab.click(css(".entry b", text: title)) }
 

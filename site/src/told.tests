@@ -1,8 +1,9 @@
 // Plays the families' side: each remembers only the words that it has read or heard.
+import ./fixtures { loosest_rules, undecided }
 import ./letters { Letter }
 import ./rules/offers
 import ./rules/record { Batch, Record }
-import ./rules/review { Review, Verdict }
+import ./rules/review { Verdict }
 import ./rules/service { Trip }
 import ./town/millbrook { district }
 import ./town/streets { corner_name }
@@ -43,8 +44,7 @@ test "no family is left with a wrong trip, or a closed crossing, and nobody to t
   set_time_limit(120s)
 
   // With long walks, every crossing guarded and the notices out, there are crossings to close.
-  var review = Review { proposal: millbrook.proposal, rules: district.rules }
-  review.rules = walks.WalkRules { forbidden: Set(), limit: walks.max_limit }
+  var review = undecided(rules: loosest_rules)
   var record = Record()
   today = review.outcome(district).before.assignments
   var heard = Map.of(today, it => (it.family.name, Heard { trip: in_words(it.trip) }))

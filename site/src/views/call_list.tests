@@ -1,13 +1,10 @@
-import json
 import test_tabs { BrowserTab, css, open_tab }
+import ../fixtures { all_accepted, loosest_rules, small_move }
 import ../rules/plan { Plan, stop }
-import ../rules/review { Review, Verdict }
-import ../rules/walks { WalkRules }
 import ../steps {
   accept, choose_stop, mark_as_sent, notice_count, notice_for, notified, open_notices, post_guard,
-  remove_guard, standing_of, table_rows, trip_of,
+  remove_guard, standing_of, store_review, table_rows, trip_of,
 }
-import ../town/millbrook { district }
 
 with test_tabs
 
@@ -73,7 +70,7 @@ test "a call outlasts other families' notices, and isn't downloaded with them" {
   set_time_limit(120s)
   tab = after_closing_rahmans_crossing()
   tab.click("Review")
-  accept(tab, "Ivy & 9th → Ivy & 8th")
+  accept(tab, small_move)
   expect notified(tab) == ["Ortiz", "Quinn"]
   tab.click("Download text")
   expect not tab.downloads()[0].text().contains("Rahman")
@@ -86,15 +83,9 @@ test "a call outlasts other families' notices, and isn't downloaded with them" {
 
 test "with every family on record and the longest walks, a double click marks just one call" {
   set_time_limit(120s)
-  var review = Review {
-    proposal: Plan([stop(3, 5, :two)]),
-    rules: WalkRules { forbidden: Set(), limit: walks.max_limit },
-  }
-
-  review.verdicts = Map.of(review.changes(district), it => (it, Verdict.accepted))
   tab = open_tab("/")
   tab.resize(1440, 900)
-  tab.store(:unsent, "bus-route-review", json.encode(review))
+  store_review(tab, all_accepted(Plan([stop(3, 5, :two)]), loosest_rules))
   tab.reload()
   expect notice_count(tab) == 56
   mark_as_sent(tab)

@@ -1,4 +1,5 @@
 import test_tabs { BrowserTab, css, open_tab }
+import ../fixtures { small_move }
 import ../steps {
   accept, choose_stop, confirm_start_over, look_up, mark_as_sent, notice_count, notice_for,
   notified, open_entry, post_guard, remove_guard, table_rows, trip_of,
@@ -116,10 +117,10 @@ test "a family that chooses its own stop keeps it when a nearer one opens" {
 
 test "a change warns that it closes a chosen stop, whatever its verdict, but not that it transfers one" {
   set_time_limit(120s)
-  (move, warning) = ("Ivy & 9th → Ivy & 8th", "Puts the Torres family's chosen stop on hold")
+  warning = "Puts the Torres family's chosen stop on hold"
   tab = open_tab("/")
   choose_stop(tab, "Torres", "Ivy & 9th", agreed: "0.45 mi")
-  open_entry(tab, move)
+  open_entry(tab, small_move)
   expect tab.texts(css(".heading .badge")) == [warning]
   tab.click("Accept")
   expect tab.texts(css(".heading .badge")) == [warning]
@@ -129,7 +130,7 @@ test "a change warns that it closes a chosen stop, whatever its verdict, but not
   expect marked(tab) == ([], []) and notified(tab) == ["Ortiz", "Quinn"]
   expect trip_of(tab, "Torres") == "Ginkgo & 8th, Bus 4, 7:38"
 
-  open_entry(tab, move)
+  open_entry(tab, small_move)
   tab.click("Decline")
   expect tab.texts(css(".heading .badge")) == [warning]
   expect trip_of(tab, "Torres") == "Ivy & 9th, Bus 4, 7:34"
@@ -194,7 +195,7 @@ test "undoing a move that a choice followed brings a correction" {
   set_time_limit(120s)
   tab = open_tab("/")
   choose_stop(tab, "Tanaka", "Ivy & 9th")
-  accept(tab, "Ivy & 9th → Ivy & 8th")
+  accept(tab, small_move)
   expect trip_of(tab, "Tanaka") == "Ivy & 8th, Bus 4, 7:35"
     and doorstep(tab, "Tanaka").1 == "0.30 mi"
   expect notified(tab) == ["Ortiz", "Quinn", "Tanaka"]
@@ -277,7 +278,6 @@ test "consent stays with the corner that it was given for" {
 
 test "a followed choice names the corner that its walk was agreed to" {
   set_time_limit(120s)
-  small_move = "Ivy & 9th → Ivy & 8th"
   tab = open_tab("/")
   choose_stop(tab, "Lopez", "Ivy & 9th", agreed: "0.55 mi")
   accept(tab, small_move)

@@ -1,16 +1,16 @@
 import json
 import test_tabs { BrowserTab, TabStorageArea, css, open_blank_tab, open_tab }
+import ../fixtures { only_accepted, small_move }
 import ../rules/choices { Choice }
 import ../rules/grid { corner, spot }
-import ../rules/review { Review, Verdict }
+import ../rules/review { Review }
 import ../steps {
-  accept, choose_stop, confirm_start_over, mark_as_sent, look_up, notice_count, open_entry,
+  accept, choose_stop, confirm_start_over, look_up, mark_as_sent, notice_count, open_entry,
+  store_review, stored_review,
 }
 import ../town/millbrook { district }
 
 with test_tabs
-
-const small_move = "Ivy & 9th → Ivy & 8th"
 
 test "verdicts can be undone and redone, and outlast a reload" {
   tab = open_tab("/")
@@ -42,16 +42,13 @@ test "two tabs share one review, and neither can undo the other's work" {
   expect first.is_disabled("Undo")
 }
 
-// Saves as another tab would, at a moment when this one is frozen and doesn't hear of it.
-fn save_unheard(tab: BrowserTab, review: Review) {
-  tab.store(:unsent, "bus-route-review", json.encode(review), is_heard: false)
+fn three_accepted() -> Review {
+  only_accepted(["Alder & 6th + Birch & 5th", "Cedar & 1st + Cedar & 3rd", "Cedar & 4th"])
 }
 
 test "a tab that missed another's save doesn't erase its verdicts" {
   tab = open_tab("/")
-  var others = Review { proposal: millbrook.proposal, rules: district.rules }
-  others.verdicts = Map.of(others.changes(district)[..3], it => (it, Verdict.accepted))
-  save_unheard(tab, others)
+  store_review(tab, three_accepted(), is_heard: false)
   accept(tab, small_move)
   expect tab.texts(css(".progress")) == ["4 of 8 decided"]
 }
@@ -92,10 +89,6 @@ fn use_control(tab: BrowserTab, control: Control) {
   }
 }
 
-fn stored_review(tab: BrowserTab) -> Review {
-  json.decode<Review>(tab.stored(:unsent, "bus-route-review") else panic("nothing is saved"))
-}
-
 test "no control erases a verdict, a stop, a guard or a choice that its tab hadn't heard of" {
   set_time_limit(120s)
   control = each(Control.all)
@@ -112,7 +105,7 @@ test "no control erases a verdict, a stop, a guard or a choice that its tab hadn
   others.proposal.stops[added] = :one
   others.rules.set_guard(guarded, true)
   others.choices["Patel"] = Choice { stop: corner(9, 2) }
-  save_unheard(tab, others)
+  store_review(tab, others, is_heard: false)
 
   use_control(tab, control)
   kept = stored_review(tab)
@@ -152,10 +145,8 @@ test "when the browser's storage is full, she's told, and can go on and undo" {
 }
 
 test "a review that an earlier version of the page saved is carried on, until she starts over" {
-  var earlier = Review { proposal: millbrook.proposal, rules: district.rules }
-  earlier.verdicts = Map.of(earlier.changes(district)[..3], it => (it, Verdict.accepted))
   tab = open_blank_tab()
-  tab.store(:local, "bus-route-review", json.encode(earlier))
+  tab.store(:local, "bus-route-review", json.encode(three_accepted()))
   tab.visit("/")
   expect tab.is_visible("3 of 8 decided")
   accept(tab, small_move)

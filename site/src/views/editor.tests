@@ -1,4 +1,5 @@
 import test_tabs { BrowserTab, css, open_tab }
+import ../fixtures { small_move }
 import ../steps { accept, notice_count }
 
 with test_tabs
@@ -45,7 +46,7 @@ test "a drag does nothing if it's escaped, or ends on another stop" {
 test "an accepted change that's altered has to be decided again, and the others stand" {
   tab = open_tab("/")
   accept(tab, "Cedar & 1st + Cedar & 3rd")
-  accept(tab, "Ivy & 9th → Ivy & 8th")
+  accept(tab, small_move)
   tab.click("Edit proposal")
   tab.type("Street", "Ivy St")
   tab.type("Avenue", "8th Ave")
@@ -53,7 +54,7 @@ test "an accepted change that's altered has to be decided again, and the others 
   tab.click("Review 8 changes")
   expect notice_count(tab) == 7 and tab.is_visible("1 of 8 decided")
   expect tab.texts(css("h2")) == ["The whole proposal"]
-  accept(tab, "Ivy & 9th → Ivy & 8th")
+  accept(tab, small_move)
   expect tab.is_visible("This stop passes from Bus 4 to Bus 2, and moves 1 block west.")
 }
 

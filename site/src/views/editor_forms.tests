@@ -1,11 +1,12 @@
 import test_tabs { css, open_tab }
+import ../fixtures { small_move }
 import ../steps { accept, notice_count, open_notices }
 
 with test_tabs
 
 test "moving a stop by keyboard doesn't take back her acceptance of a change nearby" {
   tab = open_tab("/")
-  accept(tab, "Ivy & 9th → Ivy & 8th")
+  accept(tab, small_move)
   tab.click("Edit proposal")
   tab.type("Street", "Ginkgo St")
   tab.type("Avenue", "8th Ave")

@@ -1,4 +1,5 @@
 import test_tabs { css, open_tab }
+import ../fixtures { small_move }
 import ../steps { accept, notice_count, notice_for, open_notices, post_guard }
 
 with test_tabs
@@ -49,7 +50,7 @@ test "the warnings above the notices are for what's been accepted, and not for t
 
 test "a notice can be copied, and they can all be downloaded" {
   tab = open_tab("/")
-  accept(tab, "Ivy & 9th → Ivy & 8th")
+  accept(tab, small_move)
   open_notices(tab)
   expected = """
     To the Quinn family, 792 Ivy St

@@ -1,4 +1,5 @@
 import test_tabs { BrowserTab, css, open_tab }
+import ../fixtures { small_move }
 import ../steps { accept, open_entry }
 
 with test_tabs
@@ -45,7 +46,7 @@ test "a transfer overloads a bus until another has made room on it" {
 test "a change that makes room on an overloaded bus says so, whatever its verdict" {
   tab = open_tab("/")
   accept(tab, "Hazel & 2nd")
-  open_entry(tab, "Ivy & 9th → Ivy & 8th")
+  open_entry(tab, small_move)
   expect tab.texts(css(".heading .badge")) == []
 
   warning = "Without this change, Bus 4 is overloaded by 3"

@@ -1,4 +1,5 @@
 import test_tabs { BrowserTab, css, open_tab }
+import ../fixtures { small_move }
 import ../steps { accept, open_entry }
 
 with test_tabs
@@ -7,7 +8,7 @@ fn cells(tab: BrowserTab, field: Str) -> List<Text> { tab.texts(css(".cell[data-
 
 test "each affected child has a row, with the worst off first" {
   tab = open_tab("/")
-  open_entry(tab, "Ivy & 9th → Ivy & 8th")
+  open_entry(tab, small_move)
   expect cells(tab, "name") == [
     "Vera Ortiz Grade 3 · 934 Ivy St",
     "Tess Ortiz Grade 1 · 934 Ivy St",
@@ -55,6 +56,6 @@ test "a search carries over to the next comparison" {
   tab = open_tab("/")
   tab.type("Search", "Quinn")
   tab.press("enter")
-  open_entry(tab, "Ivy & 9th → Ivy & 8th")
+  open_entry(tab, small_move)
   expect cells(tab, "name") == ["Enzo Quinn Grade K · 792 Ivy St"]
 }

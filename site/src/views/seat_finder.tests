@@ -1,4 +1,5 @@
 import test_tabs { BrowserTab, css, open_tab, wait }
+import ../fixtures { small_move }
 import ../steps { accept, choose_stop, confirm_start_over, notice_count, table_rows }
 
 with test_tabs
@@ -59,7 +60,7 @@ test "a move takes the place of a choice that's on hold, and of its consent" {
   tab = open_tab("/")
   choose_stop(tab, "Torres", "Ivy & 9th", agreed: "0.45 mi")
   choose_stop(tab, "Joshi", "Hazel & 11th")
-  accept(tab, "Ivy & 9th → Ivy & 8th")
+  accept(tab, small_move)
   accept(tab, "Hazel & 2nd")
   expect find_seats(tab).map(it => "{it.cut(' ').0}") == ["Torres"]
   tab.resize(360, 740)

@@ -1,11 +1,10 @@
-import json
 import test_tabs { BrowserTab, css, in_row, open_tab }
+import ../fixtures { all_accepted, small_move, stop_at_every_corner }
 import ../rules/plan { Plan, stop }
-import ../rules/review { Review, Verdict }
 import ../rules/walks { WalkRules }
 import ../steps {
-  accept, choose_stop, confirm_start_over, look_up, notice_count, notified, open_entry, post_guard,
-  remove_guard, table_rows, trip_of,
+  accept, choose_stop, confirm_start_over, look_up, notice_count, notified, open_entry, open_with,
+  post_guard, remove_guard, table_rows, trip_of,
 }
 
 with test_tabs
@@ -52,7 +51,7 @@ test "a choice counts on every revised map, and is saved, removed and undone" {
   expect loads(tab, "after") == ["27/28", "18/24", "20/28", "19/24"]
   tab.reload()
   expect tab.texts(css(".heading .badge")) == ["5 children lose the bus"]
-  open_entry(tab, "Ivy & 9th → Ivy & 8th")
+  open_entry(tab, small_move)
   expect ["before", "after"].all(side => loads(tab, side) == ["27/28", "18/24", "20/28", "19/24"])
   tab.click("Edit proposal")
   expect tab.texts(css(".loads li > span")) == ["25/28", "12/24", "21/28", "24/24"]
@@ -148,17 +147,12 @@ test "a stop is chosen only under what's accepted, but any doorstep shows the ch
   expect not tab.is_visible("Choose a stop") and not tab.is_visible("Use the nearest stop")
 }
 
-fn open_accepted(stops: [plan.Stop]) -> BrowserTab {
-  var review = Review { proposal: Plan(stops), rules: WalkRules { forbidden: Set(), limit: 8 } }
-  review.verdicts = Map.of(review.changes(district), it => (it, Verdict.accepted))
-  tab = open_tab("/")
-  tab.store(:unsent, "bus-route-review", json.encode(review))
-  tab.reload()
-  tab
+fn open_accepted(proposal: Plan) -> BrowserTab {
+  open_with(all_accepted(proposal, WalkRules { forbidden: Set(), limit: 8 }))
 }
 
 test "with no stops, it says that none is on offer" {
-  tab = open_accepted([])
+  tab = open_accepted(Plan([]))
   _ = offered(tab, "Torres")
   expect tab.is_visible("No stop is within a safe walk of 1.00 mi.")
 }
@@ -167,7 +161,7 @@ test "with no stops, it says that none is on offer" {
 // The grid stops one row short of the last to the north.
 test "with a stop at every corner, all those in reach are offered, and fit a phone" {
   set_time_limit(120s)
-  tab = open_accepted(List.filled_by(99, n => stop(n % 11, n / 11, :one)))
+  tab = open_accepted(stop_at_every_corner)
   expect offered(tab, "Sullivan").size == 2 * (25 - 1)
   tab.resize(360, 740)
   expect not tab.overflows_horizontally(css(".stop-chooser"))

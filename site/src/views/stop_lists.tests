@@ -1,11 +1,12 @@
 import test_tabs { css, open_tab }
+import ../fixtures { small_move }
 import ../steps { accept }
 
 with test_tabs
 
 test "a stop list follows the accepted changes, and no others" {
   tab = open_tab("/")
-  accept(tab, "Ivy & 9th → Ivy & 8th")
+  accept(tab, small_move)
   tab.click("Stop lists")
   expect tab.is_visible("84 of 87 children have a stop. 1 change accepted, and 7 still to decide.")
   expect tab.texts(css(".stop-list.bus-4 header p")) == ["20 of 24 seats · at school by 7:46"]

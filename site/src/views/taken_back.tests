@@ -1,9 +1,7 @@
-import json
 import random
 import test_tabs { BrowserTab, css, open_tab }
-import ../rules/changes { Change }
-import ../rules/review { Review, Verdict }
-import ../steps { accept, confirm_start_over, trip_of }
+import ../fixtures { all_accepted, small_move, undecided }
+import ../steps { accept, confirm_start_over, store_review, stored_review, trip_of }
 import ../town/millbrook { district }
 import ../town/streets
 import ../words
@@ -11,7 +9,6 @@ import ../words
 with test_tabs
 
 const hazel = "Hazel & 4th"
-const small_move = "Ivy & 9th → Ivy & 8th"
 
 fn set_stop(tab: BrowserTab, street: Str, avenue: Str, bus: Str) {
   tab.click("Edit proposal")
@@ -110,25 +107,13 @@ test "an acceptance from another tab is named though unheard of, and ends the me
   set_time_limit(120s)
   tab = open_tab("/")
   tab.click("Edit proposal")
-  tab.store(:unsent, "bus-route-review", all_accepted(), is_heard: false)
+  store_review(tab, all_accepted(), is_heard: false)
   set_stop(tab, "Ivy", "8th", "Bus 3")
   expect named(tab) == [small_move]
-  tab.store(:unsent, "bus-route-review", all_accepted())
+  store_review(tab, all_accepted())
   expect named(tab) == []
-  undecided = Review { proposal: millbrook.proposal, rules: district.rules }
-  tab.store(:unsent, "bus-route-review", json.encode(undecided))
+  store_review(tab, undecided())
   expect named(tab) == []
-}
-
-fn saved_acceptances(tab: BrowserTab) -> List<Change> {
-  text = tab.stored(:unsent, "bus-route-review") else panic("nothing is saved")
-  json.decode<Review>(text).accepted(district)
-}
-
-fn all_accepted() -> Text {
-  var review = Review { proposal: millbrook.proposal, rules: district.rules }
-  review.verdicts = Map.of(review.changes(district), it => (it, Verdict.accepted))
-  json.encode(review)
 }
 
 test "whatever she does in the editor, it names just the changes that are no longer accepted" {
@@ -136,8 +121,8 @@ test "whatever she does in the editor, it names just the changes that are no lon
   var rng = random.new(each(0..4))
   tab = open_tab("/")
   tab.click("Edit proposal")
-  tab.store(:unsent, "bus-route-review", all_accepted())
-  at_first = saved_acceptances(tab)
+  store_review(tab, all_accepted())
+  at_first = stored_review(tab).accepted(district)
   corners = district.plan.corners() + millbrook.proposal.corners()
   for _ in 0..20 {
     step = if rng.chance(0.5) { "Undo" } else { "Redo" }
@@ -149,7 +134,7 @@ test "whatever she does in the editor, it names just the changes that are no lon
       set_stop(tab, streets.street_names[corner.street], streets.avenue_name(corner.avenue), bus)
     }
 
-    now = saved_acceptances(tab)
+    now = stored_review(tab).accepted(district)
     lost = at_first.filter(it => not now.has(it))
     expect named(tab).sorted() == lost.map(words.change_title).sorted()
   }
