@@ -2,7 +2,10 @@ import test_tabs { BrowserTab, css, open_tab }
 import ./fixtures { all_accepted, stop_at_every_corner, undecided }
 import ./rules/plan { Plan, stop }
 import ./rules/review { Review, Verdict }
-import ./steps { accept, confirm_start_over, notice_count, open_notices, open_with }
+import ./steps {
+  accept, confirm_start_over, downloaded_sheet, map_loads, notice_count, open_entry, open_notices,
+  open_screen, open_with, trip_of,
+}
 import ./town/millbrook { district }
 
 with test_tabs
@@ -33,9 +36,8 @@ test "a route is drawn through its stops to the school" {
 
 test "each map shows its buses' loads, and flags the one that's overloaded" {
   tab = open_tab("/")
-  expect tab.texts(css(".side-before .loads li > span")) == ["27/28", "18/24", "19/28", "20/24"]
-  expect tab.texts(css(".side-after .loads li > span"))
-    == ["25/28", "12/24", "20/28", "overloaded 25/24"]
+  expect map_loads(tab, "before") == ["27/28", "18/24", "19/28", "20/24"]
+  expect map_loads(tab, "after") == ["25/28", "12/24", "20/28", "overloaded 25/24"]
 }
 
 test "every screen fits a phone" {
@@ -43,7 +45,7 @@ test "every screen fits a phone" {
   tab.resize(360, 740)
   accept(tab, "Cedar & 10th → Cedar & 8th")
   for screen in ["Edit proposal", "Stop lists", "Notices", "Review"] {
-    tab.click(css("[role=tab] span", text: screen))
+    open_screen(tab, screen)
     expect not tab.overflows_horizontally(css("html"))
   }
 }
@@ -53,14 +55,17 @@ test "clicking and typing at random breaks nothing" {
   open_tab("/").run_random_steps(60)
 }
 
-// Each address's bus, pickup and stop, as the downloaded spreadsheet gives them.
+// Each address's trip as the downloaded spreadsheet gives it, in the form that trip_of does.
 fn downloaded_trips(tab: BrowserTab) -> Map<Text, Text> {
-  tab.click("Stop lists")
-  tab.click("Download CSV")
-  sheet = (tab.downloads().last()?.text() else "").replace("\"", "")
-  Map.of(sheet.lines()[1..], line => {
+  Map.of(downloaded_sheet(tab)[1..], line => {
     cells = line.split(',').list()
-    ("{cells[6]}", cells[..3].join(" "))
+    trip = if cells[..3] == ["Unserved", "", ""] {
+      "Unserved"
+    } else {
+      "{cells[2]}, {cells[0]}, {cells[1]}"
+    }
+
+    ("{cells[6]}", trip)
   })
 }
 
@@ -80,20 +85,10 @@ test "every notice gives the bus, time and stop that the driver's list has for t
   open_notices(tab)
   addresses = tab.texts(css(".letter:not(.ends-service) h3 small"))
   facts = tab.texts(css(".letter dd")).map(it => "{it.cut_text(" was ").0}".replace(" a.m.", ""))
-  told = facts.chunks(4).map(it => "{it[1]} {it[2]} {it[0]}")
+  told = facts.chunks(4).map(it => it[..3].join(", "))
   expect told == addresses.map(it => trips[it]) and told.size == 45 - 3
-  expect tab.texts(css(".ends-service h3 small")).map(it => "{trips[it].trim()}")
+  expect tab.texts(css(".ends-service h3 small")).map(it => trips[it])
     == ["Unserved", "Unserved", "Unserved"]
-}
-
-// A family's bus, pickup and stop, as the search gives them.
-fn searched_trip(tab: BrowserTab, name: Str) -> Text {
-  tab.type("Find a family", name)
-  tab.press("enter")
-  match tab.texts(css(".doorstep dd")).map(it => "{it.cut_text(" was ").0}") {
-    [corner, bus, _, pickup, ..] => "{bus} {pickup.cut(' ').0} {corner}"
-    else => "Unserved"
-  }
 }
 
 test "whatever is decided and on show, the search gives the trip that the driver's list has" {
@@ -114,14 +109,14 @@ test "whatever is decided and on show, the search gives the trip that the driver
     family = comparison.notices()[0].family
     tab.click("Review")
     tab.click(css(".entry:nth-of-type({at + 1})"))
-    expect searched_trip(tab, family.name) == trips[family.address].trim()
+    expect trip_of(tab, family.name) == trips[family.address]
     expect tab.texts(css("h2")) == ["Accepted so far"]
   }
 
   for screen in Screen.all {
-    tab.click(css(".entry b", text: "Whole proposal"))
-    tab.click(css("[role=tab] span", text: screen.label))
-    expect searched_trip(tab, "Patel") == trips["1038 Dogwood St"].trim()
+    open_entry(tab, "Whole proposal")
+    open_screen(tab, screen.label)
+    expect trip_of(tab, "Patel") == trips["1038 Dogwood St"]
   }
 }
 

@@ -26,9 +26,30 @@ pub fn accept(tab: BrowserTab, title: Str) {
   tab.click("Accept")
 }
 
-pub fn open_notices(tab: BrowserTab) { tab.click(css("[role=tab] span", text: "Notices")) }
+pub fn accepted_titles(tab: BrowserTab) -> List<Text> {
+  tab.click("Review")
+  tab.texts(css(".change:has([data-verdict=accepted]) b"))
+}
+
+// `side` is "before" for the left-hand map, or "after".
+pub fn map_loads(tab: BrowserTab, side: Str) -> List<Text> {
+  tab.texts(css(".side-{side} .loads li > span"))
+}
+
+// This finds the Notices tab too, whose whole label has a count in it.
+pub fn open_screen(tab: BrowserTab, label: Str) { tab.click(css("[role=tab] span", text: label)) }
+
+pub fn open_notices(tab: BrowserTab) { open_screen(tab, "Notices") }
 
 pub fn notice_count(tab: BrowserTab) -> Int? { tab.texts(css(".notice-count"))[0].to_int() }
+
+// `bus` is a button's label, such as "Bus 3" or "No stop".
+pub fn set_stop(tab: BrowserTab, street: Str, avenue: Str, bus: Str) {
+  tab.click("Edit proposal")
+  tab.type("Street", "{street} St")
+  tab.type("Avenue", "{avenue} Ave")
+  tab.click(bus)
+}
 
 // Posts a guard by typing, which unlike the map needs no layout.
 pub fn post_guard(tab: BrowserTab, crossing: Str) {
@@ -37,6 +58,11 @@ pub fn post_guard(tab: BrowserTab, crossing: Str) {
   tab.press("down")
   tab.press("enter")
   tab.press("escape")
+}
+
+pub fn remove_guard(tab: BrowserTab, crossing: Str) {
+  tab.click("Edit proposal")
+  tab.click("Remove: {crossing}")
 }
 
 // A family's notice, as it's copied.
@@ -60,11 +86,6 @@ pub fn notified(tab: BrowserTab) -> List<Text> {
 pub fn confirm_start_over(tab: BrowserTab) {
   tab.click("Start over")
   tab.click("Yes, start over")
-}
-
-pub fn remove_guard(tab: BrowserTab, crossing: Str) {
-  tab.click("Edit proposal")
-  tab.click("Remove: {crossing}")
 }
 
 pub fn look_up(tab: BrowserTab, name: Str) {
@@ -93,6 +114,14 @@ pub fn trip_of(tab: BrowserTab, name: Str) -> Text {
 pub fn standing_of(tab: BrowserTab, name: Str) -> List<Text> {
   look_up(tab, name)
   tab.texts(css(".doorstep .effect-label, .doorstep .last-told"))
+}
+
+// The lines of the downloaded spreadsheet, without their quotes. The first has the headings.
+pub fn downloaded_sheet(tab: BrowserTab) -> List<Text> {
+  tab.click("Stop lists")
+  tab.click("Download CSV")
+  file = tab.downloads().last() else panic("nothing was downloaded")
+  file.text().replace("\"", "").lines().map(line => "{line}")
 }
 
 pub fn table_rows(tab: BrowserTab, within: Str) -> List<Text> {

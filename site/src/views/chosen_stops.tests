@@ -1,8 +1,9 @@
 import test_tabs { BrowserTab, css, open_tab }
 import ../fixtures { small_move }
 import ../steps {
-  accept, choose_stop, confirm_start_over, look_up, mark_as_sent, notice_count, notice_for,
-  notified, open_entry, post_guard, remove_guard, table_rows, trip_of,
+  accept, choose_stop, confirm_start_over, downloaded_sheet, look_up, map_loads, mark_as_sent,
+  notice_count, notice_for, notified, open_entry, post_guard, remove_guard, set_stop, table_rows,
+  trip_of,
 }
 
 with test_tabs
@@ -27,15 +28,11 @@ fn hold_warnings(tab: BrowserTab, title: Str) -> List<Text> {
   tab.texts(css(".heading .hold"))
 }
 
-fn revised_loads(tab: BrowserTab) -> List<Text> { tab.texts(css(".side-after .loads li > span")) }
-
 // Who's marked on the drivers' lists, and then in the spreadsheet.
 fn marked(tab: BrowserTab) -> (List<Text>, List<Text>) {
-  tab.click("Stop lists")
-  tab.click("Download CSV")
+  lines = downloaded_sheet(tab)
   riders =
     tab.texts(css("td.riders")).flat_map(it => it.split(';').list().map(name => "{name.trim()}"))
-  lines = (tab.downloads().last()?.text() else "").replace("\"", "").lines().map(it => "{it}")
   expect lines[0].ends_with(",Warning,Arranged")
   (riders.filter(it => it.contains("(")), lines[1..].filter(it => not it.ends_with(",")))
 }
@@ -174,7 +171,7 @@ test "a choice follows only on the routes that have the change, and can still be
   choose_stop(tab, "Becker", "Birch & 5th")
   whole: List<Text> = ["23/28", "14/24", "20/28", "overloaded 25/24"]
   open_entry(tab, "Whole proposal")
-  expect revised_loads(tab) == whole
+  expect map_loads(tab, "after") == whole
   tab.click("Edit proposal")
   expect tab.texts(css(".loads li > span")) == whole
   expect chosen(tab) == ["Becker | Birch & 5th | None | In force"]
@@ -185,10 +182,10 @@ test "a choice follows only on the routes that have the change, and can still be
   accept(tab, alder_merger)
   accept(tab, "Cedar & 4th")
   look_up(tab, "Becker")
-  expect revised_loads(tab)[..2] == ["overloaded 30/28", "15/24"]
+  expect map_loads(tab, "after")[..2] == ["overloaded 30/28", "15/24"]
   tab.click("Use the nearest stop")
   expect trip_of(tab, "Becker") == "Cedar & 4th, Bus 1, 7:37"
-  expect revised_loads(tab)[0] == "overloaded 32/28"
+  expect map_loads(tab, "after")[0] == "overloaded 32/28"
 }
 
 test "undoing a move that a choice followed brings a correction" {
@@ -241,10 +238,7 @@ test "a choice of a stop that's removed outright is held" {
   set_time_limit(120s)
   tab = open_tab("/")
   choose_stop(tab, "Torres", "Fir & 10th")
-  tab.click("Edit proposal")
-  tab.type("Street", "Fir St")
-  tab.type("Avenue", "10th Ave")
-  tab.click("No stop")
+  set_stop(tab, "Fir", "10th", "No stop")
   expect hold_warnings(tab, "Fir & 10th") == ["Puts the Torres family's chosen stop on hold"]
   tab.click("Accept")
   expect trip_of(tab, "Torres") == "Ginkgo & 8th, Bus 4, 7:38"

@@ -1,13 +1,12 @@
 import test_tabs { css, open_tab }
-import ../steps { accept, mark_as_sent, notice_count, open_entry, standing_of, trip_of }
+import ../steps { accept, look_up, mark_as_sent, notice_count, open_entry, standing_of, trip_of }
 
 with test_tabs
 
 test "a family is found by a child's name, and just its walks are traced" {
   tab = open_tab("/")
   accept(tab, "Cedar & 1st + Cedar & 3rd")
-  tab.type("Find a family", "cedar RAFI")
-  tab.press("enter")
+  look_up(tab, "cedar RAFI")
   expect tab.texts(css(".doorstep h3")) == ["Baptiste family 145 Cedar St"]
   expect tab.texts(css(".doorstep dd")) == [
     "Cedar & 2nd was Cedar & 1st",
@@ -52,8 +51,7 @@ test "a parent isn't told of a change that she has declined" {
   open_entry(tab, "Cedar & 10th → Cedar & 8th")
   tab.click("Decline")
   tab.reload()
-  tab.type("Find a family", "Patel")
-  tab.press("enter")
+  look_up(tab, "Patel")
   expect tab.texts(css(".doorstep .effect-label")) == ["No change"]
   expect tab.texts(css("h2")) == ["Accepted so far"]
   expect tab.texts(css(".doorstep dd"))[..4] == ["Cedar & 10th", "Bus 3", "0.25 mi", "7:38"]

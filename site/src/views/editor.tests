@@ -1,6 +1,6 @@
 import test_tabs { BrowserTab, css, open_tab }
 import ../fixtures { small_move }
-import ../steps { accept, notice_count }
+import ../steps { accept, notice_count, set_stop }
 
 with test_tabs
 
@@ -47,10 +47,7 @@ test "an accepted change that's altered has to be decided again, and the others 
   tab = open_tab("/")
   accept(tab, "Cedar & 1st + Cedar & 3rd")
   accept(tab, small_move)
-  tab.click("Edit proposal")
-  tab.type("Street", "Ivy St")
-  tab.type("Avenue", "8th Ave")
-  tab.click("Bus 2")
+  set_stop(tab, "Ivy", "8th", "Bus 2")
   tab.click("Review 8 changes")
   expect notice_count(tab) == 7 and tab.is_visible("1 of 8 decided")
   expect tab.texts(css("h2")) == ["The whole proposal"]
@@ -61,10 +58,7 @@ test "an accepted change that's altered has to be decided again, and the others 
 test "an accepted change that's altered and put back has to be decided again" {
   tab = open_tab("/")
   accept(tab, "Hazel & 4th")
-  tab.click("Edit proposal")
-  tab.type("Street", "Hazel St")
-  tab.type("Avenue", "4th Ave")
-  tab.click("No stop")
+  set_stop(tab, "Hazel", "4th", "No stop")
   tab.click("Bus 4")
   tab.click("Review 8 changes")
   expect notice_count(tab) == 0 and tab.is_visible("0 of 8 decided")

@@ -1,22 +1,18 @@
 import test_tabs { css, open_tab }
 import ../fixtures { small_move }
-import ../steps { accept, notice_count, open_notices }
+import ../steps { accept, accepted_titles, look_up, notice_count, open_notices, set_stop }
 
 with test_tabs
 
 test "moving a stop by keyboard doesn't take back her acceptance of a change nearby" {
   tab = open_tab("/")
   accept(tab, small_move)
-  tab.click("Edit proposal")
-  tab.type("Street", "Ginkgo St")
-  tab.type("Avenue", "8th Ave")
 
   // Until the stop has its new corner, it's taken to merge into Ivy & 8th.
-  tab.click("No stop")
-  tab.type("Avenue", "7th Ave")
-  tab.click("Bus 4")
+  set_stop(tab, "Ginkgo", "8th", "No stop")
+  set_stop(tab, "Ginkgo", "7th", "Bus 4")
   tab.click("Review 9 changes")
-  expect tab.texts(css(".change:has([data-verdict=accepted]) b")) == ["Ivy & 9th → Ivy & 8th"]
+  expect accepted_titles(tab) == [small_move]
   expect notice_count(tab) == 2
 }
 
@@ -25,8 +21,7 @@ test "a guard at the creek lets two stranded children reach the moved stop" {
   accept(tab, "Cedar & 10th → Cedar & 8th")
   tab.click("Edit proposal")
   tab.click(css("[data-tip='Mill Creek at Cedar St: forbidden']"))
-  tab.type("Find a family", "Gallagher")
-  tab.press("enter")
+  look_up(tab, "Gallagher")
   expect tab.texts(css(".heading .badge")) == ["3 children lose the bus"]
   expect tab.attribute(css(".side-after .walk"), "points")
     == "396,96 384,96 372,96 360,96 348,96 336,96"

@@ -1,6 +1,6 @@
 import test_tabs { css, open_tab }
 import ../fixtures { small_move }
-import ../steps { accept, notice_count, notice_for, open_notices, post_guard }
+import ../steps { accept, notice_count, notice_for, notified, open_notices, post_guard }
 
 with test_tabs
 
@@ -17,9 +17,7 @@ test "there are no notices for a change that's accepted and then declined" {
 test "a merger notifies its own riders and those picked up before them, but not those after" {
   tab = open_tab("/")
   accept(tab, "Cedar & 1st + Cedar & 3rd")
-  open_notices(tab)
-  expect tab.texts(css(".letter h3")).map(it => "{it.cut(' ').0}")
-    == ["Baptiste", "Bianchi", "Farouk", "Fischer", "Flores", "Haddad", "Yang"]
+  expect notified(tab) == ["Baptiste", "Bianchi", "Farouk", "Fischer", "Flores", "Haddad", "Yang"]
   expect tab.texts(css(".letter dd"))[4..8]
     == ["Alder & 2nd", "Bus 1", "7:36 a.m. was 7:31 a.m.", "0.30 mi"]
 }

@@ -1,6 +1,6 @@
 import test_tabs { BrowserTab, css, open_tab }
 import ../fixtures { small_move }
-import ../steps { accept, open_entry }
+import ../steps { accept, map_loads, open_entry }
 
 with test_tabs
 
@@ -40,7 +40,7 @@ test "a transfer overloads a bus until another has made room on it" {
   accept(tab, "Hazel & 11th")
   open_entry(tab, "Hazel & 2nd")
   expect tab.texts(css(".heading .badge")) == []
-  expect tab.texts(css(".side-after .loads li > span")) == ["20/28", "18/24", "24/28", "22/24"]
+  expect map_loads(tab, "after") == ["20/28", "18/24", "24/28", "22/24"]
 }
 
 test "a change that makes room on an overloaded bus says so, whatever its verdict" {

@@ -3,8 +3,8 @@ import ../fixtures { all_accepted, small_move, stop_at_every_corner }
 import ../rules/plan { Plan, stop }
 import ../rules/walks { WalkRules }
 import ../steps {
-  accept, choose_stop, confirm_start_over, look_up, notice_count, notified, open_entry, open_with,
-  post_guard, remove_guard, table_rows, trip_of,
+  accept, choose_stop, confirm_start_over, look_up, map_loads, notice_count, notified, open_entry,
+  open_with, post_guard, remove_guard, table_rows, trip_of,
 }
 
 with test_tabs
@@ -15,10 +15,6 @@ fn offered(tab: BrowserTab, name: Str) -> List<Text> {
   look_up(tab, name)
   tab.click("Choose a stop")
   table_rows(tab, ".stop-chooser")
-}
-
-fn loads(tab: BrowserTab, side: Str) -> List<Text> {
-  tab.texts(css(".side-{side} .loads li > span"))
 }
 
 fn shown_choice(tab: BrowserTab) -> List<Text> { tab.texts(css(".chosen-stop")) }
@@ -48,18 +44,20 @@ test "a choice counts on every revised map, and is saved, removed and undone" {
   tab = open_tab("/")
   choose_stop(tab, "Torres", "Fir & 10th")
   expect shown_choice(tab) == ["Chosen stop: Fir & 10th In force"]
-  expect loads(tab, "after") == ["27/28", "18/24", "20/28", "19/24"]
+  expect map_loads(tab, "after") == ["27/28", "18/24", "20/28", "19/24"]
   tab.reload()
   expect tab.texts(css(".heading .badge")) == ["5 children lose the bus"]
   open_entry(tab, small_move)
-  expect ["before", "after"].all(side => loads(tab, side) == ["27/28", "18/24", "20/28", "19/24"])
+  expect ["before", "after"].all(
+    side => map_loads(tab, side) == ["27/28", "18/24", "20/28", "19/24"]
+  )
   tab.click("Edit proposal")
   expect tab.texts(css(".loads li > span")) == ["25/28", "12/24", "21/28", "24/24"]
   expect notified(tab) == ["Torres"]
 
   look_up(tab, "Torres")
-  expect loads(tab, "before") == ["27/28", "18/24", "19/28", "20/24"]
-  expect loads(tab, "after") == ["27/28", "18/24", "20/28", "19/24"]
+  expect map_loads(tab, "before") == ["27/28", "18/24", "19/28", "20/24"]
+  expect map_loads(tab, "after") == ["27/28", "18/24", "20/28", "19/24"]
   tab.click("Use the nearest stop")
   expect notice_count(tab) == 0 and shown_choice(tab) == []
   expect not tab.is_visible("Use the nearest stop") and tab.is_focused("Choose a stop")
@@ -82,7 +80,7 @@ test "a family that would lose the bus can agree to walk farther, and stays if t
   tab.click("The parent agrees to walk 0.65 mi")
   tab.click("Choose Alder & 10th")
   expect tab.texts(css(".heading .badge")) == ["4 children lose the bus"]
-  expect loads(tab, "after")[2] == "16/28"
+  expect map_loads(tab, "after")[2] == "16/28"
 
   open_entry(tab, creek_move)
   tab.click("Decline")

@@ -1,6 +1,6 @@
 import test_tabs { css, open_tab }
 import ../fixtures { small_move }
-import ../steps { accept }
+import ../steps { accept, downloaded_sheet, look_up }
 
 with test_tabs
 
@@ -40,9 +40,7 @@ test "an overloaded bus is flagged in the spreadsheet too" {
 test "the spreadsheet has every child just once" {
   tab = open_tab("/")
   accept(tab, "Cedar & 10th → Cedar & 8th")
-  tab.click("Stop lists")
-  tab.click("Download CSV")
-  lines = tab.downloads()[0].text().replace("\"", "").lines().map(line => "{line}")
+  lines = downloaded_sheet(tab)
   expect lines.size == 1 + 87
     and Set.of(lines.map(line => "{line.split(',').list()[4]}")).size == 1 + 87
   expect lines.has("Bus 3,7:43,Cedar & 8th,0.10 mi,Eli Jackson,Grade 3,766 Cedar St,,")
@@ -52,8 +50,7 @@ test "the spreadsheet has every child just once" {
 test "a family that's looked up from the stop lists is shown as accepted so far" {
   tab = open_tab("/")
   tab.click("Stop lists")
-  tab.type("Find a family", "Patel")
-  tab.press("enter")
+  look_up(tab, "Patel")
   expect tab.texts(css("h2")) == ["Accepted so far"]
     and tab.texts(css(".doorstep dd"))[0] == "Cedar & 10th"
 }

@@ -1,7 +1,9 @@
 import random
 import test_tabs { BrowserTab, css, open_tab }
 import ../fixtures { all_accepted, small_move, undecided }
-import ../steps { accept, confirm_start_over, store_review, stored_review, trip_of }
+import ../steps {
+  accept, accepted_titles, confirm_start_over, set_stop, store_review, stored_review, trip_of,
+}
 import ../town/millbrook { district }
 import ../town/streets
 import ../words
@@ -10,22 +12,10 @@ with test_tabs
 
 const hazel = "Hazel & 4th"
 
-fn set_stop(tab: BrowserTab, street: Str, avenue: Str, bus: Str) {
-  tab.click("Edit proposal")
-  tab.type("Street", "{street} St")
-  tab.type("Avenue", "{avenue} Ave")
-  tab.click(bus)
-}
-
 fn named(tab: BrowserTab) -> List<Text> {
   tab.texts(css(".taken-back li")).map(it => {
     "{it.strip_prefix("No longer accepted: ") else panic("it says {it}")}"
   })
-}
-
-fn accepted(tab: BrowserTab) -> List<Text> {
-  tab.click("Review")
-  tab.texts(css(".change:has([data-verdict=accepted]) b"))
 }
 
 fn after_regrouping_hazel() -> BrowserTab {
@@ -42,7 +32,7 @@ test "an edit nearby that takes back an accepted change names it, until it's und
   tab.click("Undo")
   expect named(tab) == [] and trip_of(tab, "Rahman") == "Hazel & 4th, Bus 4, 7:39"
   set_stop(tab, "Alder", "10th", "No stop")
-  expect named(tab) == [] and accepted(tab) == [hazel]
+  expect named(tab) == [] and accepted_titles(tab) == [hazel]
 }
 
 test "an edit of a change's own corner names it, if it was accepted" {
@@ -88,7 +78,7 @@ test "redoing an edit names what it takes back on any screen, but undoing a verd
   tab = after_regrouping_hazel()
   tab.click("Undo")
   tab.click("Undo")
-  expect named(tab) == [] and accepted(tab) == []
+  expect named(tab) == [] and accepted_titles(tab) == []
   tab.click("Redo")
   tab.click("Redo")
   expect named(tab) == [hazel]
