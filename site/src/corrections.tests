@@ -1,6 +1,8 @@
+// What the page records when notices are marked as sent, and the corrections that follow.
 import json
 import test_tabs { BrowserTab, css, open_tab }
 import ./fixtures { only_accepted, small_move }
+import ./rules/record { Batch, Record }
 import ./steps {
   accept, mark_as_sent, notice_count, notice_for, notified, open_entry, open_notices, open_with,
   post_guard, remove_guard,

@@ -2,16 +2,16 @@
 // the words of the notices that she mailed, which may not be the ones on screen when she marks.
 import random { Rng }
 import test_tabs { BrowserTab, css, open_tab }
-import ./fixtures { undecided }
-import ./rules/impact { Effect }
-import ./rules/review { Review, Verdict }
-import ./rules/service { Trip }
-import ./rules/walks { WalkRules }
-import ./steps { open_notices, standing_of, store_review }
-import ./town/millbrook { district }
-import ./town/streets
-import ./words
-import ./rules/choices
+import ../fixtures { undecided }
+import ../rules/choices
+import ../rules/impact { Effect }
+import ../rules/review { Review, Verdict }
+import ../rules/service { Trip }
+import ../rules/walks { WalkRules }
+import ../steps { open_notices, standing_of, store_review }
+import ../town/millbrook { district }
+import ../town/streets
+import ../words
 
 with test_tabs
 

@@ -1,14 +1,14 @@
 // Checks choices, offers and moves against a plain version of their rules, on generated work.
-import ./fixtures { loosest_rules, undecided }
-import ./rules/choices { Arrangement, Choice, Hold }
-import ./rules/grid { Corner, Spot }
-import ./rules/offers
-import ./rules/plan { Bus }
-import ./rules/review { Review, Verdict }
-import ./rules/service { Family, Service }
-import ./rules/walks { Limit }
-import ./town/millbrook { district }
-import ./town/streets
+import ../fixtures { loosest_rules, undecided }
+import ../rules/choices { Arrangement, Choice, Hold }
+import ../rules/grid { Corner, Spot }
+import ../rules/offers
+import ../rules/plan { Bus }
+import ../rules/review { Review, Verdict }
+import ../rules/service { Family, Service }
+import ../rules/walks { Limit }
+import ../town/millbrook { district }
+import ../town/streets
 
 type ChangeNumber = Int where 0 <= it < 8
 type CrossingNumber = Int where 0 <= it < 27

@@ -1,14 +1,15 @@
-// Plays the families' side: each remembers only the words that it has read or heard.
-import ./fixtures { loosest_rules, undecided }
-import ./letters { Letter }
-import ./rules/offers
-import ./rules/record { Batch, Record }
-import ./rules/review { Verdict }
-import ./rules/service { Trip }
-import ./town/millbrook { district }
-import ./town/streets { corner_name }
-import ./words
-import ./rules/walks
+// Checks notices and phone calls on generated work, with no page. It plays the families' side, and
+// each remembers only the words that it has read or heard.
+import ../fixtures { loosest_rules, undecided }
+import ../letters { Letter }
+import ../rules/offers
+import ../rules/record { Batch, Record }
+import ../rules/review { Verdict }
+import ../rules/service { Trip }
+import ../rules/walks
+import ../town/millbrook { district }
+import ../town/streets { corner_name }
+import ../words
 
 type ChangeNumber = Int where 0 <= it < 8
 type CrossingNumber = Int where 0 <= it < 27
