@@ -5,47 +5,40 @@ import assert from "node:assert/strict";
 import { withTab } from "./support/chromium.mjs";
 import { pageTexts, papers, squeeze } from "./support/pdf.mjs";
 
-// This runs in the page. It gives each family the offer at `position`, and returns the rows that
-// "Chosen stops" should have.
-async function chooseForEveryone(find, position) {
-  (await find(".entry:last-child")).click();
+// The functions that take `page` run in the page. This one gives each family the offer at
+// `position`, and returns the rows that "Chosen stops" should have.
+async function chooseForEveryone(page, position) {
+  await page.openEntry("Accepted so far");
   const chosen = [];
   for (let at = 0; at < 56; at++) {
-    const home = await find(".side-after .home", at);
-    home.dispatchEvent(new MouseEvent("click", { bubbles: true }));
-    await find(`.side-after .home[data-family=${home.dataset.family}] .ring`);
-    (await find("#choose-stop")).click();
-    await find(".stop-chooser tbody button");
-    const row = [...document.querySelectorAll(".stop-chooser tbody tr")].at(position);
+    const home = await page.find(".side-after .home", at);
+    page.click(home);
+    await page.find(`.side-after .home[data-family=${home.dataset.family}] .ring`);
+    (await page.find("#choose-stop")).click();
+    await page.find(".stop-chooser tbody button");
+    const row = page.all(".stop-chooser tbody tr").at(position);
     const consent = row.querySelector("input");
     const [stop, , , walk] = [...row.cells].map((cell) => cell.textContent);
     chosen.push(`${home.dataset.family} ${stop} ${consent ? walk : "None"} In force`);
     consent?.click();
-    await new Promise((resolve) => setTimeout(resolve));
+    await page.sleep(0); // Choose is enabled once the tick has been drawn.
     row.querySelector("button").click();
-    await find(".chosen-stop");
+    await page.find(".chosen-stop");
   }
   return chosen;
 }
 
-// This runs in the page too, and returns what "Find seats" says.
-async function findSeats(find) {
-  (await find("[role=tab]", 2)).click();
-  (await find(".seat-finder button")).click();
-  return (await find(".seat-finder p")).innerText;
+// Returns what "Find seats" says.
+async function findSeats(page) {
+  await page.openScreen("Stop lists");
+  await page.press("Find seats");
+  return (await page.find(".seat-finder p")).innerText;
 }
 
-// This runs in the page too. It accepts every change, and returns the rows of "Chosen stops".
-async function acceptAll(find) {
-  (await find("[role=tab]", 0)).click();
-  for (let at = 0; at < 8; at++) {
-    (await find(".entry.change", at)).click();
-    (await find(".accept[aria-pressed=false]")).click();
-    await find("[data-verdict=accepted]", at);
-  }
-  (await find("[role=tab]", 2)).click();
-  await find(".chosen-stops tbody tr", 55);
-  const rows = [...document.querySelectorAll(".chosen-stops tbody tr")];
+async function readChosenStops(page) {
+  await page.openScreen("Stop lists");
+  await page.find(".chosen-stops tbody tr", 55);
+  const rows = page.all(".chosen-stops tbody tr");
   return rows.map((row) => [...row.cells].map((cell) => cell.textContent).join(" "));
 }
 
@@ -69,7 +62,8 @@ await withTab(process.env.SITE, async (tab) => {
 // The farthest stops are too far to follow, so these families choose their nearest.
 await withTab(process.env.SITE, async (tab) => {
   await tab.run(chooseForEveryone, 0);
-  const revised = await tab.run(acceptAll);
+  await tab.run((page) => page.acceptAll());
+  const revised = await tab.run(readChosenStops);
   const followed = revised.filter((row) => row.includes("(moved from")).length;
   console.log(`${followed} choices followed their stops`);
   assert(followed > 0);

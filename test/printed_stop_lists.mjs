@@ -8,44 +8,32 @@ import { pageTexts, papers, squeeze } from "./support/pdf.mjs";
 // As in "7:42Elm&2ndAnaandHanaDang;AmirDubois".
 const stopAndRiders = /\d:\d\d[A-Z][a-z]+&\d+\D+/g;
 
-// These three run in the page.
-async function acceptAll(find) {
-  (await find("[role=tab]", 0)).click();
-  await find(".change");
-  for (let at = 0; at < document.querySelectorAll(".change").length; at++) {
-    (await find(".change", at)).click();
-    (await find(".accept")).click();
-    await find("[data-verdict=accepted]", at);
-  }
-}
-
-async function giveEveryCornerToBusOne(find) {
-  (await find("[role=tab]", 1)).click();
-  for (let corner = 0; corner < 99; corner++) {
-    for (const [label, value] of [["Street", corner % 9], ["Avenue", corner % 11]]) {
-      const select = await find(`select[aria-label=${label}]`);
-      select.value = value;
-      select.dispatchEvent(new Event("input", { bubbles: true }));
-      select.dispatchEvent(new Event("change", { bubbles: true }));
+// The functions that take `page` run in the page.
+async function giveEveryCornerToBusOne(page) {
+  const [streets, avenues] = ["select[aria-label=Street]", "select[aria-label=Avenue]"];
+  await page.openScreen("Edit proposal");
+  for (const street of page.texts(`${streets} option`)) {
+    await page.pick(streets, street);
+    for (const avenue of page.texts(`${avenues} option`)) {
+      await page.pick(avenues, avenue);
+      await page.press("Bus 1");
     }
-    (await find(".segmented button", 1)).click();
   }
 }
 
 // Returns the downloaded spreadsheet, which the paper has to agree with.
-async function openStopLists(find) {
-  (await find("[role=tab]", 2)).click();
-  await find(".stop-list");
-  const button = await find(".heading button");
-  return new Promise((resolve) => {
-    const create = URL.createObjectURL;
-    URL.createObjectURL = (file) => (resolve(file.text()), create(file));
-    button.click();
-  });
+async function openStopLists(page) {
+  await page.openScreen("Stop lists");
+  await page.find(".stop-list");
+  let downloaded;
+  const create = URL.createObjectURL;
+  URL.createObjectURL = (file) => create((downloaded = file));
+  await page.press("Download CSV");
+  return downloaded.text();
 }
 
 async function checkPrint(tab, stopCount) {
-  await tab.run(acceptAll);
+  await tab.run((page) => page.acceptAll());
   const sheet = await tab.run(openStopLists);
   const rows = sheet.replaceAll('"', "").trim().split(/\r?\n/).slice(1).map((it) => it.split(","));
   assert.equal(rows.length, 87);

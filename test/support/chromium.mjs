@@ -5,6 +5,7 @@ import { mkdtemp, readFile, rm } from "node:fs/promises";
 import { createServer } from "node:http";
 import { tmpdir } from "node:os";
 import { extname, join } from "node:path";
+import { pageSteps } from "./page.mjs";
 
 const contentTypes = { ".html": "text/html", ".css": "text/css", ".js": "text/javascript" };
 const timeLimitMs = 120_000;
@@ -75,9 +76,9 @@ export async function withTab(folder, steps) {
   try {
     await start();
     await steps({
-      // Runs a function in the page, and passes it `find` and then `values`.
+      // Runs a function in the page, and passes it the steps of page.mjs and then `values`.
       async run(code, ...values) {
-        const expression = `(${code})(${find}, ...${JSON.stringify(values)})`;
+        const expression = `(${code})((${pageSteps})(), ...${JSON.stringify(values)})`;
         const params = { expression, awaitPromise: true, returnByValue: true };
         const { result, exceptionDetails } = await send("Runtime.evaluate", params);
         if (exceptionDetails) throw new Error(result.description);
@@ -98,14 +99,4 @@ export async function withTab(folder, steps) {
     await ended;
     await rm(profile, { recursive: true, force: true, maxRetries: 5 });
   }
-}
-
-// This runs in the page, and waits for an element to appear.
-async function find(selector, index = 0) {
-  for (let tries = 0; tries < 1000; tries++) {
-    const element = document.querySelectorAll(selector)[index];
-    if (element) return element;
-    await new Promise((resolve) => setTimeout(resolve, 20));
-  }
-  throw new Error(`The page never showed ${selector}`);
 }
