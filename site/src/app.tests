@@ -3,12 +3,31 @@ import ./fixtures { all_accepted, stop_at_every_corner, undecided }
 import ./rules/plan { Plan, stop }
 import ./rules/review { Review, Verdict }
 import ./steps {
-  accept, confirm_start_over, downloaded_sheet, map_loads, notice_count, open_entry, open_notices,
-  open_screen, open_with, trip_of,
+  accept, confirm_start_over, downloaded_sheet, map_loads, mark_as_sent, notice_count, notice_for,
+  open_entry, open_notices, open_screen, open_with, trip_of,
 }
 import ./town/millbrook { district }
 
 with test_tabs
+
+test "README's example runs as shown" {
+  set_time_limit(120s)
+  tab = open_tab("/")
+  accept(tab, "Hazel & 2nd")
+  expect tab.texts(css(".heading .badge")) == ["Bus 4 is overloaded by 3"]
+  accept(tab, "Hazel & 11th")
+  tab.click("Stop lists")
+  expect tab.texts(css(".stop-list header p")).map(it => "{it.cut_text(" · ").0}")
+    == ["20 of 28 seats", "18 of 24 seats", "24 of 28 seats", "22 of 24 seats"]
+  expect tab.count(css(".stop-list .danger")) == 0
+  open_notices(tab)
+  expect tab.has_text(css(".heading"), "A notice is due for 34 of 56 families.")
+  expect notice_for(tab, "Abbott").contains(
+    "  Stop: Hazel & 11th\n  Bus: Bus 3 (was Bus 4)\n  Pickup: 7:38 a.m. (was 7:30 a.m.)\n"
+  )
+  mark_as_sent(tab)
+  expect notice_count(tab) == 0
+}
 
 test "the first screen has the current and proposed stops side by side" {
   tab = open_tab("/")

@@ -5,8 +5,8 @@ import ./rules/plan { Plan, stop }
 import ./rules/review { Review }
 import ./rules/walks { WalkRules }
 import ./steps {
-  accept, confirm_start_over, notice_count, notice_for, notified, open_notices, post_guard,
-  remove_guard, store_review,
+  accept, choose_stop, confirm_start_over, mark_as_sent, notice_count, notice_for, notified,
+  open_notices, post_guard, remove_guard, store_review,
 }
 import ./town/streets
 
@@ -106,6 +106,48 @@ test "only the latest printout counts, and copying a notice isn't one" {
   expect ask(tab) == plain_question(12)
 }
 
+test "printing or downloading the stop lists isn't a printout of the notices" {
+  set_time_limit(120s)
+  tab = open_tab("/")
+  accept(tab, small_move)
+  for control in ["Stop lists", "Print", "Download CSV", "Review"] { tab.click(control) }
+  accept(tab, "Hazel & 4th")
+  expect ask(tab) == plain_question(12)
+  tab.click("Yes, they're sent")
+  expect tab.is_visible("Marked 12 notices as sent.")
+}
+
+test "a printout outlasts marking a family as called" {
+  set_time_limit(120s)
+  tab = open_tab("/")
+  post_guard(tab, "Railway at 4th Ave")
+  post_guard(tab, "Railway at 5th Ave")
+  tab.type("Longest walk", "0.45 mi")
+  mark_as_sent(tab)
+  remove_guard(tab, "Railway at 4th Ave")
+  tab.click("Review")
+  accept(tab, small_move)
+  expect notified(tab) == ["Ortiz", "Quinn"]
+  tab.click("Print")
+  tab.click("Mark as called: Rahman family")
+  tab.click("Undo")
+  expect notice_count(tab) == 0 and not tab.is_visible("Call these families")
+  expect ask(tab) == [warning, "Cancel", "Mark the 2 printed"]
+}
+
+test "one added line makes the notices differ from the printout, though no trip does" {
+  set_time_limit(120s)
+  line = "This stop is by arrangement with the transportation office.\n"
+  tab = after_putting_out_small_move("Print")
+  printed = notice_for(tab, "Quinn")
+  choose_stop(tab, "Quinn", "Ivy & 8th")
+  shown = notice_for(tab, "Quinn")
+  expect shown.contains(line) and shown.replace(line, "") == printed
+  expect ask(tab) == [warning, "Cancel", "Mark the 2 printed", "Mark the 2 on screen"]
+  tab.click("Mark the 2 printed")
+  expect notice_count(tab) == 0
+}
+
 test "starting over keeps the printout, unless she forgets the record" {
   set_time_limit(120s)
   tab = after_putting_out_small_move("Print")
@@ -129,6 +171,17 @@ test "she's asked again if another tab prints other notices while she's being as
   expect first.stored(:unsent, "bus-route-sent") is none
   first.click("Mark the 12 printed")
   expect notice_count(second) == 0 and second.is_disabled("Mark as sent")
+}
+
+test "she isn't asked again if another tab prints the very notices that she's marking" {
+  set_time_limit(120s)
+  (first, second) = (open_tab("/"), open_tab("/"))
+  accept(first, small_move)
+  expect ask(first) == plain_question(2)
+  open_notices(second)
+  second.click("Print")
+  first.click("Yes, they're sent")
+  expect question(first) == [] and notice_count(first) == 0
 }
 
 test "a tab goes by a printout, or its clearing, that it hadn't heard of" {

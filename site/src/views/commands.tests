@@ -1,6 +1,6 @@
 import test_tabs { css, open_tab }
 import ../fixtures { small_move }
-import ../steps { open_entry }
+import ../steps { accept, notice_count, open_entry }
 
 with test_tabs
 
@@ -24,4 +24,17 @@ test "no change is decided from behind the help" {
   tab.press("a")
   tab.click("Close")
   expect tab.is_visible("0 of 8 decided")
+}
+
+test "keys open the help, undo and redo" {
+  tab = open_tab("/")
+  tab.press("?")
+  expect tab.is_visible("How trips are worked out")
+  tab.click("Close")
+  accept(tab, "Hazel & 4th")
+  expect tab.is_visible("Bus 4 gets a new stop here.")
+  tab.press("ctrl+z")
+  expect notice_count(tab) == 0
+  tab.press("ctrl+shift+z")
+  expect notice_count(tab) == 12
 }

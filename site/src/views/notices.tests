@@ -68,6 +68,9 @@ test "a notice can be copied, and they can all be downloaded" {
   tab.click("Download text")
   file = tab.downloads()[0].text()
   expect file.starts_with("To the Ortiz family") and file.ends_with(expected)
+
+  // A saved printout is compared with this text, so it can't change unnoticed.
+  expect file == "{notice_for(tab, "Ortiz")}\n----\n\n{expected}"
 }
 
 test "a notice names the guarded crossing on its family's walk, if there is one" {

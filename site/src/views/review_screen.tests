@@ -1,6 +1,6 @@
 import test_tabs { BrowserTab, css, open_tab }
 import ../fixtures { small_move }
-import ../steps { accept, map_loads, open_entry }
+import ../steps { accept, map_loads, notice_count, open_entry, set_stop }
 
 with test_tabs
 
@@ -31,6 +31,18 @@ test "a move across the creek is ringed on the maps, and shows who it strands" {
   expect tab.attribute(css(".side-after .stop:has(.ring)"), "transform") == "translate(336 96)"
   expect tab.count(css(".side-after .effect-stranded")) == 3
   expect tab.count(css(".side-before .effect-stranded")) == 0
+}
+
+test "a stop that closes with no other near it is removed, and says who loses the bus" {
+  set_time_limit(120s)
+  tab = open_tab("/")
+  set_stop(tab, "Fir", "10th", "No stop")
+  tab.click("Review")
+  open_entry(tab, "Fir & 10th")
+  expect tab.is_visible("This stop closes, with no other within 2 blocks.")
+  expect tab.texts(css(".heading .badge")) == ["4 children lose the bus"]
+  tab.click("Accept")
+  expect notice_count(tab) == 8
 }
 
 test "a transfer overloads a bus until another has made room on it" {

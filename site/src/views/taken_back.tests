@@ -2,7 +2,8 @@ import random
 import test_tabs { BrowserTab, css, open_tab }
 import ../fixtures { all_accepted, small_move, undecided }
 import ../steps {
-  accept, accepted_titles, confirm_start_over, set_stop, store_review, stored_review, trip_of,
+  accept, accepted_titles, confirm_start_over, look_up, notice_count, set_stop, store_review,
+  stored_review, trip_of,
 }
 import ../town/millbrook { district }
 import ../town/streets
@@ -43,6 +44,20 @@ test "an edit of a change's own corner names it, if it was accepted" {
   set_stop(tab, "Ivy", "8th", "Bus 3")
   expect named(tab).join("") == if was_accepted { small_move } else { "" }
   expect trip_of(tab, "Ortiz") == "Ivy & 9th, Bus 4, 7:34"
+}
+
+test "one edit can take back two changes, and both names go when she searches" {
+  set_time_limit(120s)
+  (merger, transfer) = ("Cedar & 1st + Cedar & 3rd", "Cedar & 4th")
+  tab = open_tab("/")
+  accept(tab, merger)
+  expect tab.is_visible("These stops merge into one at Cedar & 2nd, on Bus 1.")
+  accept(tab, transfer)
+  set_stop(tab, "Cedar", "4th", "No stop")
+  expect named(tab) == [merger, transfer] and notice_count(tab) == 0
+  look_up(tab, "Yang")
+  expect named(tab) == [] and tab.is_visible("0 of 7 decided")
+  expect tab.texts(css(".change b")).has("Cedar & 1st + Cedar & 3rd + Cedar & 4th")
 }
 
 test "the names stay through other edits, until she dismisses them or leaves the editor" {
@@ -91,6 +106,26 @@ test "starting over names no more" {
   set_stop(tab, "Alder", "10th", "No stop")
   confirm_start_over(tab)
   expect named(tab) == []
+}
+
+test "starting over leaves the names that are there, whatever it hadn't heard of" {
+  set_time_limit(120s)
+  tab = after_regrouping_hazel()
+  if each(true, false) { store_review(tab, all_accepted(), is_heard: false) }
+  confirm_start_over(tab)
+  expect named(tab) == [hazel]
+  tab.click("Edit proposal")
+  expect named(tab) == [hazel]
+}
+
+test "another tab's edit names nothing here, even if a refused Undo is what finds it" {
+  set_time_limit(120s)
+  is_heard = each(true, false)
+  tab = open_tab("/")
+  accept(tab, hazel)
+  store_review(tab, undecided(district.plan), is_heard: is_heard)
+  if not is_heard { tab.click("Undo") }
+  expect named(tab) == [] and tab.is_visible("0 of 0 decided")
 }
 
 test "an acceptance from another tab is named though unheard of, and ends the message for good" {
