@@ -32,7 +32,7 @@ async function openCorrections(page) {
   await page.decide(smallMove, "Decline");
   await page.decide("Cedar & 10th → Cedar & 8th", "Accept");
   await page.openScreen("Notices");
-  await page.find(".call-list");
+  await page.find(".phone-list");
   return page.texts(".letter");
 }
 

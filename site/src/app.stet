@@ -36,7 +36,7 @@ view Page() {
             "Your saved review couldn't be read, so this may not be your latest work."
           </p>
         }
-        if sent.is_unreadable {
+        if sent.is_record_unreadable {
           <p class="alert warning screen-only" role="alert">
             "The record of sent notices couldn't be read, so some families may need a correction that isn't listed."
           </p>
@@ -75,9 +75,9 @@ view TopBar() {
         <span>{screen.label}</span>
         if screen == :notices {
           <span class="badge notice-count">"{desk.due_notices.size}"</span>
-          if not desk.due_calls.is_empty() {
-            <span class="badge danger call-count">
-              <Icon name={icons.phone}/>"{desk.due_calls.size} to call"
+          if not desk.due_phone_calls.is_empty() {
+            <span class="badge danger phone-count">
+              <Icon name={icons.phone}/>"{desk.due_phone_calls.size} to call"
             </span>
           }
         }

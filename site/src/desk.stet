@@ -13,7 +13,7 @@ pub live proposed_changes = saved.draft.changes(district)
 pub live whole_proposal = saved.draft.whole_proposal(district)
 pub live outcome = saved.draft.outcome(district)
 pub live due_notices = sent.record.due(@outcome)
-pub live due_calls = sent.record.detours(@outcome)
+pub live due_phone_calls = sent.record.phone_calls(@outcome)
 pub live accepted_count = @proposed_changes.count(it => saved.draft.verdict(it) == :accepted)
 pub live undecided_count = @proposed_changes.count(it => saved.draft.verdict(it) == :undecided)
 pub live basis = words.basis(@accepted_count, @undecided_count, saved.draft.rules != district.rules)

@@ -28,6 +28,10 @@ test "a call names every closed crossing, and says if the new walk has none" {
   home = district.families[0]
   trip = Service(district, district.plan, district.rules).assignments[0].trip
     else panic("Abbott has a bus")
-  expect words.detour(record.Detour { family: home, closed: [spot(36, 22), spot(36, 14)], trip })
+  expect words.phone_call(record.PhoneCall {
+    family: home,
+    closed: [spot(36, 22), spot(36, 14)],
+    trip,
+  })
     == "Railway at 10th Ave and Mill Creek at 10th Ave are closed. The walk to Hazel & 11th is now 0.10 mi. It needs no guarded crossing."
 }

@@ -91,7 +91,8 @@ test "a printout whose walk has closed since is recorded as it read, and brings 
   remove_guard(tab, "Railway at 4th Ave")
   expect ask(tab) == [warning, "Cancel", "Mark the 1 printed", "Mark the 1 on screen"]
   tab.click("Mark the 1 printed")
-  expect notice_count(tab) == 0 and tab.has_text(css(".call-list"), "Railway at 4th Ave is closed.")
+  expect notice_count(tab) == 0
+    and tab.has_text(css(".phone-list"), "Railway at 4th Ave is closed.")
 }
 
 test "only the latest printout counts, and copying a notice isn't one" {

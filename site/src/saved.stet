@@ -36,7 +36,7 @@ fn hear_other_tab() {
 }
 
 fn note_taken_back(before: Review) {
-  @taken_back = @draft.taken_back(district, before, @taken_back)
+  @taken_back = @draft.no_longer_accepted(district, before, @taken_back)
 }
 
 pub fn dismiss_taken_back() { @taken_back = [] }

@@ -1,15 +1,15 @@
 // Keeps the record of what families were told, and her latest printout. They're apart from the
 // review, so Undo can't reach them.
 import storage
-import ./rules/record { Batch, Detour, Record }
+import ./rules/record { Batch, PhoneCall, Record }
 
 // The :unsent area outlasts a crash. Its name has nothing to do with notices.
-live slot = storage.slot("bus-route-sent", Record(), area: :unsent)
+live record_slot = storage.slot("bus-route-sent", Record(), area: :unsent)
 live printout_slot = storage.slot<Batch?>("bus-route-printout", none, area: :unsent)
 
-pub live record = @slot.value
-pub live is_empty = @record.told.is_empty()
-pub live is_unreadable = @slot.is_unreadable
+pub live record = @record_slot.value
+pub live has_record = not @record.told.is_empty()
+pub live is_record_unreadable = @record_slot.is_unreadable
 pub live has_printout = @printout_slot.value is not none
 pub live is_printout_unreadable = @printout_slot.is_unreadable
 
@@ -29,14 +29,16 @@ pub fn mark_sent(batch: Batch, asked_about: Batch?) -> Bool {
     return false
   }
 
-  @slot.change(it => it = it.with_sent(batch))
+  @record_slot.change(it => it = it.with_sent(batch))
   @printout_slot.set(none)
   true
 }
 
-pub fn mark_called(detour: Detour) { @slot.change(it => it = it.with_called(detour)) }
+pub fn mark_phoned(phone_call: PhoneCall) {
+  @record_slot.change(it => it = it.with_phoned(phone_call))
+}
 
 pub fn forget() {
-  @slot.set(Record())
+  @record_slot.set(Record())
   @printout_slot.set(none)
 }

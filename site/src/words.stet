@@ -4,7 +4,7 @@ import ./rules/choices { Arrangement, Hold }
 import ./rules/grid { Corner, Spot }
 import ./rules/impact { Comparison, Measure, Relief, Warning }
 import ./rules/plan { Bus }
-import ./rules/record { Detour, Standing }
+import ./rules/record { PhoneCall, Standing }
 import ./rules/service { Family }
 import ./rules/timetable { Call }
 import ./rules/walks { Walk, WalkRules }
@@ -98,7 +98,7 @@ pub fn choice_status(hold: Hold?) -> Text {
   }
 }
 
-pub fn detour(it: Detour) -> Text {
+pub fn phone_call(it: PhoneCall) -> Text {
   names = streets.crossings_along(it.closed).map(crossing => crossing.name())
   walk = it.trip.walk
   [
@@ -113,7 +113,7 @@ pub fn last_told(it: Standing) -> Text {
   match it.due {
     none => told
     some(:correction) => "{told} A correction is due."
-    some(:call) => "{told} A call is due."
+    some(:phone_call) => "{told} A call is due."
   }
 }
 

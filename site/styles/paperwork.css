@@ -37,7 +37,7 @@
   li { margin: 0 }
 }
 
-.panel.call-list {
+.panel.phone-list {
   border-color: var(--bad);
 
   h3 { display: flex; align-items: center; gap: 8px; font-size: 1.1rem }

@@ -23,7 +23,7 @@ type Step =
   | choose_farthest(FamilyNumber)
   | use_nearest_stops
   | mark_sent
-  | mark_called
+  | mark_phoned
 
 type Steps = List<Step> where it.size <= 12
 
@@ -87,21 +87,22 @@ test "no family is left with a wrong trip, or a closed crossing, and nobody to t
 
         record = record.with_sent(Batch(record.due(shown), text: ""))
       }
-      :mark_called => if record.detours(shown).first() is some(detour) {
-        heard[detour.family.name].crossings = words.detour(detour).cut_text(" closed.").1 else ""
-        record = record.with_called(detour)
+      :mark_phoned => if record.phone_calls(shown).first() is some(phone_call) {
+        heard[phone_call.family.name].crossings =
+          words.phone_call(phone_call).cut_text(" closed.").1 else ""
+        record = record.with_phoned(phone_call)
       }
     }
 
     outcome = review.outcome(district)
     closed = streets.crossings.filter(it => review.rules.forbidden.has(it.spot))
-    (due, to_call) = (record.due(outcome), record.detours(outcome))
+    (due, to_phone) = (record.due(outcome), record.phone_calls(outcome))
     for now in outcome.after.assignments {
       last = heard[now.family.name]
       is_due = last.trip != in_words(now.trip)
       is_misled = closed.any(it => last.crossings.contains(it.name()))
       expect due.any(it => it.family == now.family) == is_due
-      expect to_call.any(it => it.family == now.family) == (is_misled and not is_due)
+      expect to_phone.any(it => it.family == now.family) == (is_misled and not is_due)
 
       // Whichever it gets names each closed crossing that it was sent over, and no other.
       to_avoid = crossings_in(last.crossings).filter(name => closed.any(it => it.name() == name))
@@ -109,8 +110,8 @@ test "no family is left with a wrong trip, or a closed crossing, and nobody to t
         lines = Letter(notice, review.rules, is_correction: last.has_letter).text().lines()
         expect lines.filter(it => it.starts_with("Do not cross")).map(it => "{it}")
           == to_avoid.map(name => "Do not cross: {name} has no guard now.")
-      } else if to_call.first_where(it => it.family == now.family) is some(detour) {
-        expect words.detour(detour).starts_with(words.list(to_avoid))
+      } else if to_phone.first_where(it => it.family == now.family) is some(phone_call) {
+        expect words.phone_call(phone_call).starts_with(words.list(to_avoid))
       }
     }
   }

@@ -99,7 +99,7 @@ fn check_notices(tab: BrowserTab, review: Review, held: Letters) {
 }
 
 // What sets one family's doorstep apart from another's.
-data Kind { effect: Effect, has_letter: Bool, had_bus: Bool, is_wrong: Bool, needs_call: Bool }
+data Kind { effect: Effect, has_letter: Bool, had_bus: Bool, is_wrong: Bool, needs_phoning: Bool }
 
 // A look is slow, so this takes one at each kind of family that hasn't been `seen`.
 fn check_doorsteps(tab: BrowserTab, review: Review, held: Letters, edit seen: Set<Kind>) {
@@ -109,8 +109,15 @@ fn check_doorsteps(tab: BrowserTab, review: Review, held: Letters, edit seen: Se
     (has_letter, told) = (not letter.is_empty(), trip_in(letter))
     is_wrong = has_letter and told != in_words(it.after)
     route = letter.cut_text("Cross only with").1 else ""
-    needs_call = not is_wrong and closed.any(crossing => route.contains(crossing.name()))
-    kind = Kind { effect: it.effect(), has_letter, had_bus: told != no_bus, is_wrong, needs_call }
+    needs_phoning = not is_wrong and closed.any(crossing => route.contains(crossing.name()))
+    kind = Kind {
+      effect: it.effect(),
+      has_letter,
+      had_bus: told != no_bus,
+      is_wrong,
+      needs_phoning,
+    }
+
     if seen.has(kind) { continue }
     seen.add(kind)
 
@@ -119,7 +126,7 @@ fn check_doorsteps(tab: BrowserTab, review: Review, held: Letters, edit seen: Se
     label = if is_wrong and kind.effect == :same { "Same as today" } else { kind.effect.label }
     due = if is_wrong {
       " A correction is due."
-    } else if needs_call {
+    } else if needs_phoning {
       " A call is due."
     } else {
       ""

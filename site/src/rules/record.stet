@@ -89,42 +89,42 @@ pub fn closed_crossings(told: Trip?, rules: WalkRules) -> List<Spot> {
 
 // A family that keeps its stop, bus and time, but was told to walk by way of the `closed`
 // crossings.
-pub data Detour { family: Family, closed: List<Spot>, trip: Trip }
+pub data PhoneCall { family: Family, closed: List<Spot>, trip: Trip }
 
-// The families to call, since no notice will tell them of their new walk.
-pub fn Record.detours(self, outcome: Comparison) -> List<Detour> {
-  outcome.impacts().filter_map(it => @detour(it, outcome.after.rules))
+// The families to phone, since no notice will tell them of their new walk.
+pub fn Record.phone_calls(self, outcome: Comparison) -> List<PhoneCall> {
+  outcome.impacts().filter_map(it => @phone_call(it, outcome.after.rules))
 }
 
-fn Record.detour(self, impact: Impact, rules: WalkRules) -> Detour? {
+fn Record.phone_call(self, impact: Impact, rules: WalkRules) -> PhoneCall? {
   told = (try @told.get(impact.family.name)).trip
   trip = try impact.after
   closed = closed_crossings(told, rules)
   if trip.call != told?.call or closed.is_empty() { return none }
-  Detour { family: impact.family, closed, trip }
+  PhoneCall { family: impact.family, closed, trip }
 }
 
-// A call only tells of a walk. If another tab has since sent a new notice, or forgotten the old
-// one, the walk isn't to the stop that's on record, so it's left out.
-pub fn Record.with_called(take self, detour: Detour) -> Record {
+// A phone call only tells of a walk. If another tab has since sent a new notice, or forgotten the
+// old one, the walk isn't to the stop that's on record, so it's left out.
+pub fn Record.with_phoned(take self, phone_call: PhoneCall) -> Record {
   claim every name: Text {
     was = (old @told).get(name)
     result.told.get(name)
-      == if name == detour.family.name and was?.trip?.call == detour.trip.call {
-        some(Told { trip: detour.trip })
+      == if name == phone_call.family.name and was?.trip?.call == phone_call.trip.call {
+        some(Told { trip: phone_call.trip })
       } else {
         was
       }
   }
 
-  if @told.get(detour.family.name)?.trip?.call == detour.trip.call {
-    @told[detour.family.name] = Told { trip: detour.trip }
+  if @told.get(phone_call.family.name)?.trip?.call == phone_call.trip.call {
+    @told[phone_call.family.name] = Told { trip: phone_call.trip }
   }
 
   self
 }
 
-pub type Due = correction | call
+pub type Due = correction | phone_call
 
 // What a family that has been sent a notice was last told, and what it has yet to hear.
 pub data Standing { told: Told, due: Due? }
@@ -138,7 +138,7 @@ pub fn Record.standing(self, impact: Impact, rules: WalkRules) -> Standing? {
 
   told = try @told.get(impact.family.name)
   if @since_told(impact).needs_notice() { return Standing { told, due: :correction } }
-  Standing { told, due: @detour(impact, rules).map(_ => Due.call) }
+  Standing { told, due: @phone_call(impact, rules).map(_ => Due.phone_call) }
 }
 
 spec fn have_own_names(impacts: [Impact]) -> Bool {
@@ -188,8 +188,8 @@ pub proof fn corrections_follow(
     == is_changed(sent.after, now.after)
 }
 
-// A family that was told to use a crossing that's now forbidden gets a notice or a call, and that
-// crossing is among those that it's given to name.
+// A family that was told to use a crossing that's now forbidden gets a notice or a phone call, and
+// that crossing is among those that it's given to name.
 pub proof fn nobody_is_left_at_a_closed_crossing(
   record: Record,
   outcome: Comparison,
@@ -200,56 +200,59 @@ pub proof fn nobody_is_left_at_a_closed_crossing(
   require record.told.get(impact.family.name)?.trip is some(told) and told.walk.path.has(crossing)
   claim record.due(outcome).any(it => {
     it.family == impact.family and closed_crossings(it.before, outcome.after.rules).has(crossing)
-  }) or record.detours(outcome).any(it => it.family == impact.family and it.closed.has(crossing))
+  })
+    or record.phone_calls(outcome).any(it => it.family == impact.family and it.closed.has(crossing))
 
   notice = record.since_told(impact)
   prove closed_crossings(notice.before, outcome.after.rules).has(crossing)
 }
 
-// Nobody is called for nothing, or as well as being written to, and the call gives the real trip.
-pub proof fn calls_are_needed(record: Record, outcome: Comparison, detour: Detour) {
-  require have_own_names(outcome.impacts()) and record.detours(outcome).has(detour)
-  claim outcome.impacts().any(it => it.family == detour.family and it.after == detour.trip)
-  claim not record.due(outcome).any(it => it.family == detour.family)
-  claim not detour.closed.is_empty()
-  claim record.told.get(detour.family.name)?.trip is some(told) and every place: Spot {
-    detour.closed.has(place)
+// Nobody is phoned for nothing, or as well as being written to, and each is given the real trip.
+pub proof fn phone_calls_are_needed(record: Record, outcome: Comparison, phone_call: PhoneCall) {
+  require have_own_names(outcome.impacts()) and record.phone_calls(outcome).has(phone_call)
+  claim outcome.impacts().any(it => it.family == phone_call.family and it.after == phone_call.trip)
+  claim not record.due(outcome).any(it => it.family == phone_call.family)
+  claim not phone_call.closed.is_empty()
+  claim record.told.get(phone_call.family.name)?.trip is some(told) and every place: Spot {
+    phone_call.closed.has(place)
       == (told.walk.path.has(place) and outcome.after.rules.forbidden.has(place))
   }
 }
 
-// Marking a call takes that family off the list.
-pub proof fn one_call_is_enough(record: Record, outcome: Comparison, detour: Detour) {
-  require record.detours(outcome).has(detour)
-  claim not record.with_called(detour).detours(outcome).any(it => it.family == detour.family)
+// Marking a phone call takes that family off the list.
+pub proof fn one_phone_call_is_enough(record: Record, outcome: Comparison, phone_call: PhoneCall) {
+  require record.phone_calls(outcome).has(phone_call)
+  claim not record.with_phoned(phone_call)
+    .phone_calls(outcome)
+    .any(it => it.family == phone_call.family)
 
   rules = outcome.after.rules
-  called = record.with_called(detour)
-  prove any it in outcome.impacts() { record.detour(it, rules) == detour }
-  prove every place in detour.trip.walk.path { not rules.forbidden.has(place) }
-  prove called.told.get(detour.family.name) == Told { trip: detour.trip }
+  phoned = record.with_phoned(phone_call)
+  prove any it in outcome.impacts() { record.phone_call(it, rules) == phone_call }
+  prove every place in phone_call.trip.walk.path { not rules.forbidden.has(place) }
+  prove phoned.told.get(phone_call.family.name) == Told { trip: phone_call.trip }
   prove every it in outcome.impacts() {
-    if it.family == detour.family { called.detour(it, rules) is none }
+    if it.family == phone_call.family { phoned.phone_call(it, rules) is none }
   }
 }
 
-// Marking a call, however stale, neither brings a notice nor cancels one.
-pub proof fn calls_leave_notices_due(
+// Marking a phone call, however stale, neither brings a notice nor cancels one.
+pub proof fn phone_calls_leave_notices_due(
   record: Record,
-  detour: Detour,
+  phone_call: PhoneCall,
   outcome: Comparison,
   family: Family,
 ) {
-  claim record.with_called(detour).due(outcome).any(it => it.family == family)
+  claim record.with_phoned(phone_call).due(outcome).any(it => it.family == family)
     == record.due(outcome).any(it => it.family == family)
 }
 
-// A doorstep says that a correction or a call is due exactly when Notices lists one.
+// A doorstep says that a correction or a phone call is due exactly when Notices lists one.
 pub proof fn standing_agrees_with_notices(record: Record, outcome: Comparison, impact: Impact) {
   require have_own_names(outcome.impacts()) and outcome.impacts().has(impact)
   require record.has_written_to(impact.family)
 
   spec due = record.standing(impact, outcome.after.rules)?.due
   claim (due == :correction) == record.due(outcome).any(it => it.family == impact.family)
-  claim (due == :call) == record.detours(outcome).any(it => it.family == impact.family)
+  claim (due == :phone_call) == record.phone_calls(outcome).any(it => it.family == impact.family)
 }

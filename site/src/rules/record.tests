@@ -44,19 +44,20 @@ fn one_stop(forbidden: [Spot]) -> Comparison {
 const told_of_one_stop = Record().with_sent(batch(one_stop([]).notices()))
 
 test "a family is called when its walk closes, unless that brings a notice" {
-  expect told_of_one_stop.detours(one_stop([])) == []
+  expect told_of_one_stop.phone_calls(one_stop([])) == []
   closed = one_stop([spot(0, 2)])
-  [detour] = told_of_one_stop.detours(closed) else panic("there's one family to call")
-  expect detour.family.name == "West" and detour.closed == [spot(0, 2)]
-  expect detour.trip.walk.lots() == 11 and notified(told_of_one_stop, closed) == []
-  expect told_of_one_stop.with_called(detour).detours(closed) == []
+  [phone_call] = told_of_one_stop.phone_calls(closed) else panic("there's one family to call")
+  expect phone_call.family.name == "West" and phone_call.closed == [spot(0, 2)]
+  expect phone_call.trip.walk.lots() == 11 and notified(told_of_one_stop, closed) == []
+  expect told_of_one_stop.with_phoned(phone_call).phone_calls(closed) == []
 
   cut_off = one_stop([spot(0, 2), spot(4, 2)])
-  expect told_of_one_stop.detours(cut_off) == [] and notified(told_of_one_stop, cut_off) == ["West"]
+  expect told_of_one_stop.phone_calls(cut_off) == []
+    and notified(told_of_one_stop, cut_off) == ["West"]
 }
 
 test "a call doesn't overwrite a newer notice, or bring back a forgotten one" {
-  detour = told_of_one_stop.detours(one_stop([spot(0, 2)]))[0]
+  phone_call = told_of_one_stop.phone_calls(one_stop([spot(0, 2)]))[0]
   newer = told_of_one_stop.with_sent(batch(told_of_one_stop.due(moved)))
-  expect newer.with_called(detour) == newer and Record().with_called(detour) == Record()
+  expect newer.with_phoned(phone_call) == newer and Record().with_phoned(phone_call) == Record()
 }

@@ -154,7 +154,7 @@ pub proof fn listed_changes_are_left_alone(current: Plan, was: Plan, now: Plan, 
 // The changes that she has to be told are no longer accepted, now that `before` has become this.
 // Those already `named` stay until they're accepted again. Only an edit of the stops adds to them,
 // since she knows of a verdict that she alters herself.
-pub fn Review.taken_back(
+pub fn Review.no_longer_accepted(
   self,
   district: District,
   before: Review,
@@ -182,7 +182,7 @@ pub proof fn no_edit_silently_alters_what_was_accepted(
 ) {
   require before.proposal != after.proposal
   require before.accepted(district).has(change) and change.touches(corner)
-  claim after.taken_back(district, before, named).has(change)
+  claim after.no_longer_accepted(district, before, named).has(change)
     or after.outcome(district).after.calls.get(corner)?.bus
       == before.outcome(district).after.calls.get(corner)?.bus
 

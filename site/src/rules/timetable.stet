@@ -6,6 +6,7 @@ import ./plan { Bus, Plan }
 pub const minutes_per_block = 1
 pub const minutes_per_stop = 1
 
+// A bus calling at a stop. A call to a family is always named a phone call.
 pub data Call { corner: Corner, bus: Bus, pickup: Int }
 pub Call is Json
 
@@ -146,12 +147,12 @@ fn in_driving_order(corners: [Corner], school: Corner) -> List<Corner> {
 // Of places that are equally good, the last gives the new stop's children the shortest ride.
 fn best_place(order: [Corner], corner: Corner, school: Corner) -> Int {
   places = List.filled_by(order.size + 1, at => at)
-  places.min_by(at => (detour(order, at, corner, school), -at))
+  places.min_by(at => (added_blocks(order, at, corner, school), -at))
     else panic("there's always one place")
 }
 
 // The blocks that calling at `corner` adds to a route, if it goes in at position `at`.
-fn detour(order: [Corner], at: Int, corner: Corner, school: Corner) -> Int {
+fn added_blocks(order: [Corner], at: Int, corner: Corner, school: Corner) -> Int {
   next = order.get(at) else school
   if at == 0 { return corner.blocks_to(next) }
   order[at - 1].blocks_to(corner) + corner.blocks_to(next) - order[at - 1].blocks_to(next)

@@ -48,7 +48,7 @@ pub view Buttons() {
   </Tool>
   <Tool
     label="Start over"
-    disabled={saved.is_untouched and sent.is_empty and not sent.has_printout}
+    disabled={saved.is_untouched and not sent.has_record and not sent.has_printout}
     on.click={@asks_to_start_over = true}
   >
     <Icon name={icons.eraser}/>

@@ -8,7 +8,7 @@ import ../rules/impact { Comparison }
 import ../rules/record { Batch }
 import ../sent
 import ../words
-import ./call_list { CallList }
+import ./phone_list { PhoneList }
 import ./marking { WhichWereSent }
 import ./parts { WarningBadge }
 
@@ -66,12 +66,12 @@ pub view Notices(outcome: Comparison) {
       "Your last printout couldn't be read, so check that these are the notices that you sent before you mark them."
     </p>
   }
-  if not desk.due_calls.is_empty() { <CallList detours={desk.due_calls}/> }
+  if not desk.due_phone_calls.is_empty() { <PhoneList phone_calls={desk.due_phone_calls}/> }
   if @written.is_empty() {
     <div class="empty">
       <Icon name={icons.mail}/>
       <p>
-        if sent.is_empty { "No family needs a notice yet." } else { "No more notices are due." }
+        if sent.has_record { "No more notices are due." } else { "No family needs a notice yet." }
       </p>
       <button on.click={desk.open(:review)}>"Go to the review"</button>
     </div>

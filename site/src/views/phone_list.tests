@@ -10,9 +10,9 @@ with test_tabs
 
 const by_5th = "Railway at 4th Ave is closed. The walk to Fir & 4th is now 0.45 mi. Cross only with the guard: Railway at 5th Ave."
 
-fn calls(tab: BrowserTab) -> List<Text> {
+fn phone_calls(tab: BrowserTab) -> List<Text> {
   open_notices(tab)
-  tab.texts(css(".call-list li p"))
+  tab.texts(css(".phone-list li p"))
 }
 
 // Rahman is told to cross at 4th Ave, which then loses its guard.
@@ -33,18 +33,18 @@ fn after_closing_rahmans_crossing() -> BrowserTab {
 test "a family whose crossing closes is listed to be called, until she marks it" {
   set_time_limit(120s)
   tab = after_closing_rahmans_crossing()
-  expect calls(tab) == [by_5th] and notice_count(tab) == 0
+  expect phone_calls(tab) == [by_5th] and notice_count(tab) == 0
   expect tab.is_visible("Call these families") and tab.is_visible("Rahman family")
   tab.click("Mark as called: Rahman family")
-  expect calls(tab) == []
+  expect phone_calls(tab) == []
   tab.reload()
-  expect calls(tab) == [] and notice_count(tab) == 0
+  expect phone_calls(tab) == [] and notice_count(tab) == 0
 
   // It's now the walk by 5th Ave that they were told, so that's the one that can close.
   post_guard(tab, "Railway at 4th Ave")
-  expect calls(tab) == []
+  expect phone_calls(tab) == []
   remove_guard(tab, "Railway at 5th Ave")
-  expect calls(tab) == [
+  expect phone_calls(tab) == [
     "Railway at 5th Ave is closed. The walk to Fir & 4th is now 0.35 mi. Cross only with the guard: Railway at 4th Ave.",
   ]
   remove_guard(tab, "Railway at 4th Ave")
@@ -57,13 +57,13 @@ test "the call is dropped while the guard is back, or a notice is due" {
   set_time_limit(120s)
   tab = after_closing_rahmans_crossing()
   tab.click("Undo")
-  expect calls(tab) == []
+  expect phone_calls(tab) == []
   tab.click("Redo")
-  expect calls(tab) == [by_5th]
+  expect phone_calls(tab) == [by_5th]
   remove_guard(tab, "Railway at 5th Ave")
-  expect calls(tab) == [] and notified(tab) == ["Rahman"]
+  expect phone_calls(tab) == [] and notified(tab) == ["Rahman"]
   tab.click("Undo")
-  expect calls(tab) == [by_5th] and notified(tab) == []
+  expect phone_calls(tab) == [by_5th] and notified(tab) == []
 }
 
 test "a call outlasts other families' notices, and isn't downloaded with them" {
@@ -75,7 +75,7 @@ test "a call outlasts other families' notices, and isn't downloaded with them" {
   tab.click("Download text")
   expect not tab.downloads()[0].text().contains("Rahman")
   mark_as_sent(tab)
-  expect calls(tab) == [by_5th]
+  expect phone_calls(tab) == [by_5th]
   tab.resize(360, 740)
   expect not tab.overflows_horizontally(css("html"))
   expect not tab.overflows_horizontally(css("[role=tablist]"))
@@ -90,11 +90,11 @@ test "with every family on record and the longest walks, a double click marks ju
   expect notice_count(tab) == 56
   mark_as_sent(tab)
   remove_guard(tab, "Railway at 4th Ave")
-  listed = calls(tab).size
-  expect listed > 1 and tab.texts(css(".call-count")) == ["{listed} to call"]
-  tab.point_at(css(".call-list li:first-child button"), 5.0, 5.0)
-  tab.double_click(css(".call-list li:first-child button"))
-  expect calls(tab).size == listed - 1
+  listed = phone_calls(tab).size
+  expect listed > 1 and tab.texts(css(".phone-count")) == ["{listed} to call"]
+  tab.point_at(css(".phone-list li:first-child button"), 5.0, 5.0)
+  tab.double_click(css(".phone-list li:first-child button"))
+  expect phone_calls(tab).size == listed - 1
 }
 
 test "a family with a chosen stop is called while its walk is within what it agreed to" {
@@ -104,15 +104,15 @@ test "a family with a chosen stop is called while its walk is within what it agr
   post_guard(tab, "Railway at 4th Ave")
   expect notice_for(tab, "Rahman").contains("Walk: 0.35 mi\n") and notice_count(tab) == 1
   mark_as_sent(tab)
-  expect tab.texts(css(".call-count")) == []
+  expect tab.texts(css(".phone-count")) == []
   remove_guard(tab, "Railway at 4th Ave")
-  expect notice_count(tab) == 0 and tab.texts(css(".call-count")) == ["1 to call"]
-  expect calls(tab) == [
+  expect notice_count(tab) == 0 and tab.texts(css(".phone-count")) == ["1 to call"]
+  expect phone_calls(tab) == [
     "Railway at 4th Ave is closed. The walk to Fir & 4th is now 0.85 mi. Cross only with the guard: Railway at 6th Ave.",
   ]
 
   remove_guard(tab, "Railway at 6th Ave")
-  expect calls(tab) == [] and tab.texts(css(".call-count")) == [] and notice_count(tab) == 1
+  expect phone_calls(tab) == [] and tab.texts(css(".phone-count")) == [] and notice_count(tab) == 1
   expect notice_for(tab, "Rahman")
     .contains("This replaces our earlier notice.\nSana and Alma will no longer have Bus 1")
   expect trip_of(tab, "Rahman") == "Unserved"
@@ -135,13 +135,13 @@ test "a correction that takes the place of a call names each crossing that has c
   expect not first.contains("Do not cross")
   mark_as_sent(tab)
   remove_guard(tab, "Mill Creek at Dogwood St")
-  expect calls(tab).size == 1
+  expect phone_calls(tab).size == 1
   expect standing_of(tab, "Olsen")[1..]
     == ["Last told: Bus 3 from Fir & 10th at 7:42. A call is due."]
 
   tab.click("Review")
   accept(tab, "Cedar & 10th → Cedar & 8th")
-  expect calls(tab) == []
+  expect phone_calls(tab) == []
   correction = notice_for(tab, "Olsen")
   expect correction.contains("7:32 a.m. (was 7:42 a.m.)")
   expect correction.lines().filter(it => it.starts_with("Do not")) == [not_at_dogwood]
