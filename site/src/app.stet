@@ -45,7 +45,7 @@ view Page() {
           :review => <ReviewScreen/>
           :editor => <Editor/>
           :stop_lists => <StopLists service={desk.outcome.after}/>
-          :notices => <Notices outcome={desk.outcome}/>
+          :notices => <Notices/>
         }
         // Undo and Redo can make an edit from any screen.
         if not saved.taken_back.is_empty() { <TakenBack/> }

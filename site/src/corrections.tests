@@ -2,7 +2,7 @@
 import json
 import test_tabs { BrowserTab, css, open_tab }
 import ./fixtures { only_accepted, small_move }
-import ./rules/record { Batch, Record }
+import ./rules/record { Record, told_by }
 import ./steps {
   accept, mark_as_sent, notice_count, notice_for, notified, open_entry, open_notices, open_with,
   post_guard, remove_guard,
@@ -176,7 +176,7 @@ test "a tab that missed another's marking doesn't erase it" {
   tab = open_tab("/")
   accept(tab, small_move)
   review = only_accepted(["Cedar & 1st + Cedar & 3rd"])
-  others = Record().with_sent(Batch(review.outcome(district).notices(), text: ""))
+  others = Record().with_sent(told_by(review.outcome(district).notices()))
   tab.store(:unsent, "bus-route-sent", json.encode(others), is_heard: false)
   mark_as_sent(tab)
 

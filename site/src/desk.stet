@@ -1,4 +1,5 @@
 // What follows from the saved review, and the part of it that's on show.
+import ./letters { Letter }
 import ./rules/changes { Change }
 import ./rules/choices { Choice }
 import ./rules/impact { Impact }
@@ -13,6 +14,11 @@ pub live proposed_changes = saved.draft.changes(district)
 pub live whole_proposal = saved.draft.whole_proposal(district)
 pub live outcome = saved.draft.outcome(district)
 pub live due_notices = sent.record.due(@outcome)
+
+pub live due_letters = @due_notices.map(notice => {
+  Letter(notice, @outcome.after.rules, is_correction: sent.record.has_written_to(notice.family))
+})
+
 pub live due_phone_calls = sent.record.phone_calls(@outcome)
 pub live accepted_count = @proposed_changes.count(it => saved.draft.verdict(it) == :accepted)
 pub live undecided_count = @proposed_changes.count(it => saved.draft.verdict(it) == :undecided)

@@ -83,3 +83,6 @@ pub fn Letter.text(self) -> Text {
   if @arrangement is some(line) { lines.push(line) }
   (lines + [@closing, "", sender, ""]).join("\n")
 }
+
+// The text of the download, which is also how a printout is remembered.
+pub fn joined_text(letters: [Letter]) -> Text { letters.map(it => it.text()).join("\n----\n\n") }

@@ -25,11 +25,11 @@ pub fn newest_printout() -> Batch? {
 // `asked_about` is the printout as it was when she was asked. If another tab has since printed
 // other notices, she has to be asked again, so this marks nothing and returns false.
 pub fn mark_sent(batch: Batch, asked_about: Batch?) -> Bool {
-  if newest_printout() is some(newest) and asked_about != newest and newest.text != batch.text {
+  if newest_printout() is some(printed) and batch.differs_from(printed) and asked_about != printed {
     return false
   }
 
-  @record_slot.change(it => it = it.with_sent(batch))
+  @record_slot.change(it => it = it.with_sent(batch.told))
   @printout_slot.set(none)
   true
 }

@@ -3,7 +3,7 @@
 import ../fixtures { loosest_rules, undecided }
 import ../letters { Letter }
 import ../rules/offers
-import ../rules/record { Batch, Record }
+import ../rules/record { Record, told_by }
 import ../rules/review { Verdict }
 import ../rules/service { Trip }
 import ../rules/walks
@@ -85,7 +85,7 @@ test "no family is left with a wrong trip, or a closed crossing, and nobody to t
           }
         }
 
-        record = record.with_sent(Batch(record.due(shown), text: ""))
+        record = record.with_sent(told_by(record.due(shown)))
       }
       :mark_phoned => if record.phone_calls(shown).first() is some(phone_call) {
         heard[phone_call.family.name].crossings =

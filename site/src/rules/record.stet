@@ -50,32 +50,40 @@ pub fn Record.children_let_down(self, outcome: Comparison) -> Int {
     .sum(it => it.family.children.size)
 }
 
+// What the notices tell each family, under its name.
+pub fn told_by(notices: [Impact]) -> Map<Text, Told> {
+  claim every name: Text {
+    if notices.any(it => it.family.name == name) {
+      notices.any(it => it.family.name == name and result.get(name) == Told { trip: it.after })
+    } else {
+      not result.has(name)
+    }
+  }
+
+  Map.of(notices, it => (it.family.name, Told { trip: it.after }))
+}
+
+pub fn Record.with_sent(take self, sent: Map<Text, Told>) -> Record {
+  claim every name: Text {
+    result.told.get(name) == if sent.has(name) { sent.get(name) } else { (old @told).get(name) }
+  }
+
+  for name, latest in sent { @told[name] = latest }
+  self
+}
+
 // Notices that are printed or sent together: what each tells its family, and how they all read.
 pub data Batch { told: Map<Text, Told>, text: Text }
 pub Batch is Json
 
 pub fn Batch.new(notices: [Impact], text: Str) -> Batch {
-  claim result.text == text
-  claim every name: Text {
-    if notices.any(it => it.family.name == name) {
-      notices.any(it => it.family.name == name and result.told.get(name) == Told { trip: it.after })
-    } else {
-      not result.told.has(name)
-    }
-  }
+  claim identical(result.told, told_by(notices)) and result.text == text
 
-  Batch { told: Map.of(notices, it => (it.family.name, Told { trip: it.after })), text }
+  Batch { told: told_by(notices), text }
 }
 
-pub fn Record.with_sent(take self, batch: Batch) -> Record {
-  claim every name: Text {
-    result.told.get(name)
-      == if batch.told.has(name) { batch.told.get(name) } else { (old @told).get(name) }
-  }
-
-  for name, latest in batch.told { @told[name] = latest }
-  self
-}
+// One word is enough, even where every family's stop, bus and time are the same.
+pub fn Batch.differs_from(self, printout: Batch) -> Bool { @text != printout.text }
 
 // The crossings on a walk that a family was told of that are now forbidden, in walking order.
 pub fn closed_crossings(told: Trip?, rules: WalkRules) -> List<Spot> {
@@ -151,12 +159,12 @@ pub proof fn first_notices_compare_with_today(outcome: Comparison) {
   claim Record().due(outcome) == outcome.notices()
 }
 
-pub proof fn none_is_due_after_marking(record: Record, outcome: Comparison, text: Str) {
+pub proof fn none_is_due_after_marking(record: Record, outcome: Comparison) {
   require have_own_names(outcome.impacts())
-  claim record.with_sent(Batch(record.due(outcome), text)).due(outcome).is_empty()
+  claim record.with_sent(told_by(record.due(outcome))).due(outcome).is_empty()
 
   due = record.due(outcome)
-  marked = record.with_sent(Batch(due, text))
+  marked = record.with_sent(told_by(due))
 
   prove every it in outcome.impacts() { not is_changed(marked.last_told(it), it.after) }
 }
@@ -177,14 +185,13 @@ pub proof fn what_was_told_holds(record: Record, outcome: Comparison, impact: Im
 pub proof fn corrections_follow(
   record: Record,
   mailed: [Impact],
-  text: Str,
   sent: Impact,
   later: Comparison,
   now: Impact,
 ) {
   require have_own_names(mailed) and mailed.has(sent)
   require later.impacts().has(now) and now.family == sent.family
-  claim record.with_sent(Batch(mailed, text)).due(later).has(Impact { ..now, before: sent.after })
+  claim record.with_sent(told_by(mailed)).due(later).has(Impact { ..now, before: sent.after })
     == is_changed(sent.after, now.after)
 }
 

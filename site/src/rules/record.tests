@@ -9,14 +9,12 @@ fn notified(record: Record, outcome: Comparison) -> List<Text> {
   record.due(outcome).map(it => it.family.name)
 }
 
-fn batch(notices: [Impact]) -> Batch { Batch(notices, text: "") }
-
 const moved = change_to([stop(0, 0, :one), stop(2, 0, :two)])
 const shifted = change_to([stop(0, 0, :one), stop(10, 0, :two)])
 
 test "sent notices are no longer due, until their change is taken back" {
   expect notified(Record(), moved) == ["Middle", "East"]
-  record = Record().with_sent(batch(moved.notices()))
+  record = Record().with_sent(told_by(moved.notices()))
   expect notified(record, moved) == []
   corrections = record.due(change_to(stops_today))
   expect corrections.map(
@@ -25,14 +23,14 @@ test "sent notices are no longer due, until their change is taken back" {
 }
 
 test "being told of no bus is remembered, and isn't taken for having been told nothing" {
-  record = json.decode<Record>(json.encode(Record().with_sent(batch(shifted.notices()))))
+  record = json.decode<Record>(json.encode(Record().with_sent(told_by(shifted.notices()))))
   expect notified(record, shifted) == []
   expect record.due(change_to(stops_today)).map(it => (it.family.name, it.effect()))
     == [("Middle", :nearer), ("East", :gained), ("Far", :stranded)]
 }
 
 test "marking some notices keeps what other families were told" {
-  record = Record().with_sent(batch(shifted.notices())).with_sent(batch(moved.notices()))
+  record = Record().with_sent(told_by(shifted.notices())).with_sent(told_by(moved.notices()))
   expect notified(record, moved) == ["Far"]
 }
 
@@ -41,7 +39,7 @@ fn one_stop(forbidden: [Spot]) -> Comparison {
   Comparison(serve(stops_today), serve([stop(0, 1, :one)], forbidden))
 }
 
-const told_of_one_stop = Record().with_sent(batch(one_stop([]).notices()))
+const told_of_one_stop = Record().with_sent(told_by(one_stop([]).notices()))
 
 test "a family is called when its walk closes, unless that brings a notice" {
   expect told_of_one_stop.phone_calls(one_stop([])) == []
@@ -58,6 +56,6 @@ test "a family is called when its walk closes, unless that brings a notice" {
 
 test "a call doesn't overwrite a newer notice, or bring back a forgotten one" {
   phone_call = told_of_one_stop.phone_calls(one_stop([spot(0, 2)]))[0]
-  newer = told_of_one_stop.with_sent(batch(told_of_one_stop.due(moved)))
+  newer = told_of_one_stop.with_sent(told_by(told_of_one_stop.due(moved)))
   expect newer.with_phoned(phone_call) == newer and Record().with_phoned(phone_call) == Record()
 }

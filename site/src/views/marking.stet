@@ -1,8 +1,40 @@
-// Asks before notices are marked as sent, and asks which were if they differ from the printout.
+// Printing the notices that are due, and marking them as sent. Printing or downloading keeps a
+// printout. Marking asks first, and asks which were sent if they differ from that printout.
+import browser
+import icons { Icon }
 import widgets/dialog
 import widgets/toasts
+import ../desk
+import ../letters
 import ../rules/record { Batch }
 import ../sent
+
+pub view Buttons() {
+  live is_none_due = desk.due_notices.is_empty()
+  live shown = Batch(desk.due_notices, letters.joined_text(desk.due_letters))
+
+  fn download() {
+    sent.keep_printout(@shown)
+    Files.download(File([@shown.text], "notices.txt"))
+  }
+
+  fn print() {
+    sent.keep_printout(@shown)
+    Window.print()
+  }
+
+  <div class="row">
+    <button disabled={@is_none_due} on.click={download()}>
+      <Icon name={icons.download}/>"Download text"
+    </button>
+    <button class="primary" disabled={@is_none_due} on.click={print()}>
+      <Icon name={icons.printer}/>"Print"
+    </button>
+    <button disabled={@is_none_due and not sent.has_printout} on.click={ask_to_mark_sent(@shown)}>
+      <Icon name={icons.mail_check}/>"Mark as sent"
+    </button>
+  </div>
+}
 
 data Question { printed: Batch, shown: Batch }
 
@@ -10,12 +42,12 @@ var question: Question? = none
 var answer: Batch? = none
 
 // Another tab may change the list while she's being asked, so this keeps the one that she saw.
-pub action ask_to_mark_sent(take shown: Batch) {
+action ask_to_mark_sent(take shown: Batch) {
   skip if running
 
   loop {
     printout = sent.newest_printout()
-    chosen = if printout is some(printed) and printed.text != shown.text {
+    chosen = if printout is some(printed) and shown.differs_from(printed) {
       await ask_which(printed, shown) else return
     } else if not shown.told.is_empty() and await confirm(shown) {
       copy shown

@@ -4,37 +4,20 @@ import icons { Icon }
 import widgets/toasts
 import ../desk
 import ../letters { Letter }
-import ../rules/impact { Comparison }
-import ../rules/record { Batch }
 import ../sent
 import ../words
-import ./phone_list { PhoneList }
-import ./marking { WhichWereSent }
+import ./marking
 import ./parts { WarningBadge }
+import ./phone_list { PhoneList }
 
-pub view Notices(outcome: Comparison) {
-  live written = desk.due_notices.map(notice => {
-    Letter(notice, outcome.after.rules, is_correction: sent.record.has_written_to(notice.family))
-  })
-
-  live let_down = sent.record.children_let_down(outcome)
-  live batch = Batch(desk.due_notices, @written.map(letter => letter.text()).join("\n----\n\n"))
-
-  fn download() {
-    sent.keep_printout(@batch)
-    Files.download(File([@batch.text], "notices.txt"))
-  }
-
-  fn print() {
-    sent.keep_printout(@batch)
-    Window.print()
-  }
+pub view Notices() {
+  live let_down = sent.record.children_let_down(desk.outcome)
 
   <header class="heading screen-only">
     <hgroup>
       <div class="row">
         <h2>"Notices for families"</h2>
-        for warning in outcome.warnings() key warning { <WarningBadge warning={warning}/> }
+        for warning in desk.outcome.warnings() key warning { <WarningBadge warning={warning}/> }
         if @let_down > 0 {
           <span class="badge danger broken-promise">
             <Icon name={icons.triangle_alert}/>{words.broken_promise(@let_down)}
@@ -42,32 +25,19 @@ pub view Notices(outcome: Comparison) {
         }
       </div>
       <p>
-        "A notice is due for {@written.size} of {outcome.after.assignments.size} families. {desk.basis}"
+        "A notice is due for {desk.due_letters.size} of {desk.outcome.after.assignments.size} families. {desk.basis}"
       </p>
     </hgroup>
-    <div class="row">
-      <button disabled={@written.is_empty()} on.click={download()}>
-        <Icon name={icons.download}/>"Download text"
-      </button>
-      <button class="primary" disabled={@written.is_empty()} on.click={print()}>
-        <Icon name={icons.printer}/>"Print"
-      </button>
-      <button
-        disabled={@written.is_empty() and not sent.has_printout}
-        on.click={marking.ask_to_mark_sent(@batch)}
-      >
-        <Icon name={icons.mail_check}/>"Mark as sent"
-      </button>
-    </div>
+    <marking.Buttons/>
   </header>
-  <WhichWereSent/>
+  <marking.WhichWereSent/>
   if sent.is_printout_unreadable {
     <p class="alert warning screen-only" role="alert">
       "Your last printout couldn't be read, so check that these are the notices that you sent before you mark them."
     </p>
   }
   if not desk.due_phone_calls.is_empty() { <PhoneList phone_calls={desk.due_phone_calls}/> }
-  if @written.is_empty() {
+  if desk.due_letters.is_empty() {
     <div class="empty">
       <Icon name={icons.mail}/>
       <p>
@@ -77,7 +47,7 @@ pub view Notices(outcome: Comparison) {
     </div>
   }
   <div class="notices">
-    for letter in @written key letter.to { <Notice letter={letter}/> }
+    for letter in desk.due_letters key letter.to { <Notice letter={letter}/> }
   </div>
 }
 
