@@ -130,7 +130,7 @@ These are proved in site/src/rules, for any families, stops, choices and forbidd
 - That nothing but marking or forgetting alters the record. A test tries each control that edits the review, and printing, copying and downloading.
 - That Print and Download text keep the printout, that its text and its trips are those of the same notices, and when it's cleared. That the one looked up is the latest from any tab, and that the question shows and each of its buttons picks the right notices. site/src/models/printing_and_marking.tests works the page through drawn edits, printouts and markings, for families who know only what was mailed. It also reads their doorsteps, and the warning of a promised bus.
 - That a followed choice reads "(moved from …)", names the corner that was agreed to, and follows in the editor, after a reload and through Undo. site/src/models/choosing.tests also compares following with a plain version.
-- That "No longer accepted" shows and goes when it should. site/src/views/taken_back.tests also reads it after drawn edits, Undo and Redo.
+- That "No longer accepted" shows and goes when it should. site/src/no_longer_accepted.tests also reads it after drawn edits, Undo and Redo.
 - That a stop beyond the limit can't be chosen until its box is ticked, and that the tick goes if the walk changes.
 - That an offer's crossings and load are the ones that the family then gets, and that choosing its own stop leaves its walk alone. In "Find seats", ties between stops, the order by name, that a family is listed once, and that a move comes true. site/src/models/choosing.tests compares these with a plain version, through generated verdicts, guards, limits and choices.
 - Saving the review with its choices, saving the record, and undo, with two tabs and with storage that's full or unreadable. test/crash.mjs kills Chromium and looks for her verdicts, the record and the printout. The browser has no lock, so if two tabs save within a few milliseconds, one change may be lost.

@@ -12,10 +12,10 @@ import ./views/commands
 import ./views/doorstep { FamilySearch }
 import ./views/editor { Editor }
 import ./views/marking
+import ./views/no_longer_accepted_alert { NoLongerAcceptedAlert }
 import ./views/notices { Notices }
 import ./views/review_screen { ReviewScreen }
 import ./views/stop_lists { StopLists }
-import ./views/taken_back { TakenBack }
 
 // Notices are marked only after a yes. If they read differently from the printout, she was asked
 // which she sent, and picked these.
@@ -48,7 +48,7 @@ view Page() {
           :notices => <Notices/>
         }
         // Undo and Redo can make an edit from any screen.
-        if not saved.taken_back.is_empty() { <TakenBack/> }
+        <NoLongerAcceptedAlert/>
       </tabs.Panel>
     </main>
     <dialog.ConfirmDialog/>

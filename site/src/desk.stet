@@ -1,5 +1,6 @@
 // What follows from the saved review, and the part of it that's on show.
 import ./letters { Letter }
+import ./no_longer_accepted
 import ./rules/changes { Change }
 import ./rules/choices { Choice }
 import ./rules/impact { Impact }
@@ -34,7 +35,7 @@ pub table Screen | label: Str {
 pub var screen = Screen.review
 
 pub fn open(wanted: Screen) {
-  if wanted != @screen { saved.dismiss_taken_back() }
+  if wanted != @screen { no_longer_accepted.after_leaving_screen() }
   @screen = wanted
 }
 

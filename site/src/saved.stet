@@ -1,7 +1,7 @@
 // Keeps the review in the browser, with undo and redo.
 import storage
 import extra/undo
-import ./rules/changes { Change }
+import ./no_longer_accepted
 import ./rules/plan { Plan }
 import ./rules/review { Review }
 import ./town/millbrook { district }
@@ -9,9 +9,6 @@ import ./town/millbrook { district }
 const untouched = Review { proposal: millbrook.proposal, rules: district.rules }
 
 var history = undo.History<Review>.new()
-
-// The accepted changes that this tab's edits have taken back, and that she has yet to dismiss.
-pub var taken_back = List<Change>()
 
 // Earlier versions of the page saved here. It stands in until she next saves.
 live older_slot = storage.slot("bus-route-review", untouched)
@@ -32,14 +29,8 @@ pub live can_redo = @history.can_redo()
 
 fn hear_other_tab() {
   @history.clear()
-  note_taken_back(copy @draft)
+  no_longer_accepted.after_other_tabs_change(@draft)
 }
-
-fn note_taken_back(before: Review) {
-  @taken_back = @draft.no_longer_accepted(district, before, @taken_back)
-}
-
-pub fn dismiss_taken_back() { @taken_back = [] }
 
 // The change is made to the newest saved review, which this tab may not have heard of yet. So it
 // should say only what she did, and carry nothing over from the draft.
@@ -51,7 +42,7 @@ pub fn change(make_change: pure fn(edit Review)) {
     newest
   })
 
-  note_taken_back(before)
+  no_longer_accepted.after_own_change(before, @draft)
   if before != shown { @history.clear() }
   if before != @draft { @history.record(before) }
 }
@@ -77,12 +68,9 @@ fn restore(step: Review) {
     true
   })
 
-  if is_restored { note_taken_back(shown) } else { hear_other_tab() }
+  if is_restored { no_longer_accepted.after_own_change(shown, @draft) } else { hear_other_tab() }
 }
 
-// She has just been told that this clears her verdicts, so it names no more of them.
 pub fn start_over() {
-  named = copy @taken_back
-  change(it => it = untouched)
-  @taken_back = named
+  no_longer_accepted.while_starting_over(() => change(it => it = untouched))
 }

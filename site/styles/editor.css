@@ -14,7 +14,7 @@
 }
 
 /* It stays in view however she has scrolled, and its coming doesn't move the map under her hand. */
-.alert.taken-back {
+.alert.no-longer-accepted {
   position: sticky;
   bottom: 12px;
   z-index: 2;

@@ -167,8 +167,14 @@ pub fn Review.no_longer_accepted(
   }
 
   at_risk = if before.proposal != @proposal { before.accepted(district) } else { [] }
+  @not_accepted(district, named.filter(it => not at_risk.has(it)) + at_risk)
+}
+
+pub fn Review.not_accepted(self, district: District, among: [Change]) -> List<Change> {
+  claim every it: Change { result.has(it) == (among.has(it) and not @accepted(district).has(it)) }
+
   accepted = @accepted(district)
-  (named.filter(it => not at_risk.has(it)) + at_risk).filter(it => not accepted.has(it))
+  among.filter(it => not accepted.has(it))
 }
 
 // Whatever the edit, an accepted change is named, or its stops are still just as she accepted them.

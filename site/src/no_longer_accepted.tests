@@ -1,20 +1,20 @@
 import random
 import test_tabs { BrowserTab, css, open_tab }
-import ../fixtures { all_accepted, small_move, undecided }
-import ../steps {
+import ./fixtures { all_accepted, small_move, undecided }
+import ./steps {
   accept, accepted_titles, confirm_start_over, look_up, notice_count, set_stop, store_review,
   stored_review, trip_of,
 }
-import ../town/millbrook { district }
-import ../town/streets
-import ../words
+import ./town/millbrook { district }
+import ./town/streets
+import ./words
 
 with test_tabs
 
 const hazel = "Hazel & 4th"
 
 fn named(tab: BrowserTab) -> List<Text> {
-  tab.texts(css(".taken-back li")).map(it => {
+  tab.texts(css(".no-longer-accepted li")).map(it => {
     "{it.strip_prefix("No longer accepted: ") else panic("it says {it}")}"
   })
 }
@@ -26,7 +26,7 @@ fn after_regrouping_hazel() -> BrowserTab {
   tab
 }
 
-test "an edit nearby that takes back an accepted change names it, until it's undone" {
+test "an edit nearby that regroups an accepted change names it, until it's undone" {
   set_time_limit(120s)
   tab = after_regrouping_hazel()
   expect tab.is_visible("No longer accepted: Hazel & 4th") and named(tab) == [hazel]
@@ -46,7 +46,7 @@ test "an edit of a change's own corner names it, if it was accepted" {
   expect trip_of(tab, "Ortiz") == "Ivy & 9th, Bus 4, 7:34"
 }
 
-test "one edit can take back two changes, and both names go when she searches" {
+test "one edit can name two changes, and both go when she searches" {
   set_time_limit(120s)
   (merger, transfer) = ("Cedar & 1st + Cedar & 3rd", "Cedar & 4th")
   tab = open_tab("/")
@@ -75,7 +75,7 @@ test "the names stay through other edits, until she dismisses them or leaves the
   expect named(tab) == []
 }
 
-test "a drag names what it takes back, and the message is in view on a phone" {
+test "a drag names what's no longer accepted, and the message is in view on a phone" {
   set_time_limit(120s)
   tab = open_tab("/")
   tab.resize(360, 740)
@@ -83,12 +83,12 @@ test "a drag names what it takes back, and the message is in view on a phone" {
   tab.click("Edit proposal")
   tab.drag(css(".stop[data-tip^='Cedar & 8th']"), css(".home[data-family=Gallagher]"))
   expect named(tab) == ["Cedar & 10th → Cedar & 8th"]
-  box = tab.bounding_box(css(".taken-back"))
+  box = tab.bounding_box(css(".no-longer-accepted"))
   expect box.y >= 0.0 and box.y + box.height <= 740.0
   expect not tab.overflows_horizontally(css("html"))
 }
 
-test "redoing an edit names what it takes back on any screen, but undoing a verdict names nothing" {
+test "redoing an edit names the change on any screen, but undoing a verdict names nothing" {
   set_time_limit(120s)
   tab = after_regrouping_hazel()
   tab.click("Undo")
