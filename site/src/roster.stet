@@ -1,5 +1,6 @@
 // The stop lists as a spreadsheet, with a row for every child.
 import csv
+import ./rules/choices { is_in_force }
 import ./rules/impact
 import ./rules/service { Assignment, Service }
 import ./town/streets { corner_name }
@@ -14,7 +15,7 @@ pub fn to_csv(service: Service) -> Text {
   for it in boarding + service.unserved() {
     // The flag is on each of the bus's rows, so that it outlasts sorting and filtering them.
     flag = warning_cell(it, service)
-    arranged = if it.is_arranged() { "Yes" } else { "" }
+    arranged = if is_in_force(it.arrangement) { "Yes" } else { "" }
     for child in it.family.children {
       sheet.write_row(
         trip_cells(it) + [

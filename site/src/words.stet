@@ -1,6 +1,6 @@
 // How the page says times, distances and names.
 import ./rules/changes { Change }
-import ./rules/choices { Arrangement, Hold }
+import ./rules/choices { Arrangement, Status }
 import ./rules/grid { Corner, Spot }
 import ./rules/impact { Comparison, Measure, Relief, Warning }
 import ./rules/plan { Bus }
@@ -77,24 +77,22 @@ pub fn where_not_to_cross(closed: [Spot]) -> List<Text> {
 
 pub fn chosen_stop(arrangement: Arrangement) -> Text {
   chosen = corner_name(arrangement.choice.stop)
-  "{corner_name(arrangement.moved_to else return chosen)} (moved from {chosen})"
+  :followed(to) = arrangement.status else return chosen
+  "{corner_name(to)} (moved from {chosen})"
 }
 
 // Consent doesn't follow a stop, so a choice that has followed one says which corner it was for.
 pub fn agreed_walk(arrangement: Arrangement) -> Text? {
   length = miles(try arrangement.choice.agreed)
-  if arrangement.moved_to is none {
-    length
-  } else {
-    "{length} to {corner_name(arrangement.choice.stop)}"
-  }
+  if arrangement.status is not :followed(_) { return length }
+  "{length} to {corner_name(arrangement.choice.stop)}"
 }
 
-pub fn choice_status(hold: Hold?) -> Text {
-  match hold {
-    none => "In force"
-    some(:closed) => "On hold: The stop is closed"
-    some(:too_far(permitted)) => "On hold: No safe walk within {miles(permitted)}"
+pub fn choice_status(status: Status) -> Text {
+  match status {
+    :kept | :followed(_) => "In force"
+    :on_hold(:closed) => "On hold: The stop is closed"
+    :on_hold(:too_far(permitted)) => "On hold: No safe walk within {miles(permitted)}"
   }
 }
 

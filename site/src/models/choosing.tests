@@ -1,6 +1,6 @@
 // Checks choices, offers and moves against a plain version of their rules, on generated work.
 import ../fixtures { loosest_rules, undecided }
-import ../rules/choices { Arrangement, Choice, Hold }
+import ../rules/choices { Arrangement, Choice, Status, is_in_force }
 import ../rules/grid { Corner, Spot }
 import ../rules/offers
 import ../rules/plan { Bus }
@@ -86,11 +86,12 @@ fn plain_follow(choice: Choice, family: Family, review: Review, revised: Service
   none
 }
 
-fn plain_hold(choice: Choice, family: Family, revised: Service) -> Hold? {
-  if not revised.calls.has(choice.stop) { return :closed }
+fn plain_status(choice: Choice, family: Family, review: Review, revised: Service) -> Status {
+  if plain_follow(choice, family, review, revised) is some(to) { return :followed(to) }
+  if not revised.calls.has(choice.stop) { return :on_hold(:closed) }
   permitted = max(revised.rules.limit, choice.agreed else 0)
   is_near = reachable(family, revised).any(((at, walk)) => at == choice.stop and walk <= permitted)
-  if is_near { none } else { :too_far(permitted) }
+  if is_near { :kept } else { :on_hold(:too_far(permitted)) }
 }
 
 // Every eighth family takes an offer first, so that the generated steps have choices to disturb.
@@ -110,14 +111,12 @@ test "a family boards where it chose or where that stop went, or else as if nobo
   for at, it in revised.assignments {
     choice = review.choices.get(it.family.name)
     expect it.arrangement == choice.map(made => {
-      moved_to = plain_follow(made, it.family, review, revised)
-      hold = if moved_to is none { plain_hold(made, it.family, revised) } else { none }
-      Arrangement { choice: made, hold, moved_to }
+      Arrangement { choice: made, status: plain_status(made, it.family, review, revised) }
     })
 
-    if it.arrangement is some(kept) and kept.hold is none {
+    if it.arrangement is some(made) and made.status is not :on_hold(_) {
       trip = it.trip else panic("a choice in force has a trip")
-      corner = kept.moved_to else kept.choice.stop
+      corner = if made.status is :followed(to) { to } else { made.choice.stop }
       expect trip.call == unchosen.calls[corner]
       expect reachable(it.family, revised).has((corner, trip.walk.lots()))
     } else {
@@ -142,7 +141,7 @@ test "the moves off a bus are all that there are, and each comes true" (
   revised = review.outcome(district).after
   expected = revised.assignments.filter_map(it => {
     now = try it.trip
-    if now.call.bus != bus or it.is_arranged() { return none }
+    if now.call.bus != bus or is_in_force(it.arrangement) { return none }
     (stop, walk) = try reachable(it.family, revised).first_where(((at, lots)) => {
       other = revised.calls[at].bus
       other != bus

@@ -21,12 +21,16 @@ pub fn Choice.walk_rules(self, rules: WalkRules) -> WalkRules {
 
 pub type Hold = closed | too_far(permitted: Limit)
 
-// What has become of a choice on one set of routes. It's in force unless it has a hold. If it has
-// followed its stop, `moved_to` is where the family now boards.
-pub data Arrangement { choice: Choice, hold: Hold?, moved_to: Corner? = none }
+// A family boards at the corner that was chosen, or the one that its stop has moved to, or else as
+// if it had no choice.
+pub type Status = kept | followed(to: Corner) | on_hold(Hold)
 
+// What has become of a choice on one set of routes.
+pub data Arrangement { choice: Choice, status: Status }
+
+// A family with no choice has none in force.
 pub fn is_in_force(arrangement: Arrangement?) -> Bool {
-  claim result == (arrangement is not none and arrangement?.hold is none)
+  claim result == (arrangement is some(it) and it.status is not :on_hold(_))
 
-  arrangement is some(it) and it.hold is none
+  arrangement?.status is some(:kept | :followed(_))
 }

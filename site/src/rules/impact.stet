@@ -1,5 +1,5 @@
 // Compares two services from each doorstep, and decides who gets a notice.
-import ./choices { Arrangement }
+import ./choices { Arrangement, is_in_force }
 import ./plan { Bus }
 import ./service { Family, Service, Trip }
 
@@ -276,16 +276,15 @@ pub fn Comparison.put_on_hold(self) -> List<Family> {
   claim every family: Family {
     result.has(family) == any at, was in @before.assignments {
       was.family == family
-        and was.arrangement is some(kept)
-        and kept.hold is none
-        and @after.assignments[at].arrangement?.hold is not none
+        and was.arrangement?.status is some(:kept | :followed(_))
+        and @after.assignments[at].arrangement?.status is some(:on_hold(_))
     }
   }
 
   var families = List<Family>()
   for at, was in @before.assignments {
-    is_on_hold = @after.assignments[at].arrangement?.hold is not none
-    if was.is_arranged() and is_on_hold { families.push(was.family) }
+    now = @after.assignments[at].arrangement else continue
+    if is_in_force(was.arrangement) and not is_in_force(now) { families.push(was.family) }
   }
 
   families

@@ -1,6 +1,6 @@
 // The stops that the router can offer a family.
 import ./changes { Destinations }
-import ./choices { Choice, Choices }
+import ./choices { Choice, Choices, is_in_force }
 import ./plan { Bus, Plan }
 import ./service { Assignment, District, Family, Service, Trip, in_tie_order, tie_key, wins_tie }
 import ./walks { Limit, Signposts, Walk, WalkRules, is_allowed, is_shortest_to, max_limit }
@@ -108,7 +108,7 @@ pub fn moves_off(bus: Bus, service: Service, today: Plan) -> List<Move> {
 // The family rides `from` with no choice in force, and `to` has a seat for each of its children.
 spec fn may_move(it: Assignment, from: Bus, to: Bus, service: Service) -> Bool {
   it.trip?.call.bus == from
-    and not it.is_arranged()
+    and not is_in_force(it.arrangement)
     and to != from
     and service.riders(to) + it.family.children.size <= to.seats
 }
@@ -135,7 +135,7 @@ fn move_off(bus: Bus, it: Assignment, service: Service, today: Plan) -> Move? {
   claim is_nearest(result?.trip.walk, it, bus, service)
 
   now = try it.trip
-  if now.call.bus != bus or it.is_arranged() { return none }
+  if now.call.bus != bus or is_in_force(it.arrangement) { return none }
   roomy = Bus.all.filter(other => other != bus and load_with(it, other, service) <= other.seats)
   corners = service.calls.keys().filter(corner => roomy.has(service.calls[corner].bus))
   walk = try Signposts(in_tie_order(corners, today), service.rules).walk_from(it.family.door)
@@ -166,7 +166,7 @@ pub proof fn offers_come_true(
   require after.get(district.families[at].name) == offer.choice(has_consent: true)
 
   spec now = Service(district, plan, rules, after, destinations).assignments[at]
-  claim now.is_arranged()
+  claim is_in_force(now.arrangement)
     and now.trip is some(trip)
     and trip.call == offer.trip.call
     and trip.walk.path.size == offer.trip.walk.path.size

@@ -1,7 +1,7 @@
 // The router's work in progress: a proposal, and what she's decided about each of its changes.
 import json { Json }
 import ./changes { Change, Destinations }
-import ./choices { Choice, Choices }
+import ./choices { Choice, Choices, is_in_force }
 import ./grid { Corner, Spot }
 import ./impact { Comparison }
 import ./plan { Plan }
@@ -171,7 +171,9 @@ pub fn Review.no_longer_accepted(
 }
 
 pub fn Review.not_accepted(self, district: District, among: [Change]) -> List<Change> {
-  claim every it: Change { result.has(it) == (among.has(it) and not @accepted(district).has(it)) }
+  claim every it: Change {
+    result.has(it) == (among.has(it) and not @accepted(district).has(it))
+  }
 
   accepted = @accepted(district)
   among.filter(it => not accepted.has(it))
@@ -282,9 +284,9 @@ pub proof fn a_choice_follows_its_own_change(
     is_allowed(path, district.families[at].door, to, review.rules)
   }
 
-  claim (it.arrangement?.moved_to == to) == (is_moved and may_walk)
-  claim if is_moved and may_walk { it.is_arranged() and it.trip?.call.corner == to }
-  claim if is_moved and not may_walk { it.arrangement?.hold == :closed }
+  claim (it.arrangement?.status == :followed(to)) == (is_moved and may_walk)
+  claim if is_moved and may_walk { is_in_force(it.arrangement) and it.trip?.call.corner == to }
+  claim if is_moved and not may_walk { it.arrangement?.status == :on_hold(:closed) }
 
   revised = changes.revise(district.plan, review.proposal, review.accepted(district))
   destinations = review.destinations(district)

@@ -44,10 +44,12 @@ test "any proposal can be accepted a change at a time, starting with no notices"
 test "a choice counts on both sides of a preview and in the proposal, but never today" {
   review = proposed().with_choice("Middle", Choice { stop: corner(0, 0) })
   move = review.preview(district, review.changes(district)[0])
-  expect move.before.load(:one) == 3 and move.before.assignments[1].arrangement?.moved_to is none
-  expect move.after.assignments[1].arrangement?.moved_to == corner(1, 0)
-  expect review.preview(district, review.changes(district)[1]).after.assignments[1].is_arranged()
-  expect review.whole_proposal(district).after.assignments[1].arrangement?.moved_to == corner(1, 0)
+  expect move.before.load(:one) == 3 and move.before.assignments[1].arrangement?.status == :kept
+  expect move.after.assignments[1].arrangement?.status == :followed(corner(1, 0))
+  transfer = review.preview(district, review.changes(district)[1])
+  expect transfer.after.assignments[1].arrangement?.status == :kept
+  expect review.whole_proposal(district).after.assignments[1].arrangement?.status
+    == :followed(corner(1, 0))
   expect review.outcome(district).before.load(:one) == 1
   expect review.outcome(district).notices().map(it => it.family.name) == ["Middle"]
   expect review.with_choice("Middle", none) == proposed()

@@ -1,7 +1,7 @@
 // What a plan means at each doorstep: who boards where, who's unserved, and how full each bus is.
 import json { Json }
 import ./changes { Destinations }
-import ./choices { Arrangement, Choice, Choices, is_in_force }
+import ./choices { Arrangement, Choice, Choices, Hold, is_in_force }
 import ./grid { Corner, Spot }
 import ./plan { Bus, Plan, bell_time }
 import ./timetable { Call }
@@ -22,8 +22,6 @@ pub Trip is Json
 // Brothers and sisters travel together. A family that has no trip is unserved.
 pub data Assignment { family: Family, trip: Trip?, arrangement: Arrangement? = none }
 
-pub fn Assignment.is_arranged(self) -> Bool { is_in_force(@arrangement) }
-
 pub type Service {
   pub readonly rules: WalkRules,
   pub readonly calls: Map<Corner, Call>,
@@ -37,7 +35,7 @@ pub type Service {
 spec fn is_sound(assignment: Assignment, calls: Map<Corner, Call>, rules: WalkRules) -> Bool {
   trip = assignment.trip else return true
   calls.get(trip.call.corner) == trip.call
-    and if assignment.arrangement is some(it) and it.hold is none and it.moved_to is none {
+    and if assignment.arrangement is some(it) and it.status == :kept {
       trip.call.corner == it.choice.stop
         and is_allowed(
           trip.walk.path,
@@ -54,18 +52,14 @@ spec fn is_sound(assignment: Assignment, calls: Map<Corner, Call>, rules: WalkRu
 spec fn honors_choice(assignment: Assignment, calls: Map<Corner, Call>, rules: WalkRules) -> Bool {
   it = assignment.arrangement else return true
   (door, stop, own_rules) = (assignment.family.door, it.choice.stop, it.choice.walk_rules(rules))
-  if it.moved_to is some(corner) {
-    return it.hold is none
-      and not calls.has(stop)
+  match it.status {
+    :kept => assignment.trip is some(trip) and is_shortest_to(trip.walk, door, stop, own_rules)
+    :followed(corner) => not calls.has(stop)
       and assignment.trip is some(trip)
       and trip.call.corner == corner
       and is_shortest_to(trip.walk, door, corner, rules)
-  }
-
-  match it.hold {
-    none => assignment.trip is some(trip) and is_shortest_to(trip.walk, door, stop, own_rules)
-    some(:closed) => not calls.has(stop)
-    some(:too_far(permitted)) => calls.has(stop)
+    :on_hold(:closed) => not calls.has(stop)
+    :on_hold(:too_far(permitted)) => calls.has(stop)
       and permitted == own_rules.limit
       and is_shortest_to(none, door, stop, own_rules)
   }
@@ -79,11 +73,12 @@ spec fn follows_rightly(
   destinations: Destinations,
 ) -> Bool {
   it = assignment.arrangement else return true
-  corner = destinations.get(it.choice.stop) else return it.moved_to is none
-  if it.hold == :closed and calls.has(corner) {
-    is_shortest_to(none, assignment.family.door, corner, rules)
-  } else {
-    it.moved_to is none or it.moved_to == corner
+  destination = destinations.get(it.choice.stop) else return it.status is not :followed(_)
+  match it.status {
+    :followed(corner) => corner == destination
+    :on_hold(:closed) if calls.has(destination) =>
+      is_shortest_to(none, assignment.family.door, destination, rules)
+    else => true
   }
 }
 
@@ -126,11 +121,11 @@ pub fn Service.new(
   // Nobody is left unserved while there's a stop that they may walk to, or sent past a nearer one
   // unless that was chosen.
   claim every it in result.assignments {
-    it.is_arranged() or is_shortest(it.trip?.walk, it.family.door, plan.corners(), rules)
+    is_in_force(it.arrangement) or is_shortest(it.trip?.walk, it.family.door, plan.corners(), rules)
   }
 
   claim every it in result.assignments {
-    it.is_arranged() or wins_every_tie(it, plan.corners(), district.plan, rules)
+    is_in_force(it.arrangement) or wins_every_tie(it, plan.corners(), district.plan, rules)
   }
 
   // A family's assignment follows from its own door and choice, and from nobody else's.
@@ -147,7 +142,8 @@ pub fn Service.new(
 
   // A choice that's on hold counts for nothing.
   claim every at, it in result.assignments {
-    it.is_arranged() or it.trip == assign(district.families[at], posted, result.calls).trip
+    is_in_force(it.arrangement)
+      or it.trip == assign(district.families[at], posted, result.calls).trip
   }
 
   calls = timetable.calls(plan, district.school)
@@ -190,7 +186,7 @@ fn assign(family: Family, signs: Signposts, calls: Map<Corner, Call>) -> Assignm
   Assignment { family, trip: Trip { walk, call } }
 }
 
-// While its choice is on hold, a family keeps the trip that it would have had without one.
+// `nearest` is what the family would have with no choice.
 fn arrange(
   chosen: Choice?,
   nearest: Assignment,
@@ -198,29 +194,22 @@ fn arrange(
   rules: WalkRules,
   destinations: Destinations,
 ) -> Assignment {
-  claim result.is_arranged() or result.trip == nearest.trip
+  claim is_in_force(result.arrangement) or result.trip == nearest.trip
 
   choice = chosen else return nearest
-  call = calls.get(choice.stop) else {
-    held = Assignment { ..nearest, arrangement: Arrangement { choice, hold: :closed } }
-    return follow(choice, nearest.family, calls, rules, destinations) else held
-  }
-
-  own_rules = choice.walk_rules(rules)
-  walk = walks.walk_to(choice.stop, nearest.family.door, own_rules) else return Assignment {
-    ..nearest,
-    arrangement: Arrangement { choice, hold: :too_far(own_rules.limit) },
-  }
-
-  Assignment {
-    ..nearest,
-    trip: Trip { walk, call },
-    arrangement: Arrangement { choice, hold: none },
-  }
+  keep(choice, nearest.family, calls, rules)
+    else follow(choice, nearest.family, calls, rules, destinations)
+    else hold(choice, nearest, calls, rules)
 }
 
-// Consent was for the walk to the old corner, so the walk to the new one has to be within the
-// limit.
+fn keep(choice: Choice, family: Family, calls: Map<Corner, Call>, rules: WalkRules) -> Assignment? {
+  call = try calls.get(choice.stop)
+  trip = Trip { call, walk: try walks.walk_to(choice.stop, family.door, choice.walk_rules(rules)) }
+  Assignment { family, trip, arrangement: Arrangement { choice, status: :kept } }
+}
+
+// Only a stop that has closed is followed. Consent was for the walk to the old corner, so the walk
+// to the new one has to be within the limit.
 fn follow(
   choice: Choice,
   family: Family,
@@ -228,9 +217,25 @@ fn follow(
   rules: WalkRules,
   destinations: Destinations,
 ) -> Assignment? {
+  if calls.has(choice.stop) { return none }
   corner = try destinations.get(choice.stop)
   trip = Trip { call: try calls.get(corner), walk: try walks.walk_to(corner, family.door, rules) }
-  Assignment { family, trip, arrangement: Arrangement { choice, hold: none, moved_to: corner } }
+  Assignment { family, trip, arrangement: Arrangement { choice, status: :followed(corner) } }
+}
+
+fn hold(
+  choice: Choice,
+  nearest: Assignment,
+  calls: Map<Corner, Call>,
+  rules: WalkRules,
+) -> Assignment {
+  reason: Hold = if calls.has(choice.stop) {
+    :too_far(choice.walk_rules(rules).limit)
+  } else {
+    :closed
+  }
+
+  Assignment { ..nearest, arrangement: Arrangement { choice, status: :on_hold(reason) } }
 }
 
 pub fn Service.route(self, bus: Bus) -> List<Call> {
@@ -340,22 +345,21 @@ pub proof fn a_choice_is_kept_or_held(
   spec can_be_kept = can_reach(choice.stop, door, plan, choice.walk_rules(rules))
   spec can_follow = not plan.stops.has(choice.stop) and can_reach(destination, door, plan, rules)
   claim if can_be_kept {
-    it.is_arranged() and it.trip?.call.corner == choice.stop and it.arrangement?.moved_to is none
+    it.arrangement?.status == :kept and it.trip?.call.corner == choice.stop
   } else if can_follow {
-    it.is_arranged()
-      and it.trip?.call.corner == destination
-      and it.arrangement?.moved_to == destination
+    it.arrangement?.status is some(:followed(to))
+      and destination == to
+      and it.trip?.call.corner == to
   } else {
-    it.arrangement?.hold is not none
+    it.arrangement?.status is some(:on_hold(reason))
       and it.trip == unchosen.trip
-      and it.arrangement?.moved_to is none
-      and (it.arrangement?.hold == :closed) == (not plan.stops.has(choice.stop))
+      and (reason == :closed) == (not plan.stops.has(choice.stop))
   }
 
   service = Service(district, plan, rules, choices, destinations)
   prove it.family == district.families[at] and it.arrangement?.choice == choice
   prove unchosen.arrangement is none
-  prove it.is_arranged() or it.trip == unchosen.trip
+  prove is_in_force(it.arrangement) or it.trip == unchosen.trip
   fate_of_a_choice(it, choice, service.calls, plan, rules, destinations)
 }
 
@@ -375,11 +379,15 @@ proof fn fate_of_a_choice(
   spec (door, destination) = (it.family.door, destinations.get(choice.stop))
   spec can_be_kept = can_reach(choice.stop, door, plan, choice.walk_rules(rules))
   spec can_follow = not plan.stops.has(choice.stop) and can_reach(destination, door, plan, rules)
-  claim it.is_arranged() == (can_be_kept or can_follow)
+  claim is_in_force(it.arrangement) == (can_be_kept or can_follow)
   claim if can_be_kept { it.trip?.call.corner == choice.stop }
   claim if can_follow { it.trip?.call.corner == destination }
-  claim it.arrangement?.moved_to == if can_follow { destination } else { none }
-  claim (it.arrangement?.hold == :closed) == (not plan.stops.has(choice.stop) and not can_follow)
+  claim every to: Corner {
+    (it.arrangement?.status == :followed(to)) == (can_follow and destination == to)
+  }
+
+  claim (it.arrangement?.status == :on_hold(:closed))
+    == (not plan.stops.has(choice.stop) and not can_follow)
 }
 
 spec fn can_reach(stop: Corner?, door: Spot, plan: Plan, rules: WalkRules) -> Bool {

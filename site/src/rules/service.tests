@@ -48,16 +48,18 @@ fn west(
 }
 
 test "a family boards at its chosen stop, whichever bus calls there" {
-  expect west(stops_today, 3).trip?.call.bus == :two and west(stops_today, 3).is_arranged()
+  expect west(stops_today, 3).trip?.call.bus == :two
+    and is_in_force(west(stops_today, 3).arrangement)
   expect west([stop(0, 0, :one), stop(3, 0, :four)], 3).trip?.call.bus == :four
-  expect west(stops_today, 0).is_arranged() and not serve(stops_today).assignments[0].is_arranged()
+  expect is_in_force(west(stops_today, 0).arrangement)
+  expect not is_in_force(serve(stops_today).assignments[0].arrangement)
 }
 
 test "a choice follows a stop that moves, past a nearer one and to whichever bus" {
   bus = each(Bus.two, Bus.four)
   it = west([stop(0, 0, :one), stop(2, 0, bus)], 3)
   expect it.arrangement
-    == Arrangement { choice: Choice { stop: corner(3, 0) }, hold: none, moved_to: corner(2, 0) }
+    == Arrangement { choice: Choice { stop: corner(3, 0) }, status: :followed(corner(2, 0)) }
   expect it.trip?.call.corner == corner(2, 0) and it.trip?.call.bus == bus
 }
 
@@ -69,26 +71,29 @@ test "a choice is held as closed if its stop is removed, or moves beyond a safe 
     ([stop(0, 0, :one), stop(2, 0, :two)], List.filled(1, spot(6, 0))),
   )
   it = west(stops, 3, forbidden: forbidden)
-  expect it.arrangement == Arrangement { choice: Choice { stop: corner(3, 0) }, hold: :closed }
+  expect it.arrangement
+    == Arrangement { choice: Choice { stop: corner(3, 0) }, status: :on_hold(:closed) }
   expect it.trip == serve(stops, forbidden).assignments[0].trip
 }
 
 test "consent to one corner is no consent to the corner that its stop moves to" {
-  expect west([stop(0, 0, :one), stop(4, 0, :two)], 3, agreed: 20).arrangement?.hold == :closed
+  expect west([stop(0, 0, :one), stop(4, 0, :two)], 3, agreed: 20).arrangement?.status
+    == :on_hold(:closed)
   expect west([stop(0, 0, :one), stop(2, 0, :two)], 3, agreed: 20).trip?.walk.lots() == 7
 }
 
 test "the permitted walk is the greater of the limit and what the parent agreed to" {
   stops = stops_today + [stop(4, 0, :three)]
-  expect west(stops, 4).arrangement?.hold == :too_far(12)
-  expect west(stops, 4, agreed: 14).arrangement?.hold == :too_far(14)
+  expect west(stops, 4).arrangement?.status == :on_hold(:too_far(12))
+  expect west(stops, 4, agreed: 14).arrangement?.status == :on_hold(:too_far(14))
   expect west(stops, 4, agreed: 15).trip?.walk.lots() == 15
   expect west(stops, 3, agreed: 2).trip?.walk.lots() == 11
 }
 
 test "consent opens no crossing, and allows no longer walk to any other stop" {
   closed = [spot(6, 0)]
-  expect west(stops_today, 3, agreed: 18, forbidden: closed).arrangement?.hold == :too_far(18)
+  expect west(stops_today, 3, agreed: 18, forbidden: closed).arrangement?.status
+    == :on_hold(:too_far(18))
   expect west(stops_today, 3, agreed: 19, forbidden: closed).trip?.walk.lots() == 19
   expect west([stop(4, 0, :one)], 3, agreed: 20).trip is none
 }

@@ -1,6 +1,7 @@
 // Every choice of a stop, whether it's in force or on hold.
 import fields
 import extra/data_table { column }
+import ../rules/choices { is_in_force }
 import ../rules/service { Service }
 import ../words
 import ./parts
@@ -15,8 +16,8 @@ fn rows(service: Service) -> List<ChoiceRow> {
       family: it.family.name,
       stop: words.chosen_stop(arrangement),
       agreed: words.agreed_walk(arrangement) else "None",
-      status: words.choice_status(arrangement.hold),
-      is_on_hold: arrangement.hold is not none,
+      status: words.choice_status(arrangement.status),
+      is_on_hold: not is_in_force(arrangement),
     }
   })
 

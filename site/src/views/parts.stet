@@ -1,7 +1,6 @@
 // Small pieces that show one fact about a trip, and how it changes.
 import icons { Icon }
 import extra/data_table
-import ../rules/choices { Hold }
 import ../rules/impact { Effect, Impact, Measure, Relief, Warning }
 import ../rules/plan { Bus }
 import ../rules/service { Family }
@@ -60,12 +59,6 @@ pub view WarningBadge(warning: Warning) {
 pub view ReliefBadge(relief: Relief) {
   <span class="badge warning relief">
     <Icon name={icons.triangle_alert}/>{words.relief(relief)}
-  </span>
-}
-
-pub view ChoiceStatus(hold: Hold?) {
-  <span class="badge choice-status" class.success={hold is none} class.warning={hold is not none}>
-    {words.choice_status(hold)}
   </span>
 }
 

@@ -4,14 +4,14 @@ import icons { Icon }
 import extra/data_table { column }
 import widgets/dialog
 import ../desk
-import ../rules/choices { Arrangement, Choice }
+import ../rules/choices { Arrangement, Choice, is_in_force }
 import ../rules/offers { Offer }
 import ../rules/service { Family }
 import ../rules/walks
 import ../town/millbrook { district }
 import ../town/streets { corner_name }
 import ../words
-import ./parts { BusBadge, ChoiceStatus }
+import ./parts { BusBadge }
 
 pub view ChosenStop(arrangement: Arrangement) {
   <p class="chosen-stop">
@@ -20,7 +20,9 @@ pub view ChosenStop(arrangement: Arrangement) {
       <span>", with an agreed walk of {walk}"</span>
     }
     " "
-    <ChoiceStatus hold={arrangement.hold}/>
+    <span class="badge choice-status {if is_in_force(arrangement) { "success" } else { "warning" }}">
+      {words.choice_status(arrangement.status)}
+    </span>
   </p>
 }
 

@@ -5,6 +5,7 @@ import icons { Icon }
 import extra/data_table { column }
 import ../desk
 import ../roster
+import ../rules/choices { is_in_force }
 import ../rules/impact
 import ../rules/plan { Bus }
 import ../rules/service { Assignment, Service, count_children }
@@ -51,7 +52,7 @@ data StopRow { pickup: Text, stop: Text, riders: Text, count: Int }
 StopRow is fields.Fields
 
 fn riders(it: Assignment) -> Text {
-  "{words.full_names(it.family)}{if it.is_arranged() { " (by arrangement)" } else { "" }}"
+  "{words.full_names(it.family)}{if is_in_force(it.arrangement) { " (by arrangement)" } else { "" }}"
 }
 
 fn rows(service: Service, bus: Bus) -> List<StopRow> {
