@@ -5,7 +5,7 @@ import ./rules/changes { Change }
 import ./rules/choices { Choice }
 import ./rules/impact { Impact }
 import ./rules/review { Verdict }
-import ./rules/service { Family }
+import ./rules/town { Family }
 import ./saved
 import ./sent
 import ./town/millbrook { district }

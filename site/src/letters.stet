@@ -1,8 +1,8 @@
 // The wording of a family's notice. The page and the download both come from one Letter.
+import ./rules/assigning { Trip }
 import ./rules/choices { is_in_force }
 import ./rules/impact { Impact }
 import ./rules/record { closed_crossings }
-import ./rules/service { Trip }
 import ./rules/walks { WalkRules }
 import ./town/millbrook
 import ./town/streets { corner_name }

@@ -1,8 +1,9 @@
 // The stop lists as a spreadsheet, with a row for every child.
 import csv
+import ./rules/assigning { Assignment }
 import ./rules/choices { is_in_force }
 import ./rules/impact
-import ./rules/service { Assignment, Service }
+import ./rules/service { Service }
 import ./town/streets { corner_name }
 import ./words
 

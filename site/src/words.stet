@@ -5,8 +5,8 @@ import ./rules/grid { Corner, Spot }
 import ./rules/impact { Comparison, Measure, Relief, Warning }
 import ./rules/plan { Bus }
 import ./rules/record { PhoneCall, Standing }
-import ./rules/service { Family }
 import ./rules/timetable { Call }
+import ./rules/town { Family }
 import ./rules/walks { Walk, WalkRules }
 import ./town/streets { corner_name }
 

@@ -5,7 +5,8 @@ import ../rules/grid { Corner, Spot }
 import ../rules/offers
 import ../rules/plan { Bus }
 import ../rules/review { Review, Verdict }
-import ../rules/service { Family, Service }
+import ../rules/service { Service }
+import ../rules/town { Family }
 import ../rules/walks { Limit }
 import ../town/millbrook { district }
 import ../town/streets

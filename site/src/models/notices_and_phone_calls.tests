@@ -2,10 +2,10 @@
 // each remembers only the words that it has read or heard.
 import ../fixtures { loosest_rules, undecided }
 import ../letters { Letter }
+import ../rules/assigning { Trip }
 import ../rules/offers
 import ../rules/record { Record, told_by }
 import ../rules/review { Verdict }
-import ../rules/service { Trip }
 import ../rules/walks
 import ../town/millbrook { district }
 import ../town/streets { corner_name }

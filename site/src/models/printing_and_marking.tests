@@ -3,10 +3,10 @@
 import random { Rng }
 import test_tabs { BrowserTab, css, open_tab }
 import ../fixtures { undecided }
+import ../rules/assigning { Trip }
 import ../rules/choices
 import ../rules/impact { Effect }
 import ../rules/review { Review, Verdict }
-import ../rules/service { Trip }
 import ../rules/walks { WalkRules }
 import ../steps { open_notices, standing_of, store_review }
 import ../town/millbrook { district }

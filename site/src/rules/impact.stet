@@ -1,7 +1,9 @@
 // Compares two services from each doorstep, and decides who gets a notice.
+import ./assigning { Trip }
 import ./choices { Arrangement, is_in_force }
 import ./plan { Bus }
-import ./service { Family, Service, Trip }
+import ./service { Service }
+import ./town { Family }
 
 pub type Comparison { pub readonly before: Service, pub readonly after: Service }
   where before.assignments.size == after.assignments.size

@@ -1,8 +1,10 @@
 // The stops that the router can offer a family.
+import ./assigning { Assignment, Trip, in_tie_order, tie_key, wins_tie }
 import ./changes { Destinations }
 import ./choices { Choice, Choices, is_in_force }
 import ./plan { Bus, Plan }
-import ./service { Assignment, District, Family, Service, Trip, in_tie_order, tie_key, wins_tie }
+import ./service { Service }
+import ./town { District, Family }
 import ./walks { Limit, Signposts, Walk, WalkRules, is_allowed, is_shortest_to, max_limit }
 
 // `load` is the bus's, with the family aboard.

@@ -1,8 +1,9 @@
 // What each family has been told, and so who has yet to be told what.
 import json { Json }
+import ./assigning { Trip }
 import ./grid { Spot }
 import ./impact { Comparison, Impact, is_changed }
-import ./service { Family, Trip }
+import ./town { Family }
 import ./walks { WalkRules }
 
 // A family with no trip was told that it has no bus.

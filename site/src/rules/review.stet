@@ -1,11 +1,14 @@
 // The router's work in progress: a proposal, and what she's decided about each of its changes.
 import json { Json }
 import ./changes { Change, Destinations }
+import ./choice_proofs
 import ./choices { Choice, Choices, is_in_force }
 import ./grid { Corner, Spot }
 import ./impact { Comparison }
 import ./plan { Plan }
-import ./service { District, Service }
+import ./service { Service }
+import ./service_proofs
+import ./town { District }
 import ./walks { WalkRules, is_allowed }
 
 pub type Verdict = undecided | accepted | declined
@@ -227,7 +230,7 @@ pub proof fn preview_comes_true(
   }
 
   if verdict == :accepted {
-    service.same_service(
+    service_proofs.same_service(
       district,
       revised,
       changes.revise(district.plan, review.proposal, others + [change]),
@@ -236,7 +239,7 @@ pub proof fn preview_comes_true(
       review.destinations(district),
     )
   } else {
-    service.same_service(
+    service_proofs.same_service(
       district,
       revised,
       changes.revise(district.plan, review.proposal, others),
@@ -252,7 +255,7 @@ pub proof fn accepting_all_gives_the_proposal(review: Review, district: District
   claim identical(review.outcome(district), review.whole_proposal(district))
 
   revised = changes.revise(district.plan, review.proposal, review.accepted(district))
-  service.same_service(
+  service_proofs.same_service(
     district,
     revised,
     review.proposal,
@@ -291,7 +294,7 @@ pub proof fn a_choice_follows_its_own_change(
   revised = changes.revise(district.plan, review.proposal, review.accepted(district))
   destinations = review.destinations(district)
   only_its_own_change_closes_a_stop(review, district, choice.stop, to)
-  service.a_choice_is_kept_or_held(
+  choice_proofs.a_choice_is_kept_or_held(
     district, revised, review.rules, review.choices, destinations, at, choice,
   )
 }
@@ -338,7 +341,7 @@ pub proof fn taking_back_leaves_no_trace(
     taken_back.accepted(district).has(it) == untried.accepted(district).has(it)
   }
 
-  service.same_service(
+  service_proofs.same_service(
     district,
     changes.revise(district.plan, review.proposal, taken_back.accepted(district)),
     changes.revise(district.plan, review.proposal, untried.accepted(district)),
@@ -364,7 +367,7 @@ pub proof fn nothing_accepted_means_no_notice(review: Review, district: District
       or outcome.after.assignments[at].trip?.call == outcome.before.assignments[at].trip?.call
   } by {
     if not review.choices.has(district.families[at].name) {
-      service.same_call(
+      service_proofs.same_call(
         district,
         revised,
         review.rules,

@@ -1,4 +1,6 @@
-import ./grid { corner, spot }
+import ./assigning { count_children }
+import ./choices { Arrangement, Choice }
+import ./grid { Spot, corner, spot }
 import ./plan { Bus, Stop, stop }
 import ./walks { Limit }
 import ./village { serve, stops_today }

@@ -3,7 +3,8 @@ import ./changes
 import ./choices { Choices }
 import ./grid { Spot, corner, spot }
 import ./plan { Plan, Stop, stop }
-import ./service { Child, District, Family, Service }
+import ./service { Service }
+import ./town { Child, District, Family }
 import ./walks { WalkRules }
 
 fn family(name: Str, x: Int, children: Size) -> Family {

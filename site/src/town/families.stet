@@ -1,6 +1,6 @@
 // The town's families, all of whom are invented.
 import ../rules/grid
-import ../rules/service { Child, Family }
+import ../rules/town { Child, Family }
 import ./streets
 
 // House numbers start at 100 on 1st Avenue, and go up by 100 a block.

@@ -1,7 +1,8 @@
 // The invented district as it runs today, and the routes that have been proposed for it.
 import ../rules/grid { Avenue, Spot, Street, corner, spot }
 import ../rules/plan { Bus, Plan, Stop }
-import ../rules/service { District, Service }
+import ../rules/service { Service }
+import ../rules/town { District }
 import ../rules/walks { WalkRules }
 import ./families { families }
 import ./streets

@@ -4,7 +4,7 @@ import text_search
 import widgets/combobox { Combobox }
 import ../desk
 import ../rules/impact { Impact, Measure }
-import ../rules/service { Family }
+import ../rules/town { Family }
 import ../saved
 import ../sent
 import ../town/millbrook { district }

@@ -2,8 +2,9 @@
 import ../rules/grid { Corner, Spot }
 import ../rules/impact { Effect }
 import ../rules/plan { Bus }
-import ../rules/service { Family, Service }
+import ../rules/service { Service }
 import ../rules/timetable { Call }
+import ../rules/town { Family }
 import ../town/millbrook { district }
 import ../town/streets
 import ../words

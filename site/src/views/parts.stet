@@ -3,7 +3,7 @@ import icons { Icon }
 import extra/data_table
 import ../rules/impact { Effect, Impact, Measure, Relief, Warning }
 import ../rules/plan { Bus }
-import ../rules/service { Family }
+import ../rules/town { Family }
 import ../town/streets { corner_name }
 import ../words
 import ./layers

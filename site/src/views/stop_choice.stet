@@ -6,7 +6,7 @@ import widgets/dialog
 import ../desk
 import ../rules/choices { Arrangement, Choice, is_in_force }
 import ../rules/offers { Offer }
-import ../rules/service { Family }
+import ../rules/town { Family }
 import ../rules/walks
 import ../town/millbrook { district }
 import ../town/streets { corner_name }

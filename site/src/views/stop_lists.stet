@@ -5,10 +5,11 @@ import icons { Icon }
 import extra/data_table { column }
 import ../desk
 import ../roster
+import ../rules/assigning { Assignment, count_children }
 import ../rules/choices { is_in_force }
 import ../rules/impact
 import ../rules/plan { Bus }
-import ../rules/service { Assignment, Service, count_children }
+import ../rules/service { Service }
 import ../town/streets { corner_name }
 import ../words
 import ./chosen_stops { ChosenStops }

@@ -2,9 +2,10 @@
 import icons { Icon }
 import extra/zoomable { Zoomable }
 import ../desk
+import ../rules/assigning { Trip }
 import ../rules/impact { Comparison, Effect, Impact }
 import ../rules/plan { Bus }
-import ../rules/service { Service, Trip }
+import ../rules/service { Service }
 import ../town/streets
 import ../words
 import ./layers { Home, Routes, StopMark }
