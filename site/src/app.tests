@@ -125,7 +125,7 @@ test "whatever is decided and on show, the search gives the trip that the driver
   shown = [review.whole_proposal(district)]
     + review.changes(district).map(it => review.preview(district, it))
   for at, comparison in shown {
-    family = comparison.notices()[0].family
+    family = comparison.changed_calls()[0].family
     tab.click("Review")
     tab.click(css(".entry:nth-of-type({at + 1})"))
     expect trip_of(tab, family.name) == trips[family.address]

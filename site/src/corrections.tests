@@ -176,7 +176,7 @@ test "a tab that missed another's marking doesn't erase it" {
   tab = open_tab("/")
   accept(tab, small_move)
   review = only_accepted(["Cedar & 1st + Cedar & 3rd"])
-  others = Record().with_sent(told_by(review.outcome(district).notices()))
+  others = Record().with_sent(told_by(review.outcome(district).changed_calls()))
   tab.store(:unsent, "bus-route-sent", json.encode(others), is_heard: false)
   mark_as_sent(tab)
 

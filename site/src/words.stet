@@ -194,7 +194,7 @@ pub fn basis(accepted: Int, undecided: Int, has_new_rules: Bool) -> Text {
 pub fn cost(comparison: Comparison) -> Text {
   farther = impact.tally(comparison.impacts(), :walk).more
   gained = impact.children_with(comparison.impacts(), :gained)
-  var parts: List<Text> = [comparison.notices().size.with_noun("family", "families")]
+  var parts: List<Text> = [comparison.changed_calls().size.with_noun("family", "families")]
   if farther > 0 {
     parts.push("{children_who(farther, "walks", "walk")} farther")
   }

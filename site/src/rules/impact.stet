@@ -1,4 +1,4 @@
-// Compares two services from each doorstep, and decides who gets a notice.
+// Compares two services from each doorstep, with the totals and the warnings.
 import ./assigning { Trip }
 import ./choices { Arrangement, is_in_force }
 import ./plan { Bus }
@@ -41,13 +41,13 @@ pub fn Comparison.impacts(self) -> List<Impact> {
   })
 }
 
-pub fn Impact.needs_notice(self) -> Bool { @before?.call != @after?.call }
+pub fn Impact.changes_call(self) -> Bool { @before?.call != @after?.call }
 
-// The notices that this would call for by itself. Record.due allows for those already sent.
-pub fn Comparison.notices(self) -> List<Impact> {
+// The families whose stop, bus or pickup time differs between the two sides.
+pub fn Comparison.changed_calls(self) -> List<Impact> {
   claim result == @impacts().filter(it => is_changed(it.before, it.after))
 
-  @impacts().filter(it => it.needs_notice())
+  @impacts().filter(it => it.changes_call())
 }
 
 // The stop, the bus or the pickup time is different, which includes gaining or losing them.
@@ -57,12 +57,6 @@ pub spec fn is_changed(before: Trip?, after: Trip?) -> Bool {
   was.call.corner != now.call.corner
     or was.call.bus != now.call.bus
     or was.call.pickup != now.call.pickup
-}
-
-// A family that hears nothing can go to its old stop at its old time, and its old bus will come.
-pub proof fn silence_is_safe(comparison: Comparison, impact: Impact) {
-  require comparison.impacts().has(impact) and not comparison.notices().has(impact)
-  claim if impact.before is some(trip) { comparison.after.calls.get(trip.call.corner) == trip.call }
 }
 
 // What matters most about an impact, from the worst to the least.
@@ -86,7 +80,7 @@ pub fn Impact.effect(self) -> Effect {
       and (result == :same) == (now.walk.path.size == was.walk.path.size and now.call == was.call)
   }
 
-  // The table of children hides these two, so neither may be said of a family that gets a notice.
+  // The table of children hides these two, so neither may be said of a family whose call changes.
   claim if result is :same | :unserved { not is_changed(@before, @after) }
 
   if @after is none {
@@ -96,7 +90,7 @@ pub fn Impact.effect(self) -> Effect {
   extra = @growth(:walk) else return :gained
   if extra > 0 { return :farther }
   if extra < 0 { return :nearer }
-  if @needs_notice() { :rescheduled } else { :same }
+  if @changes_call() { :rescheduled } else { :same }
 }
 
 spec fn loses_bus(impact: Impact) -> Bool { impact.before is not none and impact.after is none }

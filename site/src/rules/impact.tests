@@ -7,7 +7,9 @@ fn change_to(stops: [Stop], forbidden: [Spot] = []) -> Comparison {
   Comparison(serve(stops_today), serve(stops, forbidden))
 }
 
-fn notified(comparison: Comparison) -> List<Text> { comparison.notices().map(it => it.family.name) }
+fn notified(comparison: Comparison) -> List<Text> {
+  comparison.changed_calls().map(it => it.family.name)
+}
 
 fn effects(comparison: Comparison) -> List<Effect> { comparison.impacts().map(it => it.effect()) }
 

@@ -36,7 +36,7 @@ pub fn Record.due(self, outcome: Comparison) -> List<Impact> {
   claim result
     == outcome.impacts().map(it => @since_told(it)).filter(it => is_changed(it.before, it.after))
 
-  outcome.impacts().map(it => @since_told(it)).filter(it => it.needs_notice())
+  outcome.impacts().map(it => @since_told(it)).filter(it => it.changes_call())
 }
 
 // How many children are unserved, though their family's latest notice gave it a bus.
@@ -146,7 +146,7 @@ pub fn Record.standing(self, impact: Impact, rules: WalkRules) -> Standing? {
   }
 
   told = try @told.get(impact.family.name)
-  if @since_told(impact).needs_notice() { return Standing { told, due: :correction } }
+  if @since_told(impact).changes_call() { return Standing { told, due: :correction } }
   Standing { told, due: @phone_call(impact, rules).map(_ => Due.phone_call) }
 }
 
@@ -157,7 +157,7 @@ spec fn have_own_names(impacts: [Impact]) -> Bool {
 }
 
 pub proof fn first_notices_compare_with_today(outcome: Comparison) {
-  claim Record().due(outcome) == outcome.notices()
+  claim Record().due(outcome) == outcome.changed_calls()
 }
 
 pub proof fn none_is_due_after_marking(record: Record, outcome: Comparison) {
@@ -171,9 +171,10 @@ pub proof fn none_is_due_after_marking(record: Record, outcome: Comparison) {
 }
 
 // A family that hears nothing more can go where and when it was last told, and that bus will come.
+// For one that has never been sent a notice, that's today's stop and time.
 pub proof fn what_was_told_holds(record: Record, outcome: Comparison, impact: Impact) {
   require outcome.impacts().has(impact)
-  require not record.due(outcome).any(it => it.family == impact.family)
+  require not record.due(outcome).has(Impact { ..impact, before: record.last_told(impact) })
   claim if record.last_told(impact) is some(trip) {
     outcome.after.calls.get(trip.call.corner) == trip.call
   } else {

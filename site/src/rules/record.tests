@@ -9,12 +9,14 @@ fn notified(record: Record, outcome: Comparison) -> List<Text> {
   record.due(outcome).map(it => it.family.name)
 }
 
+fn first_notices(outcome: Comparison) -> Map<Text, Told> { told_by(outcome.changed_calls()) }
+
 const moved = change_to([stop(0, 0, :one), stop(2, 0, :two)])
 const shifted = change_to([stop(0, 0, :one), stop(10, 0, :two)])
 
 test "sent notices are no longer due, until their change is taken back" {
   expect notified(Record(), moved) == ["Middle", "East"]
-  record = Record().with_sent(told_by(moved.notices()))
+  record = Record().with_sent(first_notices(moved))
   expect notified(record, moved) == []
   corrections = record.due(change_to(stops_today))
   expect corrections.map(
@@ -23,14 +25,14 @@ test "sent notices are no longer due, until their change is taken back" {
 }
 
 test "being told of no bus is remembered, and isn't taken for having been told nothing" {
-  record = json.decode<Record>(json.encode(Record().with_sent(told_by(shifted.notices()))))
+  record = json.decode<Record>(json.encode(Record().with_sent(first_notices(shifted))))
   expect notified(record, shifted) == []
   expect record.due(change_to(stops_today)).map(it => (it.family.name, it.effect()))
     == [("Middle", :nearer), ("East", :gained), ("Far", :stranded)]
 }
 
 test "marking some notices keeps what other families were told" {
-  record = Record().with_sent(told_by(shifted.notices())).with_sent(told_by(moved.notices()))
+  record = Record().with_sent(first_notices(shifted)).with_sent(first_notices(moved))
   expect notified(record, moved) == ["Far"]
 }
 
@@ -39,7 +41,7 @@ fn one_stop(forbidden: [Spot]) -> Comparison {
   Comparison(serve(stops_today), serve([stop(0, 1, :one)], forbidden))
 }
 
-const told_of_one_stop = Record().with_sent(told_by(one_stop([]).notices()))
+const told_of_one_stop = Record().with_sent(first_notices(one_stop([])))
 
 test "a family is called when its walk closes, unless that brings a notice" {
   expect told_of_one_stop.phone_calls(one_stop([])) == []

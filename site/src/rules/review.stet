@@ -356,7 +356,7 @@ pub proof fn taking_back_leaves_no_trace(
 pub proof fn nothing_accepted_means_no_notice(review: Review, district: District) {
   require every change in review.changes(district) { review.verdict(change) != :accepted }
   require review.rules == district.rules
-  claim every it in review.outcome(district).notices() { review.choices.has(it.family.name) }
+  claim every it in review.outcome(district).changed_calls() { review.choices.has(it.family.name) }
 
   revised = changes.revise(district.plan, review.proposal, review.accepted(district))
   outcome = review.outcome(district)
@@ -379,6 +379,6 @@ pub proof fn nothing_accepted_means_no_notice(review: Review, district: District
   }
 
   prove every it in outcome.impacts() {
-    review.choices.has(it.family.name) or not it.needs_notice()
+    review.choices.has(it.family.name) or not it.changes_call()
   }
 }

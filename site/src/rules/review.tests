@@ -11,8 +11,8 @@ fn proposed() -> Review {
 test "undecided and declined changes alter nothing" {
   var review = proposed()
   review.verdicts[review.changes(district)[1]] = :declined
-  expect review.outcome(district).notices() == []
-  expect review.whole_proposal(district).notices().size == 3
+  expect review.outcome(district).changed_calls() == []
+  expect review.whole_proposal(district).changed_calls().size == 3
 }
 
 test "a preview starts from the other accepted changes, whether or not its own is accepted" {
@@ -30,7 +30,7 @@ test "any proposal can be accepted a change at a time, starting with no notices"
   limit: Limit,
 ) {
   var review = Review { proposal, rules: district.rules }
-  expect review.outcome(district).notices() == []
+  expect review.outcome(district).changed_calls() == []
   review.rules.limit = limit
   for change in review.changes(district) {
     shown = review.preview(district, change)
@@ -51,7 +51,7 @@ test "a choice counts on both sides of a preview and in the proposal, but never 
   expect review.whole_proposal(district).after.assignments[1].arrangement?.status
     == :followed(corner(1, 0))
   expect review.outcome(district).before.load(:one) == 1
-  expect review.outcome(district).notices().map(it => it.family.name) == ["Middle"]
+  expect review.outcome(district).changed_calls().map(it => it.family.name) == ["Middle"]
   expect review.with_choice("Middle", none) == proposed()
 }
 
