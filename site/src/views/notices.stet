@@ -7,7 +7,7 @@ import ../letters { Letter }
 import ../sent
 import ../words
 import ./marking
-import ./parts { WarningBadge }
+import ./parts { AlertBadge, WarningBadge }
 import ./phone_list { PhoneList }
 
 pub view Notices() {
@@ -19,9 +19,7 @@ pub view Notices() {
         <h2>"Notices for families"</h2>
         for warning in desk.outcome.warnings() key warning { <WarningBadge warning={warning}/> }
         if @let_down > 0 {
-          <span class="badge danger broken-promise">
-            <Icon name={icons.triangle_alert}/>{words.broken_promise(@let_down)}
-          </span>
+          <AlertBadge class="danger broken-promise" text={words.broken_promise(@let_down)}/>
         }
       </div>
       <p>

@@ -1,9 +1,8 @@
 // Small pieces that show one fact about a trip, and how it changes.
 import icons { Icon }
 import extra/data_table
-import ../rules/impact { Effect, Impact, Measure, Relief, Warning }
+import ../rules/impact { Effect, Impact, Measure, Warning }
 import ../rules/plan { Bus }
-import ../rules/town { Family }
 import ../town/streets { corner_name }
 import ../words
 import ./layers
@@ -52,18 +51,11 @@ pub view Growth(it: Impact, measure: Measure) {
   }
 }
 
+// Its class is "danger" or "warning".
+pub view AlertBadge(text: Str, ...span) {
+  <span class="badge" ...><Icon name={icons.triangle_alert}/>{text}</span>
+}
+
 pub view WarningBadge(warning: Warning) {
-  <span class="badge danger"><Icon name={icons.triangle_alert}/>{words.warning(warning)}</span>
-}
-
-pub view ReliefBadge(relief: Relief) {
-  <span class="badge warning relief">
-    <Icon name={icons.triangle_alert}/>{words.relief(relief)}
-  </span>
-}
-
-pub view HoldBadge(family: Family) {
-  <span class="badge warning hold">
-    <Icon name={icons.triangle_alert}/>"Puts the {family.name} family's chosen stop on hold"
-  </span>
+  <AlertBadge class="danger" text={words.warning(warning)}/>
 }

@@ -8,7 +8,7 @@ import ./doorstep { Doorstep }
 import ./figures { Figures }
 import ./rider_table { RiderTable }
 import ./twin_maps { TwinMaps }
-import ./parts { HoldBadge, ReliefBadge, WarningBadge }
+import ./parts { AlertBadge, WarningBadge }
 import ../saved
 
 pub view ReviewScreen() {
@@ -78,8 +78,15 @@ view Title(text: Str) {
       <WarningBadge warning={warning}/>
     }
     if desk.focused_change is not none {
-      for relief in desk.comparison.reliefs() { <ReliefBadge relief={relief}/> }
-      for family in desk.comparison.put_on_hold() key family.name { <HoldBadge family={family}/> }
+      for relief in desk.comparison.reliefs() {
+        <AlertBadge class="warning relief" text={words.relief(relief)}/>
+      }
+      for family in desk.comparison.put_on_hold() key family.name {
+        <AlertBadge
+          class="warning hold"
+          text="Puts the {family.name} family's chosen stop on hold"
+        />
+      }
     }
   </div>
 }

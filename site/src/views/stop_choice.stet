@@ -11,7 +11,7 @@ import ../rules/walks
 import ../town/millbrook { district }
 import ../town/streets { corner_name }
 import ../words
-import ./parts { BusBadge }
+import ./parts { AlertBadge, BusBadge }
 
 pub view ChosenStop(arrangement: Arrangement) {
   <p class="chosen-stop">
@@ -124,9 +124,7 @@ view Load(offer: Offer) {
 
   <div>"{offer.load} of {@seats} seats "</div>
   if offer.load > @seats {
-    <span class="badge danger">
-      <Icon name={icons.triangle_alert}/>"Overloaded by {offer.load - @seats}"
-    </span>
+    <AlertBadge class="danger" text="Overloaded by {offer.load - @seats}"/>
   }
 }
 
