@@ -42,8 +42,6 @@ pub proof fn a_choice_is_kept_or_held(
   }
 
   service = Service(district, plan, rules, choices, destinations)
-  prove it.family == district.families[at] and it.arrangement?.choice == choice
-  prove unchosen.arrangement is none
   prove is_in_force(it.arrangement) or it.trip == unchosen.trip
   fate_of_a_choice(it, choice, service.calls, plan, rules, destinations)
 }

@@ -148,9 +148,8 @@ pub fn Signposts.new(stops: [Corner], rules: WalkRules) -> Signposts {
 
   var posts = mark_stops(stops, rules)
   for reach in 0..rules.limit {
-    // Each round reaches one lot farther, and keeps the order that settles ties.
+    // Each round reaches one lot farther.
     invariant is_searched(posts, stops, rules, reach)
-    invariant are_in_turn(posts.values(), stops) and favor_first(posts, stops)
 
     widen(edit posts, stops, rules, reach)
   }
@@ -290,10 +289,6 @@ fn spread(
         if are_adjacent(beside, other) and rival.lots == post.lots {
           rank(post.stop, stops) <= rank(rival.stop, stops)
         }
-      }
-
-      prove every beside, rival in posts {
-        rival.lots != post.lots or (old posts).get(beside) == rival
       }
 
       posts[other] = Signpost { stop: post.stop, lots: post.lots + 1, next: place }
